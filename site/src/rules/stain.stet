@@ -1,4 +1,5 @@
 // The stain on one sliced mushroom, which lies on a square cutting board.
+import json { Json }
 import random { Rng }
 import ./growth
 import ./ink { Ink }
@@ -11,6 +12,7 @@ pub const board_size = 720.0
 pub const mark_radius = 88.0
 
 pub type Part = cap | stem
+pub Part is Json
 
 pub table Spot | part: Part | x: F64 | y: F64 | whereabouts: Str {
   left         | :cap       | 192.0  | 210.0  | "on the left of the cap"

@@ -1,0 +1,103 @@
+// Who knows which readings, and what they make of a sign because of them.
+import ./reading { Day, Reading }
+import ./stain { Sighting }
+import ./villager { Villager }
+
+// One villager passing a reading on to another. A reading's id is its place in `Lore.readings`.
+pub data Telling { day: Day, teller: Villager, hearer: Villager, id: Int }
+
+pub type Lore { pub readonly readings: List<Reading>, pub readonly tellings: List<Telling> }
+  claim every telling in @tellings { 0 <= telling.id < @readings.size }
+  // No rumor starts from nothing. Each teller was there, or had already been told.
+  claim every i, telling in @tellings {
+    @readings[telling.id].was_attended_by(telling.teller) or any j in 0..i {
+      @tellings[j].hearer == telling.teller and @tellings[j].id == telling.id
+    }
+  }
+
+// What a villager makes of a mark, and the reading that they have it from. The teller is none if
+// they were there themselves. Only this file can make one.
+pub type Belief {
+  pub readonly holder: Villager,
+  pub readonly sighting: Sighting,
+  pub readonly source: Reading,
+  pub readonly teller: Villager?,
+}
+  // The sign is in the stain that they're looking at, and so is any other that they'll mention.
+  claim @source.sign() == @sighting.sign()
+  claim if @source.stance is :exception(:shares_with(other)) { @sighting.stain.has(other) }
+  claim if @source.stance is :exception(:lies_in(part)) { @sighting.part() == part }
+  // Nobody goes by what the oracle took back.
+  claim @source.stance != :withdrawn
+
+pub fn Lore.new() -> Lore { Lore { readings: [], tellings: [] } }
+
+pub fn Lore.record(edit self, take reading: Reading) {
+  claim identical(@readings, old @readings + [reading])
+  claim identical(@tellings, old @tellings)
+
+  @readings.push(reading)
+}
+
+pub fn Lore.knows(self, villager: Villager, id: Int) -> Bool {
+  claim result
+    == (0 <= id < @readings.size
+      and (@readings[id].client == villager
+        or @readings[id].companion == villager
+        or any telling in @tellings { telling.hearer == villager and telling.id == id }))
+
+  reading = @readings.get(id) else return false
+  reading.was_attended_by(villager) or @teller_of(villager, id) is not none
+}
+
+fn Lore.teller_of(self, villager: Villager, id: Int) -> Villager? {
+  @tellings.first_where(telling => telling.hearer == villager and telling.id == id)?.teller
+}
+
+// Does nothing unless the teller knows the reading and it's news to the hearer.
+pub fn Lore.tell(edit self, telling: Telling) {
+  spec is_news = (old self).knows(telling.teller, telling.id)
+    and not (old self).knows(telling.hearer, telling.id)
+  claim @tellings == if is_news { old @tellings + [telling] } else { old @tellings }
+  claim identical(@readings, old @readings)
+
+  if @knows(telling.teller, telling.id) and not @knows(telling.hearer, telling.id) {
+    @tellings.push(telling)
+  }
+}
+
+// What a villager takes a mark to mean. It's none if no reading that they know of applies.
+pub fn Lore.interpret(self, villager: Villager, sighting: Sighting) -> Belief? {
+  claim (result is none) == every id, reading in @readings {
+    not (@knows(villager, id) and reading.applies_to(sighting))
+  }
+
+  claim if result is some(belief) {
+    belief.holder == villager and identical(belief.sighting, sighting) and @supports(belief)
+  }
+
+  var best: Int? = none
+  for id, reading in @readings {
+    if not @knows(villager, id) or not reading.applies_to(sighting) { continue }
+    if best is some(rival) and @weight(villager, rival) > @weight(villager, id) { continue }
+    best = id
+  }
+
+  id = try best
+  Belief { holder: villager, sighting, source: @readings[id], teller: @teller_of(villager, id) }
+}
+
+// Whether a belief comes from a reading that its holder attended or was told about.
+pub spec fn Lore.supports(self, belief: Belief) -> Bool {
+  any id, reading in @readings {
+    @knows(belief.holder, id) and identical(reading, belief.source)
+  }
+}
+
+// A villager trusts the oracle's latest ruling under challenge, then the first thing that they
+// heard with their own ears, and then the oldest hearsay.
+fn Lore.weight(self, villager: Villager, id: Int) -> (Int, Int) {
+  reading = @readings[id]
+  if reading.stance != :plain { return (2, id) }
+  (if reading.was_attended_by(villager) { 1 } else { 0 }, -id)
+}

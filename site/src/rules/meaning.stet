@@ -1,0 +1,48 @@
+// What a sign can be said to mean. The words are the oracle's own, and the counsel is what a
+// villager does about them.
+import json { Json }
+import unicode
+
+pub table Counsel | advice: Str {
+  bold            | "be bold"
+  wary            | "be wary"
+  generous        | "be generous"
+  patient         | "be patient"
+}
+
+pub Counsel is Json
+
+pub data Meaning { words: Text, counsel: Counsel }
+pub Meaning is Json
+
+// A meaning has to fit in a villager's sentence.
+pub const longest_words = 40
+
+pub const suggestions: List<Meaning> = [
+  Meaning { words: "a journey", counsel: :bold },
+  Meaning { words: "an open door", counsel: :bold },
+  Meaning { words: "a coming storm", counsel: :wary },
+  Meaning { words: "a false friend", counsel: :wary },
+  Meaning { words: "plenty to share", counsel: :generous },
+  Meaning { words: "a debt to repay", counsel: :generous },
+  Meaning { words: "a slow ripening", counsel: :patient },
+  Meaning { words: "still water", counsel: :patient },
+]
+
+// Makes a meaning from typed words. If only their spelling sets them apart from a meaning that's in
+// use, it's that one, since nobody could hear the difference.
+pub fn coin(typed: Str, counsel: Counsel, in_use: [Meaning]) -> Meaning? {
+  words = unicode.trim(typed).words().list().join(" ")
+  key = unicode.name_key(words)
+  if key.is_empty() or words.char_count() > longest_words { return none }
+
+  in_use.first_where(used => used.counsel == counsel and unicode.name_key(used.words) == key)
+    else Meaning { words, counsel }
+}
+
+expect coin(" too  many geese ", :wary, []) == Meaning { words: "too many geese", counsel: :wary }
+expect coin("A Journey", :bold, suggestions) == Meaning { words: "a journey", counsel: :bold }
+expect coin("A Journey", :wary, suggestions) == Meaning { words: "A Journey", counsel: :wary }
+expect coin("  ", :bold, []) is none
+expect coin("é".repeat(40), :bold, []) is not none
+expect coin("é".repeat(41), :bold, []) is none

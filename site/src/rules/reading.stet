@@ -1,0 +1,63 @@
+// One thing that the oracle has said about one sign, and who was there to hear it.
+import json { Json }
+import ./meaning { Meaning }
+import ./point { Point }
+import ./sign { Sign }
+import ./stain { Part, Sighting }
+import ./villager { Villager }
+
+pub table Day | called: Str {
+  monday      | "Monday"
+  tuesday     | "Tuesday"
+  wednesday   | "Wednesday"
+  thursday    | "Thursday"
+  friday      | "Friday"
+  saturday    | "Saturday"
+  sunday      | "Sunday"
+}
+
+// What an exception depends on.
+pub type Condition = lies_in(Part) | shares_with(Sign)
+pub Condition is Json
+
+pub fn Condition.holds_for(self, sighting: Sighting) -> Bool {
+  match self {
+    :lies_in(part) => sighting.part() == part
+    :shares_with(other) => sighting.stain.has(other)
+  }
+}
+
+// A reading is plain unless it was challenged. The other cases are the oracle's ways out.
+pub type Stance = plain | exception(Condition) | overruling | withdrawn
+
+// Whoever repeats an exception has to be speaking of something that was in the stain.
+pub fn Stance.is_true_of(self, sighting: Sighting) -> Bool {
+  if self is :exception(condition) { condition.holds_for(sighting) } else { true }
+}
+
+pub data Reading {
+  day: Day,
+  client: Villager,
+  companion: Villager?,
+  sighting: Sighting,
+  // The line that the oracle drew round the sign.
+  circle: List<Point>,
+  meaning: Meaning,
+  stance: Stance,
+} where stance.is_true_of(sighting)
+
+pub fn Reading.sign(self) -> Sign { @sighting.sign() }
+
+pub fn Reading.was_attended_by(self, villager: Villager) -> Bool {
+  @client == villager or @companion == villager
+}
+
+// Whether this reading is a precedent for a mark in another stain.
+pub fn Reading.applies_to(self, sighting: Sighting) -> Bool {
+  if @sign() != sighting.sign() { return false }
+  match @stance {
+    :plain | :overruling => true
+    :exception(condition) => condition.holds_for(sighting)
+    :withdrawn => false
+  }
+}
