@@ -1,6 +1,6 @@
 // Who knows which readings, and what they make of a sign because of them.
 import ./reading { Day, Reading }
-import ./stain { Sighting }
+import ./stain { Sighting, Stain }
 import ./villager { Villager }
 
 // One villager passing a reading on to another. A reading's id is its place in `Lore.readings`.
@@ -50,6 +50,15 @@ pub fn Lore.knows(self, villager: Villager, id: Int) -> Bool {
   reading.was_attended_by(villager) or @teller_of(villager, id) is not none
 }
 
+pub fn Lore.known_by(self, villager: Villager) -> List<Reading> {
+  var known = List<Reading>()
+  for id, reading in @readings {
+    if @knows(villager, id) { known.push(reading) }
+  }
+
+  known
+}
+
 fn Lore.teller_of(self, villager: Villager, id: Int) -> Villager? {
   @tellings.first_where(telling => telling.hearer == villager and telling.id == id)?.teller
 }
@@ -85,6 +94,22 @@ pub fn Lore.interpret(self, villager: Villager, sighting: Sighting) -> Belief? {
 
   id = try best
   Belief { holder: villager, sighting, source: @readings[id], teller: @teller_of(villager, id) }
+}
+
+// All that a villager can make of a stain.
+pub fn Lore.beliefs_about(self, villager: Villager, stain: Stain) -> List<Belief> {
+  claim every belief in result {
+    belief.holder == villager and identical(belief.sighting.stain, stain) and @supports(belief)
+  }
+
+  var beliefs = List<Belief>()
+  for index in 0..stain.marks.size {
+    if @interpret(villager, Sighting { stain: copy stain, index }) is some(belief) {
+      beliefs.push(belief)
+    }
+  }
+
+  beliefs
 }
 
 // Whether a belief comes from a reading that its holder attended or was told about.

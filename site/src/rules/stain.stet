@@ -51,6 +51,11 @@ pub fn grow(signs: [Sign], edit rng: Rng) -> Stain {
   Stain { marks: marks.sorted_by(mark => Int(mark.spot)), grain: rng.next() }
 }
 
+// The signs, and then others at random until there are `count` different ones.
+pub fn padded(signs: [Sign], count: Size, edit rng: Rng) -> List<Sign> {
+  signs + rng.sample(Sign.all.filter(sign => not signs.has(sign)), count - signs.size)
+}
+
 pub fn Stain.has(self, sign: Sign) -> Bool {
   claim result == any mark in @marks { recognize(mark.ink) == sign }
 

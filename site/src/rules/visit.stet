@@ -1,0 +1,122 @@
+// A villager's visit to the oracle, and the argument that it may turn into.
+import json { Json }
+import random { Rng }
+import ./lore { Belief, Lore }
+import ./meaning { Meaning }
+import ./point { Point }
+import ./reading { Condition, Day, Reading }
+import ./sign { Sign }
+import ./stain { Sighting, Stain }
+import ./trouble { Trouble }
+import ./villager { Villager }
+
+pub data Visit { day: Day, trouble: Trouble, companion: Villager?, stain: Stain }
+
+pub fn arrange(day: Day, trouble: Trouble, village: Lore, edit rng: Rng) -> Visit {
+  converts = Villager.all.filter(
+    other => other != trouble.villager and not village.known_by(other).is_empty()
+  )
+  companion = if day != :monday and rng.chance(0.75) { rng.choice(converts) } else { none }
+  signs = choose_signs(day, village, village.known_by(companion else trouble.villager), edit rng)
+  Visit { day, trouble, companion, stain: stain.grow(signs, edit rng) }
+}
+
+// A stain has a sign that's familiar to someone in the room. Early in the week it also has one
+// that has never been read, and more to choose from. After that, the oracle is on their own.
+fn choose_signs(day: Day, village: Lore, familiar: [Reading], edit rng: Rng) -> List<Sign> {
+  if village.readings.is_empty() { return [:fork, :ring, :island] }
+
+  is_early = day is :monday | :tuesday
+  unread = Sign.all.filter(sign => not village.readings.any(past => past.sign() == sign))
+  var signs = List<Sign>()
+  if rng.choice(familiar) is some(past) { signs.push(past.sign()) }
+  if is_early and rng.choice(unread) is some(sign) { signs.push(sign) }
+  stain.padded(signs, if is_early { 4 } else { 3 }, edit rng)
+}
+
+pub fn Visit.audience(self) -> List<Villager> {
+  if @companion is some(companion) { [@trouble.villager, companion] } else { [@trouble.villager] }
+}
+
+// What the audience blurts out on seeing the stain. Each names a different sign, if they know one.
+pub fn Visit.remarks(self, village: Lore) -> List<Belief> {
+  claim every remark in result {
+    village.supports(remark) and identical(remark.sighting.stain, @stain)
+  }
+
+  var remarks = List<Belief>()
+  for villager in @audience() {
+    for belief in take village.beliefs_about(villager, @stain) {
+      if remarks.any(made => made.sighting.index == belief.sighting.index) { continue }
+      remarks.push(belief)
+      break
+    }
+  }
+
+  remarks
+}
+
+// The first of the audience who understands the sign to mean something else.
+pub fn Visit.objection(self, village: Lore, spoken: Reading) -> Belief? {
+  claim if result is some(belief) {
+    village.supports(belief)
+      and identical(belief.sighting, spoken.sighting)
+      and @audience().has(belief.holder)
+      and belief.source.meaning != spoken.meaning
+  }
+
+  for villager in @audience() {
+    belief = village.interpret(villager, spoken.sighting) else continue
+    if belief.source.meaning != spoken.meaning { return belief }
+  }
+
+  none
+}
+
+// The oracle circles the stain's mark at `index`, and says what it means.
+pub data Pronouncement { index: Int, circle: List<Point>, meaning: Meaning }
+pub Pronouncement is Json
+
+pub fn Visit.hear(self, said: Pronouncement) -> Reading? {
+  if not 0 <= said.index < @stain.marks.size { return none }
+
+  Reading {
+    day: @day,
+    client: @trouble.villager,
+    companion: @companion,
+    sighting: Sighting { stain: @stain, index: said.index },
+    circle: said.circle,
+    meaning: said.meaning,
+    stance: :plain,
+  }
+}
+
+pub data Challenge { visit: Visit, spoken: Reading, objection: Belief }
+
+pub type Answer = concede | overrule | excuse(Condition)
+pub Answer is Json
+
+// The ways in which this stain really does differ from the one that the objector remembers.
+pub fn Challenge.excuses(self) -> List<Condition> {
+  claim every excuse in result {
+    excuse.holds_for(@spoken.sighting) and not excuse.holds_for(@objection.source.sighting)
+  }
+
+  now = @spoken.sighting
+  var conditions = now.stain.marks.map(mark => Condition.shares_with(mark.sign))
+  conditions.insert(0, :lies_in(now.part()))
+  conditions.filter(each => each.holds_for(now) and not each.holds_for(@objection.source.sighting))
+}
+
+// The challenged reading as it goes on record. It's none if the excuse is a lie.
+pub fn Challenge.settle(self, answer: Answer) -> Reading? {
+  match answer {
+    :concede => Reading { ..@spoken, stance: :withdrawn }
+    :overrule => Reading { ..@spoken, stance: :overruling }
+    :excuse(condition) if @excuses().has(condition) => Reading {
+      ..@spoken,
+      stance: :exception(condition),
+    }
+    :excuse(_) => none
+  }
+}
