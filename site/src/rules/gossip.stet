@@ -1,0 +1,58 @@
+// What the village does with the oracle's readings when the oracle isn't there.
+import random { Rng }
+import ./lore { Belief, Lore, Telling }
+import ./reading { Day }
+import ./stain
+import ./villager { Villager }
+
+const tellings_a_night = 4
+
+// An evening's talk, in which a few villagers each hear of one reading that's new to them.
+pub fn spread(edit village: Lore, day: Day, edit rng: Rng) {
+  claim identical(village.readings, old village.readings)
+
+  for hearer in rng.sample(Villager.all, tellings_a_night) {
+    invariant identical(village.readings, old village.readings)
+
+    if rng.choice(news_for(hearer, village, day)) is some(telling) { village.tell(telling) }
+  }
+}
+
+fn news_for(hearer: Villager, village: Lore, day: Day) -> List<Telling> {
+  var news = List<Telling>()
+  for id, past in village.readings {
+    if past.stance == :withdrawn or village.knows(hearer, id) { continue }
+    for teller in Villager.all {
+      if village.knows(teller, id) { news.push(Telling { day, teller, hearer, id }) }
+    }
+  }
+
+  news
+}
+
+// A villager slices mushrooms until one shows a sign that they can read. It's none if they know
+// no reading to go by.
+pub fn read_alone(villager: Villager, village: Lore, edit rng: Rng) -> Belief? {
+  claim if result is some(belief) { belief.holder == villager and village.supports(belief) }
+
+  standing = village.known_by(villager).filter(past => past.stance != :withdrawn)
+  loop {
+    hoped_for = try rng.choice(standing)
+    sliced = stain.grow(stain.padded([hoped_for.sign()], 3, edit rng), edit rng)
+    if rng.choice(village.beliefs_about(villager, sliced)) is some(belief) { return belief }
+  }
+}
+
+// A neighbor who would read the same mark differently.
+pub fn dissent(from: Belief, village: Lore) -> Belief? {
+  claim if result is some(belief) {
+    village.supports(belief) and identical(belief.sighting, from.sighting)
+  }
+
+  for neighbor in Villager.all {
+    belief = village.interpret(neighbor, from.sighting) else continue
+    if belief.source.meaning != from.source.meaning { return belief }
+  }
+
+  none
+}

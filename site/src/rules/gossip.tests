@@ -1,0 +1,32 @@
+import ./samples { reading_for, sighting_of }
+
+test "gossip carries a reading to everyone in time, unless it was taken back" {
+  var village = Lore(), rng = random.new(each(0..5))
+  village.record(reading_for(:odo, sighting_of(:fork), "frogs", stance: :withdrawn))
+  village.record(reading_for(:odo, sighting_of(:fork), "rain"))
+  spread(edit village, :monday, edit rng)
+  expect village.tellings.size is 3 | 4
+
+  for _ in 0..20 { spread(edit village, :tuesday, edit rng) }
+
+  expect village.tellings.size == 6 and Villager.all.all(villager => village.knows(villager, 1))
+  expect Villager.all.filter(villager => village.knows(villager, 0)) == [:odo]
+}
+
+test "someone who knows only an exception slices until it holds" {
+  var village = Lore(), rng = random.new(each(0..5))
+  fork = sighting_of(:fork, others: [:moon])
+  village.record(reading_for(:odo, fork, "rain", stance: :exception(:shares_with(:moon))))
+  belief = read_alone(:odo, village, edit rng) else panic("Odo knows a reading")
+  expect belief.sighting.sign() == :fork and belief.sighting.stain.has(:moon)
+  expect read_alone(:pip, village, edit rng) is none
+}
+
+test "a neighbor dissents only after hearing something different" {
+  var village = Lore(), rng = random.new(1)
+  village.record(reading_for(:odo, sighting_of(:fork), "rain", companion: :marta))
+  belief = read_alone(:odo, village, edit rng) else panic("Odo knows a reading")
+  expect dissent(belief, village) is none
+  village.record(reading_for(:pip, sighting_of(:fork), "sun"))
+  expect dissent(belief, village)?.holder == :pip
+}
