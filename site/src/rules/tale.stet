@@ -1,0 +1,163 @@
+// The whole tale, as a value that the player's moves carry from one scene to the next.
+import json { Json }
+import random { Rng }
+import ./gossip
+import ./lore { Belief, Lore }
+import ./meaning { Meaning }
+import ./reading { Day, Reading }
+import ./sign { Sign }
+import ./trouble { Outcome, Trouble }
+import ./troubles
+import ./visit { Answer, Challenge, Pronouncement, Visit }
+import ./week
+
+// A client has acted on a reading. There's an answer if it was challenged first.
+pub data Aftermath { reading: Reading, answer: Answer?, outcome: Outcome }
+
+// A villager has decided something without the oracle.
+pub data HomeReading { plea: Text, belief: Belief, dissent: Belief?, outcome: Outcome }
+
+pub type Scene =
+  | prologue
+  | visit(Visit)
+  | challenge(Challenge)
+  | aftermath(Aftermath)
+  | home(HomeReading)
+  | evening
+  | farewell(Belief)
+  | handbook
+
+pub type Move = go_on | pronounce(Pronouncement) | answer(Answer)
+pub Move is Json
+
+pub data Decision { outcome: Outcome, was_alone: Bool }
+
+pub type Tale {
+  seed: Int,
+  pub readonly turn: Int,
+  pub readonly scene: Scene,
+  pub readonly village: Lore,
+  pub readonly decisions: List<Decision>,
+}
+  // Whatever a villager makes of a sign, they have it from a reading that they know of.
+  claim match @scene {
+    :challenge(challenge) => @village.supports(challenge.objection)
+    :home(home) => @village.supports(home.belief)
+      and if home.dissent is some(other) { @village.supports(other) }
+    :farewell(belief) => @village.supports(belief)
+    else => true
+  }
+
+// The same seed and the same moves always give the same tale.
+pub fn Tale.new(seed: Int) -> Tale {
+  Tale { seed, turn: 0, scene: :prologue, village: Lore(), decisions: [] }
+}
+
+pub fn Tale.day(self) -> Day { week.turns[@turn].day }
+
+// Returns false, and changes nothing, if the move doesn't fit the scene.
+pub fn Tale.play(edit self, move: Move) -> Bool {
+  claim if not result { identical(self, old self) }
+
+  // Nothing that's on record is ever changed or removed.
+  claim every id, past in old @village.readings {
+    id < @village.readings.size and identical(@village.readings[id], past)
+  }
+
+  // What the oracle says goes on record, or else waits for an answer to a challenge.
+  claim if old @scene is :visit(current)
+      and move is :pronounce(said)
+      and current.stain.marks.get(said.index) is some(mark) {
+    result and (@has_on_record(mark.sign, said.meaning) or @is_disputing(mark.sign, said.meaning))
+  }
+
+  // It goes on record however the challenge is answered.
+  claim if result and old @scene is :challenge(challenge) {
+    @has_on_record(challenge.spoken.sign(), challenge.spoken.meaning)
+  }
+
+  match (copy @scene, move) {
+    (:visit(current), :pronounce(said)) => @pronounce(current, said)
+    (:challenge(challenge), :answer(answer)) => @answer(challenge, answer)
+    (:prologue | :aftermath(_) | :home(_) | :evening | :farewell(_), :go_on) => {
+      @go_on()
+      true
+    }
+    else => false
+  }
+}
+
+spec fn Tale.has_on_record(self, sign: Sign, meaning: Meaning) -> Bool {
+  any past in @village.readings { past.sign() == sign and past.meaning == meaning }
+}
+
+spec fn Tale.is_disputing(self, sign: Sign, meaning: Meaning) -> Bool {
+  @scene is :challenge(challenge)
+    and challenge.spoken.sign() == sign
+    and challenge.spoken.meaning == meaning
+}
+
+fn Tale.pronounce(edit self, current: Visit, said: Pronouncement) -> Bool {
+  spoken = current.hear(said) else return false
+  if current.objection(@village, spoken) is some(objection) {
+    @scene = :challenge(Challenge { visit: current, spoken, objection })
+  } else {
+    @send_off(current.trouble, spoken, none)
+  }
+
+  true
+}
+
+fn Tale.answer(edit self, challenge: Challenge, answer: Answer) -> Bool {
+  var final = challenge.settle(answer) else return false
+  if answer == :concede {
+    // The slip stays on record, and is followed by the reading that the objector wanted.
+    @village.record(final)
+    final = Reading { ..challenge.spoken, meaning: challenge.objection.source.meaning }
+  }
+
+  @send_off(challenge.visit.trouble, final, answer)
+  true
+}
+
+fn Tale.send_off(edit self, worry: Trouble, reading: Reading, answer: Answer?) {
+  outcome = worry.outcome(reading.meaning.counsel)
+  @village.record(reading)
+  @decisions.push(Decision { outcome, was_alone: false })
+  @scene = :aftermath(Aftermath { reading, answer, outcome })
+}
+
+fn Tale.go_on(edit self) {
+  claim identical(@village.readings, old @village.readings)
+
+  @turn += 1
+  (day, happening) = (@day(), week.turns[@turn].happening)
+  var rng = random.stream(@seed, @turn)
+  match happening {
+    :prologue => @scene = :prologue
+    :visit(number) => @scene = :visit(visit.arrange(day, @trouble(number), @village, edit rng))
+    :home(number) => @decide_at_home(@trouble(number), edit rng)
+    :evening => {
+      @scene = :evening
+      gossip.spread(edit @village, day, edit rng)
+    }
+    :farewell =>
+      @scene = :farewell(gossip.read_alone(:pip, @village, edit rng) else panic(untaught))
+    :handbook => @scene = :handbook
+  }
+}
+
+const untaught = "every villager visits the oracle before reading alone"
+
+fn Tale.decide_at_home(edit self, worry: Trouble, edit rng: Rng) {
+  belief = gossip.read_alone(worry.villager, @village, edit rng) else panic(untaught)
+  dissent = gossip.dissent(belief, @village)
+  outcome = worry.outcome(belief.source.meaning.counsel)
+  @decisions.push(Decision { outcome, was_alone: true })
+  @scene = :home(HomeReading { plea: worry.plea, belief, dissent, outcome })
+}
+
+fn Tale.trouble(self, number: Int) -> Trouble {
+  var rng = random.stream(@seed, 0)
+  troubles.deal(edit rng)[number]
+}
