@@ -16,7 +16,7 @@ pub fn propose(sign: Sign, edit rng: Rng) -> Ink {
   tilt = between(edit rng, 0.0, tau)
   across = Noise { grid_spacing: 0.7, seed: rng.next(), octaves: 3 }
   down = Noise { ..across, seed: rng.next() }
-  wobble = if sign == :island { 0.17 } else { 0.075 }
+  wobble = if sign == :island { 0.15 } else { 0.075 }
   Ink.sampled(point => {
     drift = Point(across.sample(point.x, point.y), down.sample(point.x, point.y))
     depth_in(veins, (point + drift * wobble).turned(tilt))
@@ -26,7 +26,7 @@ pub fn propose(sign: Sign, edit rng: Rng) -> Ink {
 fn sketch(sign: Sign, edit rng: Rng) -> List<Vein> {
   match sign {
     :fork => {
-      spread = between(edit rng, 0.5, 0.7)
+      spread = between(edit rng, 0.62, 0.8)
       arms([pi, spread, -spread], edit rng)
     }
     :cross => arms([0.0, pi / 2.0, pi, -pi / 2.0], edit rng)
@@ -34,7 +34,7 @@ fn sketch(sign: Sign, edit rng: Rng) -> List<Vein> {
       radius = between(edit rng, 0.48, 0.64)
       [vein(16, t => dab(polar(tau * t, radius), 0.115 + 0.035 * (tau * t).sin()))]
     }
-    :island => [vein(2, t => dab(Point(0.3 * t - 0.13, 0.0), 0.36 - 0.08 * t))]
+    :island => [vein(2, t => dab(Point(0.22 * t - 0.08, 0.0), 0.35 - 0.06 * t))]
     :moon => {
       sweep = between(edit rng, 3.5, 4.1)
       [vein(12, t => dab(polar(sweep * t, 0.54), 0.035 + 0.19 * (pi * t).sin()))]
@@ -54,7 +54,7 @@ fn arms(headings: [F64], edit rng: Rng) -> List<Vein> {
   headings.map(heading => {
     length = between(edit rng, 0.7, 0.86)
     curl = between(edit rng, -0.2, 0.2)
-    vein(4, t => dab(polar(heading + curl * t, length * t), 0.14 - 0.08 * t))
+    vein(4, t => dab(polar(heading + curl * t, length * t), 0.125 - 0.055 * t))
   })
 }
 

@@ -1,0 +1,44 @@
+// A sliced mushroom on its board.
+import browser
+import random
+import ../rules/stain { Mark, Stain, board_size, mark_radius }
+import ./brush { Pen }
+import ./mushroom
+import ./pigment
+
+// The layers of the picture, each of which is painted once.
+pub type Slice { bare: HTMLCanvasElement, bruise: HTMLCanvasElement, marks: HTMLCanvasElement }
+
+pub fn Slice.new(stain: Stain) -> Slice {
+  var rng = random.new(stain.grain)
+  bare = brush.layer(board_size)
+  mushroom.paint_board(bare)
+  mushroom.paint_inside(bare, edit rng)
+
+  bruise = brush.layer(board_size)
+  bruise.clip(Path2D(mushroom.flesh))
+  cover(bruise, brush.picture(pigment.of_bruise(stain), pigment.bruise_side))
+
+  marks = brush.layer(board_size)
+  for mark in stain.marks { paint_mark(marks, mark, stain.grain) }
+
+  Slice { bare: bare.canvas, bruise: bruise.canvas, marks: marks.canvas }
+}
+
+pub fn paint_mark(pen: Pen, mark: Mark, grain: u64) {
+  picture = brush.picture(pigment.of_mark(mark, grain), pigment.mark_side)
+  across = mark_radius * 2.0
+  pen.draw_image(picture, mark.spot.x - mark_radius, mark.spot.y - mark_radius, across, across)
+}
+
+pub fn Slice.paint(self, pen: Pen) {
+  cover(pen, @bare)
+  cover(pen, @bruise)
+  cover(pen, @marks)
+}
+
+fn cover(pen: Pen, layer: HTMLCanvasElement, opacity: F64 = 1.0) {
+  pen.global_alpha = opacity
+  pen.draw_image(layer, 0, 0, board_size, board_size)
+  pen.global_alpha = 1
+}
