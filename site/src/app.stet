@@ -1,21 +1,16 @@
-import browser
-import random
-import ./paint/brush
-import ./paint/slice { Slice }
-import ./rules/stain { Stain, board_size }
-
-fn sample_stain() -> Stain {
-  var rng = random.new(4)
-  stain.grow([:fork, :ring, :island, :spiral, :serpent], edit rng)
-}
+import ./game
+import ./views/masthead { Masthead }
+import ./views/prologue { Prologue }
+import ./views/hut { Hut }
 
 view Page() {
-  <main>
-    <canvas
-      style.width="720px"
-      role="img"
-      aria-label="A sliced mushroom"
-      on.mount={Slice(sample_stain()).paint(brush.prepare(element, board_size))}
-    ></canvas>
-  </main>
+  <div class="page light">
+    <Masthead/>
+    <main key={game.current.turn}>
+      match game.current.scene {
+        :visit(visit) => <Hut visit={visit}/>
+        else => <Prologue/>
+      }
+    </main>
+  </div>
 }

@@ -1,8 +1,24 @@
-import test_tabs { css, open_tab }
+import test_tabs { css, open_tab, wait }
+import ./rules/stain { Spot }
 
-test "the island is painted deep blue" with test_tabs {
+with test_tabs
+
+test "a mushroom shows no blue until it's sliced, and then the island is where it's said to be" {
   tab = open_tab("/")
-  island = sample_stain().marks.first_where(mark => mark.sign == :island) else panic("it has one")
-  color = tab.color_at(css("canvas"), island.spot.x, island.spot.y)
+  tab.set_frame_rate(4)
+  tab.click("Open the door")
+  scale = tab.bounding_box(css("#board")).width / 720.0
+  for spot in Spot.all {
+    color = tab.color_at(css("#board"), spot.x * scale, spot.y * scale)
+    expect color.r > color.b
+  }
+
+  tab.click("Slice the mushroom")
+  expect tab.is_visible("The blue is coming up…")
+  wait(3s)
+  spot = Spot.all.first_where(
+    each => tab.name_of(css("#board")).contains("an island {each.whereabouts}")
+  ) else panic("the first stain has an island")
+  color = tab.color_at(css("#board"), spot.x * scale, spot.y * scale)
   expect color.r < 50 and color.b > 90
 }

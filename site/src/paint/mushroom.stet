@@ -51,6 +51,35 @@ fn paint_knife(pen: Pen) {
   })
 }
 
+pub fn paint_outside(pen: Pen, edit rng: Rng) {
+  stalk = "M500 306 {stem} Z"
+  shade(pen, pores, Point(0.0, 290.0), Point(0.0, 368.0), ["#5e2410", "#c4622a"])
+  stroke(pen, pores, "#a5401f", 5.0)
+  shade(pen, stalk, Point(0.0, 330.0), Point(0.0, 690.0), [
+    "#e9b949", "#e39a3c", "#c4532e", "#7e2a22",
+  ])
+  stroke(pen, stalk, "#a8502a", 5.0)
+  within(pen, stalk, () => {
+    speckle(pen, "150 36 22", edit rng)
+    for width in 20..130 by 10 { stroke(pen, stalk, "rgb(70 20 8 / 0.04)", F64(width)) }
+    glow(pen, Point(326.0, 530.0), 120.0, "255 226 150", 0.35)
+  })
+
+  cap = "{dome} C660 384 60 384 36 285 Z"
+  stroke(pen, cap, "#57290f", 14.0)
+  shade(pen, cap, Point(300.0, 30.0), Point(380.0, 350.0), ["#b06a36", "#8d4a23", "#5f2d14"])
+  within(pen, cap, () => {
+    speckle(pen, "70 32 12", edit rng)
+    glow(pen, Point(250.0, 110.0), 210.0, "255 214 150", 0.36)
+  })
+}
+
+fn speckle(pen: Pen, tint: Str, edit rng: Rng) {
+  for _ in 0..2200 {
+    disc(pen, anywhere(edit rng), 0.6 + rng.float() * 1.6, "rgb({tint} / {rng.float() * 0.4})")
+  }
+}
+
 pub fn paint_inside(pen: Pen, edit rng: Rng) {
   paint_pores(pen, edit rng)
   paint_silhouette(pen, flesh)

@@ -2,12 +2,17 @@
 import browser
 import random
 import ../rules/stain { Mark, Stain, board_size, mark_radius }
-import ./brush { Pen }
+import ./brush { Pen, ramp }
 import ./mushroom
 import ./pigment
 
 // The layers of the picture, each of which is painted once.
-pub type Slice { bare: HTMLCanvasElement, bruise: HTMLCanvasElement, marks: HTMLCanvasElement }
+pub type Slice {
+  bare: HTMLCanvasElement,
+  bruise: HTMLCanvasElement,
+  marks: HTMLCanvasElement,
+  outside: HTMLCanvasElement,
+}
 
 pub fn Slice.new(stain: Stain) -> Slice {
   var rng = random.new(stain.grain)
@@ -22,7 +27,10 @@ pub fn Slice.new(stain: Stain) -> Slice {
   marks = brush.layer(board_size)
   for mark in stain.marks { paint_mark(marks, mark, stain.grain) }
 
-  Slice { bare: bare.canvas, bruise: bruise.canvas, marks: marks.canvas }
+  outside = brush.layer(board_size)
+  mushroom.paint_outside(outside, edit rng)
+
+  Slice { bare: bare.canvas, bruise: bruise.canvas, marks: marks.canvas, outside: outside.canvas }
 }
 
 pub fn paint_mark(pen: Pen, mark: Mark, grain: u64) {
@@ -31,10 +39,18 @@ pub fn paint_mark(pen: Pen, mark: Mark, grain: u64) {
   pen.draw_image(picture, mark.spot.x - mark_radius, mark.spot.y - mark_radius, across, across)
 }
 
-pub fn Slice.paint(self, pen: Pen) {
+// As `bloom` goes from 0 to 1, the near half falls away, the flesh bruises, and the marks darken.
+pub fn Slice.paint(self, pen: Pen, bloom: F64) {
   cover(pen, @bare)
-  cover(pen, @bruise)
-  cover(pen, @marks)
+  cover(pen, @bruise, opacity: ramp(bloom, 0.15, 0.7))
+  cover(pen, @marks, opacity: ramp(bloom, 0.35, 1.0))
+
+  fall = ramp(bloom, 0.0, 0.35)
+  brush.apart(pen, () => {
+    pen.translate(-620.0 * fall, 220.0 * fall)
+    pen.rotate(-0.45 * fall)
+    cover(pen, @outside, opacity: ramp(fall, 1.0, 0.7))
+  })
 }
 
 fn cover(pen: Pen, layer: HTMLCanvasElement, opacity: F64 = 1.0) {

@@ -1,0 +1,18 @@
+// The layout of a scene. On a phone, the picture comes between the opening and the rest.
+pub view Stage(picture: view(), opening: view(), children: view()) {
+  <div class="stage">
+    <div class="picture">picture()</div>
+    <div class="script paper">
+      <div class="opening" tabindex="-1" autofocus>opening()</div>
+      <div class="rest" tabindex="-1" aria-live="polite">children()</div>
+    </div>
+  </div>
+}
+
+// The button that carries a scene forward. The next one appears in the same place, so the second
+// half of a double click is ignored.
+pub view Onward(label: Str, on.press) {
+  <button class="primary onward" on.click={if event.click_count <= 1 { on.press() }}>
+    {label}
+  </button>
+}
