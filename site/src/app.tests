@@ -22,3 +22,12 @@ test "a mushroom shows no blue until it's sliced, and then the island is where i
   color = tab.color_at(css("#board"), spot.x * scale, spot.y * scale)
   expect color.r < 50 and color.b > 90
 }
+
+test "the first visitor is introduced, with their own portrait and trouble" {
+  tab = open_tab("/")
+  tab.click("Open the door")
+  expect tab.texts(css(".lead")) == ["Wren the beekeeper has come to your hut alone"]
+  expect tab.has_text(css(".plea"), "forty letters")
+  straw_hat = tab.color_at(css(".lead canvas"), 38.0, 12.0)
+  expect (straw_hat.r, straw_hat.g, straw_hat.b) == (0xe6, 0xc3, 0x62)
+}

@@ -2,7 +2,13 @@
 import ../rules/visit { Visit }
 import ./board { Board }
 import ./motion
+import ./speech { Plea }
 import ./stage { Onward, Stage }
+
+fn setting(visit: Visit) -> Text {
+  companion = visit.companion else return "has come to your hut alone"
+  "has come with {companion.called}, who is listening"
+}
 
 pub view Hut(visit: Visit) {
   var bloom = 0.0
@@ -15,7 +21,9 @@ pub view Hut(visit: Visit) {
 
   <Stage>
     view picture() { <Board stain={visit.stain} bloom={@bloom}/> }
-    view opening() { <p>{visit.trouble.plea}</p> }
+    view opening() {
+      <Plea villager={visit.trouble.villager} setting={setting(visit)} words={visit.trouble.plea}/>
+    }
     if cut.running {
       <p class="aside">"The blue is coming up…"</p>
     } else if @bloom == 0.0 {

@@ -1,0 +1,25 @@
+import browser
+import ../paint/brush
+import ../paint/portrait { Mood }
+import ../rules/villager { Villager }
+
+// A villager's face, beside what they say or do.
+pub view Speech(villager: Villager, mood: Mood, is_lead: Bool = false, children: view()) {
+  <div class="speech" class.lead={is_lead}>
+    <canvas
+      key={(villager, mood)}
+      aria-hidden="true"
+      on.mount={portrait.paint(brush.prepare(element, portrait.size), villager, mood)}
+    ></canvas>
+    <div>children()</div>
+  </div>
+}
+
+// The words with which a scene opens.
+pub view Plea(villager: Villager, setting: Str, words: Str) {
+  <Speech villager={villager} mood={:worried} is_lead={true}>
+    <h2>{villager.in_full()}</h2>
+    <p class="aside setting">{setting}</p>
+  </Speech>
+  <p class="plea">"“{words}”"</p>
+}
