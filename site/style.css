@@ -50,3 +50,17 @@ h1, h2, h3, h4, p, figure, li { margin: 0 }
 
 button { font-size: 1rem }
 button.primary { min-height: 2.75rem; padding-inline: 1.4rem; font-size: 1.1rem }
+
+button.choice {
+  height: auto;
+  min-height: 2rem;
+  padding: 0.2rem 0.7rem;
+  border: 1px solid var(--rule);
+  background: #fffaec;
+  color: var(--blue);
+  font-weight: 400;
+  white-space: normal;
+}
+
+button.choice:hover { border-color: var(--blue) }
+button.choice[aria-pressed="true"] { background: var(--chosen, var(--blue)); color: white }

@@ -1,33 +1,75 @@
-import test_tabs { css, open_tab, wait }
+import test_tabs { BrowserTab, css, wait }
+import ./player {
+  board, color_on_board, draw_round, is_deep_blue, is_pencil_red, on_screen, open_the_door, slice,
+  spot_of,
+}
+import ./rules/point { Point }
 import ./rules/stain { Spot }
 
 with test_tabs
 
+fn circled(tab: BrowserTab) -> List<Text> { tab.texts(css(".signs [aria-pressed=true]")) }
+
 test "a mushroom shows no blue until it's sliced, and then the island is where it's said to be" {
-  tab = open_tab("/")
-  tab.set_frame_rate(4)
-  tab.click("Open the door")
-  scale = tab.bounding_box(css("#board")).width / 720.0
+  tab = open_the_door()
   for spot in Spot.all {
-    color = tab.color_at(css("#board"), spot.x * scale, spot.y * scale)
+    color = color_on_board(tab, spot.center())
     expect color.r > color.b
   }
 
-  tab.click("Slice the mushroom")
+  tab.click(each("Slice the mushroom", board()))
   expect tab.is_visible("The blue is coming up…")
-  wait(3s)
-  spot = Spot.all.first_where(
-    each => tab.name_of(css("#board")).contains("an island {each.whereabouts}")
-  ) else panic("the first stain has an island")
-  color = tab.color_at(css("#board"), spot.x * scale, spot.y * scale)
-  expect color.r < 50 and color.b > 90
+  tab.click(board())
+  wait(5s)
+  color = color_on_board(tab, spot_of(tab, "island").center())
+  expect is_deep_blue(color) and color.r < 50
+  expect circled(tab).is_empty()
 }
 
 test "the first visitor is introduced, with their own portrait and trouble" {
-  tab = open_tab("/")
-  tab.click("Open the door")
+  tab = open_the_door()
   expect tab.texts(css(".lead")) == ["Wren the beekeeper has come to your hut alone"]
   expect tab.has_text(css(".plea"), "forty letters")
   straw_hat = tab.color_at(css(".lead canvas"), 38.0, 12.0)
   expect (straw_hat.r, straw_hat.g, straw_hat.b) == (0xe6, 0xc3, 0x62)
+}
+
+test "a drawn circle picks its sign, and stays on the mushroom until another replaces it" {
+  tab = open_the_door()
+  slice(tab)
+  ring = spot_of(tab, "ring").center()
+  draw_round(tab, ring, 80.0)
+  expect circled(tab) == ["ring"]
+  expect is_pencil_red(color_on_board(tab, ring + Point(80.0, 0.0)))
+
+  tab.click("fork")
+  expect circled(tab) == ["fork"]
+  expect not is_pencil_red(color_on_board(tab, ring + Point(80.0, 0.0)))
+}
+
+test "a circle round everything, or round nothing, gets a hint" {
+  tab = open_the_door()
+  slice(tab)
+  draw_round(tab, Point(360.0, 360.0), 320.0)
+  expect tab.is_visible("One sign at a time, oracle. Draw a smaller circle.")
+  draw_round(tab, Point(80.0, 600.0), 40.0)
+  expect tab.is_visible("There is no sign there. Circle one of the dark shapes.")
+  expect circled(tab).is_empty()
+}
+
+test "an interrupted touch circles nothing, and a second finger is ignored" {
+  tab = open_the_door()
+  slice(tab)
+  ring = on_screen(tab, spot_of(tab, "ring").center())
+  fork = on_screen(tab, spot_of(tab, "fork").center())
+  tab.finger_down(board(), fork.x, fork.y)
+  tab.cancel_touch()
+  expect circled(tab).is_empty()
+
+  tab.finger_down(board(), ring.x, ring.y)
+  tab.finger_down(board(), fork.x, fork.y, finger: 2)
+  tab.finger_up(finger: 2)
+  expect circled(tab).is_empty()
+  tab.finger_up()
+  expect circled(tab) == ["ring"]
 }

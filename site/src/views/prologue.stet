@@ -1,5 +1,7 @@
 import random
 import ../game
+import ../paint/annotation { Annotation }
+import ../rules/circling
 import ../rules/stain { Stain }
 import ./board { Board }
 import ./stage { Onward, Stage }
@@ -9,11 +11,17 @@ fn supper() -> Stain {
   stain.grow([:fork, :ring, :island, :spiral, :serpent], edit rng)
 }
 
+fn musings(sample: Stain) -> List<Annotation> {
+  [(0, "a journey?"), (2, "a false friend?"), (4, "…soup?")].map(((index, words)) => {
+    annotation.by_oracle(sample.marks[index], circling.neatly(sample, index).line, words)
+  })
+}
+
 pub view Prologue() {
   live sample = supper()
 
   <Stage>
-    view picture() { <Board stain={@sample}/> }
+    view picture() { <Board stain={@sample} annotations={musings(@sample)}/> }
     view opening() {
       <p class="eyebrow">"A tale in seven days"</p>
       <h2>"You only said it to be interesting."</h2>

@@ -1,0 +1,2 @@
+.tool-knife { cursor: pointer }
+.tool-pencil { cursor: crosshair; touch-action: none }

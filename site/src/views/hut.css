@@ -1,0 +1,13 @@
+.hint { color: var(--red); font-style: italic }
+.signs { display: flex; flex-wrap: wrap; gap: 0.4rem }
+.signs button { flex: 1; --chosen: var(--red) }
+
+svg {
+  width: 1.2rem;
+  height: 1.2rem;
+  fill: none;
+  stroke: currentColor;
+  stroke-linecap: round;
+  stroke-linejoin: round;
+  stroke-width: 2.6;
+}
