@@ -7,10 +7,9 @@ view Page() {
   <div class="page light">
     <Masthead/>
     <main key={game.current.turn}>
-      match game.current.scene {
-        :visit(visit) => <Hut visit={visit}/>
-        else => <Prologue/>
-      }
+      scene = game.current.scene
+      if scene.ongoing_visit() is some(visit) { <Hut visit={visit} scene={scene}/> }
+      if scene is :prologue { <Prologue/> }
     </main>
   </div>
 }

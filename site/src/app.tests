@@ -73,3 +73,42 @@ test "an interrupted touch circles nothing, and a second finger is ignored" {
   tab.finger_up()
   expect circled(tab) == ["ring"]
 }
+
+test "the visitor acts on the meaning that's picked" {
+  tab = open_the_door()
+  slice(tab)
+  tab.click("fork")
+  expect tab.is_visible("You have never said what a fork means.")
+  tab.click("a journey")
+  tab.click("still water")
+  tab.double_click("Pronounce it")
+  expect tab.is_visible(
+    "You declare that a fork means ‘still water’, and that Wren must be patient."
+  )
+  expect tab.texts(css(".consequence"))
+    == ["It goes oddly Wren begins the forty-first letter. The schoolmaster puts up another shelf."]
+}
+
+test "a made-up meaning needs words, survives a change of sign, and is offered again" {
+  set_time_limit(2m)
+  tab = open_the_door()
+  slice(tab)
+  tab.click("fork")
+  tab.type("It means", "   ")
+  expect tab.is_disabled("Pronounce it")
+  tab.type("It means", " too many geese")
+  tab.type("Counsel", "be wary")
+  tab.click("ring")
+  tab.press_in("It means", "enter")
+  expect tab.is_visible(
+    "You declare that a ring means ‘too many geese’, and that Wren must be wary."
+  )
+
+  tab.click("Go on")
+  slice(tab)
+  expect circled(tab).is_empty()
+  tab.click(css(".signs button:first-child"))
+  expect tab.value("It means") == ""
+  expect tab.texts(css("[aria-label='be wary'] button"))
+    == ["a coming storm", "a false friend", "too many geese"]
+}

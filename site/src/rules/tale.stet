@@ -12,7 +12,7 @@ import ./visit { Answer, Challenge, Pronouncement, Visit }
 import ./week
 
 // A client has acted on a reading. There's an answer if it was challenged first.
-pub data Aftermath { reading: Reading, answer: Answer?, outcome: Outcome }
+pub data Aftermath { visit: Visit, reading: Reading, answer: Answer?, outcome: Outcome }
 
 // A villager has decided something without the oracle.
 pub data HomeReading { plea: Text, belief: Belief, dissent: Belief?, outcome: Outcome }
@@ -26,6 +26,16 @@ pub type Scene =
   | evening
   | farewell(Belief)
   | handbook
+
+// A visit lasts through its challenge and its aftermath.
+pub fn Scene.ongoing_visit(self) -> Visit? {
+  match self {
+    :visit(current) => current
+    :challenge(challenge) => challenge.visit
+    :aftermath(after) => after.visit
+    else => none
+  }
+}
 
 pub type Move = go_on | pronounce(Pronouncement) | answer(Answer)
 pub Move is Json
@@ -102,7 +112,7 @@ fn Tale.pronounce(edit self, current: Visit, said: Pronouncement) -> Bool {
   if current.objection(@village, spoken) is some(objection) {
     @scene = :challenge(Challenge { visit: current, spoken, objection })
   } else {
-    @send_off(current.trouble, spoken, none)
+    @send_off(current, spoken, none)
   }
 
   true
@@ -116,15 +126,15 @@ fn Tale.answer(edit self, challenge: Challenge, answer: Answer) -> Bool {
     final = Reading { ..challenge.spoken, meaning: challenge.objection.source.meaning }
   }
 
-  @send_off(challenge.visit.trouble, final, answer)
+  @send_off(challenge.visit, final, answer)
   true
 }
 
-fn Tale.send_off(edit self, worry: Trouble, reading: Reading, answer: Answer?) {
-  outcome = worry.outcome(reading.meaning.counsel)
+fn Tale.send_off(edit self, current: Visit, reading: Reading, answer: Answer?) {
+  outcome = current.trouble.outcome(reading.meaning.counsel)
   @village.record(reading)
   @decisions.push(Decision { outcome, was_alone: false })
-  @scene = :aftermath(Aftermath { reading, answer, outcome })
+  @scene = :aftermath(Aftermath { visit: current, reading, answer, outcome })
 }
 
 fn Tale.go_on(edit self) {

@@ -1,23 +1,29 @@
 // A visit to the oracle's hut.
+import ../game
 import ../paint/annotation { Annotation }
 import ../paint/glyph
 import ../rules/circling { Catch, Circled }
+import ../rules/meaning { Meaning }
 import ../rules/point { Point }
-import ../rules/stain { Stain }
-import ../rules/visit { Visit }
+import ../rules/stain { Mark, Stain }
+import ../rules/tale { Aftermath, Scene }
+import ../rules/visit { Pronouncement, Visit }
+import ../wording
 import ./board { Board, Tool }
+import ./consequence { Consequence }
+import ./meaning_form { MeaningForm }
 import ./motion
 import ./speech { Plea }
 import ./stage { Onward, Stage }
 
-pub view Hut(visit: Visit) {
-  var bloom = 0.0
+pub view Hut(visit: Visit, scene: Scene) {
+  var bloom = if scene is :visit(_) { 0.0 } else { 1.0 }
   var circled: Circled? = none
   var last_catch: Catch? = none
 
   live tool: Tool = if @bloom == 0.0 {
     :knife
-  } else if @bloom == 1.0 {
+  } else if @bloom == 1.0 and scene is :visit(_) {
     :pencil
   } else {
     :hands_off
@@ -43,7 +49,7 @@ pub view Hut(visit: Visit) {
     view picture() {
       <Board
         stain={visit.stain}
-        annotations={own_circle(visit.stain, @circled)}
+        annotations={own_circle(scene, @circled)}
         bloom={@bloom}
         tool={@tool}
         on.stroke={use_tool(value)}
@@ -56,6 +62,8 @@ pub view Hut(visit: Visit) {
       <p class="aside">"The blue is coming up…"</p>
     } else if @bloom == 0.0 {
       <Onward label="Slice the mushroom" on.press={cut()}/>
+    } else if scene is :aftermath(after) {
+      <Parting after={after}/>
     } else {
       <SignButtons
         stain={visit.stain}
@@ -63,8 +71,21 @@ pub view Hut(visit: Visit) {
         hint={hint(@last_catch)}
         on.choose={take_catch(:one(circling.neatly(visit.stain, value)))}
       />
+      if @circled is some(circled) {
+        <MeaningForm
+          sign={visit.stain.marks[circled.index].sign}
+          past={game.current.village.readings}
+          on.pronounce={pronounce(circled, value)}
+        />
+      }
     }
   </Stage>
+}
+
+view Parting(after: Aftermath) {
+  <p class="declaration">{wording.pronouncement(after.reading)}</p>
+  <Consequence villager={after.reading.client} outcome={after.outcome}/>
+  <Onward label="Go on" on.press={game.play(:go_on)}/>
 }
 
 // These do the same as drawing, for a keyboard or an unsteady hand.
@@ -94,8 +115,22 @@ fn setting(visit: Visit) -> Text {
   "has come with {companion.called}, who is listening"
 }
 
-fn own_circle(stain: Stain, circled: Circled?) -> List<Annotation> {
-  chosen = circled else return []
-  mark = stain.marks[chosen.index]
-  [annotation.by_oracle(mark, chosen.line, mark.sign.with_article())]
+fn own_circle(scene: Scene, circled: Circled?) -> List<Annotation> {
+  match scene {
+    :visit(current) => {
+      chosen = circled else return []
+      [tagged(current.stain.marks[chosen.index], chosen.line)]
+    }
+    :challenge(challenge) => [tagged(challenge.spoken.sighting.mark(), challenge.spoken.circle)]
+    :aftermath(after) => [tagged(after.reading.sighting.mark(), after.reading.circle)]
+    else => []
+  }
+}
+
+fn tagged(mark: Mark, line: [Point]) -> Annotation {
+  annotation.by_oracle(mark, line, mark.sign.with_article())
+}
+
+fn pronounce(circled: Circled, meaning: Meaning) {
+  game.play(:pronounce(Pronouncement { index: circled.index, circle: circled.line, meaning }))
 }

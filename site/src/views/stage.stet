@@ -9,10 +9,7 @@ pub view Stage(picture: view(), opening: view(), children: view()) {
   </div>
 }
 
-// The button that carries a scene forward. The next one appears in the same place, so the second
-// half of a double click is ignored.
+// The button that carries a scene forward.
 pub view Onward(label: Str, on.press) {
-  <button class="primary onward" on.click={if event.click_count <= 1 { on.press() }}>
-    {label}
-  </button>
+  <button class="primary onward" on.click={on.press()}>{label}</button>
 }

@@ -1,0 +1,56 @@
+// Where the oracle picks a meaning, or makes one up.
+import ../rules/handbook
+import ../rules/meaning { Counsel, Meaning }
+import ../rules/reading { Reading }
+import ../rules/sign { Sign }
+import ../wording
+
+pub view MeaningForm(sign: Sign, past: List<Reading>, on.pronounce: Meaning) {
+  var words = ""
+  var counsel = Counsel.bold
+
+  live in_use = meaning.suggestions
+    + handbook.meanings_in(past).filter(used => not meaning.suggestions.has(used))
+  live draft = meaning.coin(@words, @counsel, @in_use)
+
+  fn pick(choice: Meaning) {
+    @words = choice.words
+    @counsel = choice.counsel
+  }
+
+  <form on.submit={if @draft is some(draft) { on.pronounce(draft) }}>
+    <p class="aside precedent">{wording.precedent(sign, past)}</p>
+    <div class="suggestions">
+      for kind in Counsel.all {
+        <span class="eyebrow">{kind.advice}</span>
+        <div role="group" aria-label={kind.advice}>
+          for choice in @in_use.filter(used => used.counsel == kind) key choice.words {
+            <button
+              type="button"
+              class="choice"
+              aria-pressed={@draft == choice}
+              on.click={pick(choice)}
+            >
+              {choice.words}
+            </button>
+          }
+        </div>
+      }
+    </div>
+    <div class="sentence">
+      <span>"It means"</span>
+      <input
+        aria-label="It means"
+        placeholder="whatever you like"
+        autocomplete="off"
+        maxlength={meaning.longest_words}
+        value={edit @words}
+      />
+      <span>"so"</span>
+      <select aria-label="Counsel" value={edit @counsel}>
+        for kind in Counsel.all { <option value={kind.name}>{kind.advice}</option> }
+      </select>
+    </div>
+    <button class="primary" disabled={@draft is none}>"Pronounce it"</button>
+  </form>
+}
