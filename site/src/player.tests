@@ -47,3 +47,10 @@ pub fn draw_round(tab: BrowserTab, center: Point, reach: F64) {
 
   tab.pointer_up()
 }
+
+pub fn pronounce(tab: BrowserTab, sign: Str, words: Str) {
+  slice(tab)
+  tab.click(sign)
+  tab.click(words)
+  tab.click("Pronounce it")
+}

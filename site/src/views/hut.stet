@@ -17,10 +17,11 @@ import ./speech { Plea }
 import ./stage { Onward, Stage }
 
 pub view Hut(visit: Visit, scene: Scene) {
-  var bloom = if scene is :visit(_) { 0.0 } else { 1.0 }
+  var cut_so_far = 0.0
   var circled: Circled? = none
   var last_catch: Catch? = none
 
+  live bloom = if scene is :visit(_) { @cut_so_far } else { 1.0 }
   live tool: Tool = if @bloom == 0.0 {
     :knife
   } else if @bloom == 1.0 and scene is :visit(_) {
@@ -32,7 +33,7 @@ pub view Hut(visit: Visit, scene: Scene) {
   action cut() {
     skip if running
 
-    if @bloom == 0.0 { await motion.animate(2200ms, share => @bloom = share) }
+    if @bloom == 0.0 { await motion.animate(2200ms, share => @cut_so_far = share) }
   }
 
   fn take_catch(caught: Catch) {

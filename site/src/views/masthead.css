@@ -28,7 +28,14 @@ li {
 li.past { border-color: #2f4fa8; background: #2f4fa8; color: white }
 li[aria-current="true"] { padding-inline: 0.8rem; border-color: var(--gold); color: var(--gold) }
 
+.tools { display: flex; gap: 0.4rem }
+button { border: 1px solid #494b66; background: none; color: var(--paper); font-weight: 400 }
+button:hover { border-color: var(--gold) }
+button:focus-visible { outline-color: var(--gold) }
+
 @media (max-width: 56rem) {
+  h1 { flex: 1; font-size: 1.1rem }
+  button span { display: none }
   header { padding-inline: 0.75rem }
   li:not([aria-current="true"]) { display: none }
 }

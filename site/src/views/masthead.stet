@@ -1,5 +1,20 @@
+import icons { Icon }
+import widgets/dialog
 import ../game
 import ../rules/reading { Day }
+
+pub action ask_to_start_over() {
+  skip if running
+
+  is_sure = await dialog.confirm(
+    "Leave for another village?",
+    detail: "This week and its handbook will be forgotten.",
+    accept: "Leave",
+    decline: "Stay",
+    is_destructive: true,
+  )
+  if is_sure { game.start_over() }
+}
 
 pub view Masthead() {
   live today = game.current.day()
@@ -13,5 +28,12 @@ pub view Masthead() {
         </li>
       }
     </ol>
+    if game.current.scene is not :prologue {
+      <div class="tools">
+        <button aria-label="Start over" on.click={ask_to_start_over()}>
+          <Icon name={icons.rotate_ccw}/><span>"Start over"</span>
+        </button>
+      </div>
+    }
   </header>
 }
