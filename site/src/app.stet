@@ -1,5 +1,6 @@
 import widgets/dialog
 import ./game
+import ./views/evening { Evening }
 import ./views/masthead { Masthead }
 import ./views/prologue { Prologue }
 import ./views/hut { Hut }
@@ -12,8 +13,11 @@ view Page() {
     <Masthead/>
     <main key={game.turn_key}>
       scene = game.current.scene
-      if scene.ongoing_visit() is some(visit) { <Hut visit={visit} scene={scene}/> }
-      if scene is :prologue { <Prologue/> }
+      match scene {
+        :prologue => <Prologue/>
+        :evening => <Evening day={game.current.day()} lore={game.current.village}/>
+        else => if scene.ongoing_visit() is some(visit) { <Hut visit={visit} scene={scene}/> }
+      }
     </main>
     <dialog.ConfirmDialog/>
   </div>

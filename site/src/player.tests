@@ -1,5 +1,7 @@
 // What a player does, for the page tests.
-import test_tabs { BrowserTab, TestColor, css, open_tab, wait }
+import json
+import test_tabs { BrowserTab, TestColor, css, open_blank_tab, open_tab, wait }
+import ./rules/samples
 import ./rules/point { Point }
 import ./rules/stain { Spot }
 
@@ -9,6 +11,15 @@ pub fn open_the_door() -> BrowserTab {
   tab = open_tab("/")
   tab.set_frame_rate(1)
   tab.click("Open the door")
+  tab
+}
+
+// Opens the page on the sample week, just as the given turn begins.
+pub fn open_at(turn: Int) -> BrowserTab {
+  tab = open_blank_tab()
+  tab.store(:local, "mushroom-oracle", json.encode(samples.week_until(turn)))
+  tab.visit("/")
+  tab.set_frame_rate(1)
   tab
 }
 

@@ -1,8 +1,10 @@
 // The sentences in which readings are spoken of.
 import ./rules/handbook
+import ./rules/lore { Telling }
 import ./rules/meaning { Meaning }
 import ./rules/reading { Condition, Reading }
 import ./rules/sign { Sign }
+import ./rules/villager { Villager }
 
 pub fn quoted(meaning: Meaning) -> Text { "‘{meaning.words}’" }
 
@@ -33,6 +35,20 @@ pub fn precedent(sign: Sign, past: [Reading]) -> Text {
   }
 
   "So far you have said that {sign.with_article()} means {listed(meanings.map(quoted))}."
+}
+
+table haunt(villager: Villager) -> Str {
+  :marta  => "Over the last of the buns"
+  :odo    => "Above the din of the mill"
+  :wren   => "Through the hedge"
+  :tobias => "Halfway over the river"
+  :hesper => "While winding wool"
+  :aldous => "In strictest confidence"
+  :pip    => "From up a tree"
+}
+
+pub fn gossip(telling: Telling, reading: Reading) -> Text {
+  "{haunt(telling.teller)}, {telling.teller.called} tells {telling.hearer.called} that {doctrine(reading)}."
 }
 
 pub fn pronouncement(reading: Reading) -> Text {

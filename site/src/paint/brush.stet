@@ -77,6 +77,14 @@ pub fn apart(pen: Pen, paint: fn()) {
   pen.restore()
 }
 
+pub fn placed(pen: Pen, origin: Point, scale: F64, paint: fn()) {
+  apart(pen, () => {
+    pen.translate(origin.x, origin.y)
+    pen.scale(scale, scale)
+    paint()
+  })
+}
+
 pub fn within(pen: Pen, path: Str, paint: fn()) {
   apart(pen, () => {
     pen.clip(Path2D(path))

@@ -18,11 +18,15 @@ pub fn spread(edit village: Lore, day: Day, edit rng: Rng) {
   }
 }
 
+// Nobody passes on more than one reading in a night.
 fn news_for(hearer: Villager, village: Lore, day: Day) -> List<Telling> {
+  tonight = village.tellings_on(day)
+  tellers = Villager.all.filter(teller => not tonight.any(told => told.teller == teller))
+  known = village.known_by(hearer)
   var news = List<Telling>()
   for id, past in village.readings {
-    if past.stance == :withdrawn or village.knows(hearer, id) { continue }
-    for teller in Villager.all {
+    if past.stance == :withdrawn or known.any(heard => heard.teaches_the_same_as(past)) { continue }
+    for teller in tellers {
       if village.knows(teller, id) { news.push(Telling { day, teller, hearer, id }) }
     }
   }
@@ -35,9 +39,9 @@ fn news_for(hearer: Villager, village: Lore, day: Day) -> List<Telling> {
 pub fn read_alone(villager: Villager, village: Lore, edit rng: Rng) -> Belief? {
   claim if result is some(belief) { belief.holder == villager and village.supports(belief) }
 
-  standing = village.known_by(villager).filter(past => past.stance != :withdrawn)
+  known = village.known_by(villager)
   loop {
-    hoped_for = try rng.choice(standing)
+    hoped_for = try rng.choice(known)
     sliced = stain.grow(stain.padded([hoped_for.sign()], 3, edit rng), edit rng)
     if rng.choice(village.beliefs_about(villager, sliced)) is some(belief) { return belief }
   }

@@ -1,5 +1,6 @@
 // Who knows which readings, and what they make of a sign because of them.
 import ./reading { Day, Reading }
+import ./sign { Sign }
 import ./stain { Sighting, Stain }
 import ./villager { Villager }
 
@@ -50,13 +51,23 @@ pub fn Lore.knows(self, villager: Villager, id: Int) -> Bool {
   reading.was_attended_by(villager) or @teller_of(villager, id) is not none
 }
 
+// The readings that a villager knows of, apart from those that were taken back.
 pub fn Lore.known_by(self, villager: Villager) -> List<Reading> {
   var known = List<Reading>()
   for id, reading in @readings {
-    if @knows(villager, id) { known.push(reading) }
+    if @knows(villager, id) and reading.stance != :withdrawn { known.push(reading) }
   }
 
   known
+}
+
+pub fn Lore.signs_known_by(self, villager: Villager) -> List<Sign> {
+  known = @known_by(villager)
+  Sign.all.filter(sign => known.any(reading => reading.sign() == sign))
+}
+
+pub fn Lore.tellings_on(self, day: Day) -> List<Telling> {
+  @tellings.filter(telling => telling.day == day)
 }
 
 fn Lore.teller_of(self, villager: Villager, id: Int) -> Villager? {

@@ -52,6 +52,10 @@ pub fn Reading.was_attended_by(self, villager: Villager) -> Bool {
   @client == villager or @companion == villager
 }
 
+pub fn Reading.teaches_the_same_as(self, other: Reading) -> Bool {
+  @sign() == other.sign() and @meaning == other.meaning and @stance == other.stance
+}
+
 // Whether this reading is a precedent for a mark in another stain.
 pub fn Reading.applies_to(self, sighting: Sighting) -> Bool {
   if @sign() != sighting.sign() { return false }

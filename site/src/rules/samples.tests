@@ -1,10 +1,14 @@
-// Stains and readings for the tests of several files.
+// Stains, readings and a whole week, for the tests of several files.
 import random
+import ./circling
 import ./meaning { Meaning }
 import ./reading { Reading, Stance }
 import ./sign { Sign }
 import ./stain { Part, Sighting }
+import ./script { Script }
+import ./tale { Move, Tale }
 import ./villager { Villager }
+import ./visit { Answer, Pronouncement }
 
 // A stain with `sign` in the given part of the mushroom, and `others` anywhere.
 pub fn sighting_of(sign: Sign, part: Part = :cap, others: [Sign] = []) -> Sighting {
@@ -26,4 +30,36 @@ pub fn reading_for(
 ) -> Reading {
   meaning = Meaning { words, counsel: :bold }
   Reading { day: :monday, client, companion, sighting, circle: [], meaning, stance }
+}
+
+// The sample week, up to the start of a turn. Its oracle mostly reads the sign the audience points
+// at, and works through the suggested meanings and the ways out of a challenge in rotation.
+pub fn week_until(turn: Int) -> Script {
+  var played = Tale(7), moves = List<Move>()
+  while played.turn < turn {
+    move = next_move(played, moves.count(made => made is :answer(_)))
+    expect played.play(move)
+    moves.push(move)
+  }
+
+  Script { seed: 7, moves }
+}
+
+fn next_move(played: Tale, challenges: Int) -> Move {
+  match played.scene {
+    :visit(current) => {
+      pointed_at = current.remarks(played.village).last()?.sighting.index
+      index = if played.turn % 4 == 3 { 1 } else { pointed_at else 0 }
+      :pronounce(Pronouncement {
+        index,
+        circle: circling.neatly(current.stain, index).line,
+        meaning: meaning.suggestions[played.turn * 3 % meaning.suggestions.size],
+      })
+    }
+    :challenge(challenge) => {
+      excuse = challenge.excuses().first().map(each => Answer.excuse(each)) else Answer.overrule
+      :answer([excuse, Answer.concede, Answer.overrule][challenges % 3])
+    }
+    else => :go_on
+  }
 }

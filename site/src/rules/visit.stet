@@ -17,19 +17,20 @@ pub fn arrange(day: Day, trouble: Trouble, village: Lore, edit rng: Rng) -> Visi
     other => other != trouble.villager and not village.known_by(other).is_empty()
   )
   companion = if day != :monday and rng.chance(0.75) { rng.choice(converts) } else { none }
-  signs = choose_signs(day, village, village.known_by(companion else trouble.villager), edit rng)
+  signs =
+    choose_signs(day, village, village.signs_known_by(companion else trouble.villager), edit rng)
   Visit { day, trouble, companion, stain: stain.grow(signs, edit rng) }
 }
 
 // A stain has a sign that's familiar to someone in the room. Early in the week it also has one
 // that has never been read, and more to choose from. After that, the oracle is on their own.
-fn choose_signs(day: Day, village: Lore, familiar: [Reading], edit rng: Rng) -> List<Sign> {
+fn choose_signs(day: Day, village: Lore, familiar: [Sign], edit rng: Rng) -> List<Sign> {
   if village.readings.is_empty() { return [:fork, :ring, :island] }
 
   is_early = day is :monday | :tuesday
   unread = Sign.all.filter(sign => not village.readings.any(past => past.sign() == sign))
   var signs = List<Sign>()
-  if rng.choice(familiar) is some(past) { signs.push(past.sign()) }
+  if rng.choice(familiar) is some(sign) { signs.push(sign) }
   if is_early and rng.choice(unread) is some(sign) { signs.push(sign) }
   stain.padded(signs, if is_early { 4 } else { 3 }, edit rng)
 }

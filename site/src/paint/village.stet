@@ -1,0 +1,71 @@
+// The villagers' houses, the signs that they know, and the gossip that flies between them.
+import browser
+import ../rules/point { Point }
+import ../rules/sign { Sign }
+import ../rules/villager { Villager }
+import ./brush { Pen, disc, fill, glow, stroke }
+import ./glyph
+import ./looks
+import ./portrait
+
+table doorstep(villager: Villager) -> Point {
+  :hesper => Point(180.0, 290.0)
+  :wren   => Point(540.0, 286.0)
+  :odo    => Point(104.0, 460.0)
+  :aldous => Point(366.0, 420.0)
+  :marta  => Point(618.0, 456.0)
+  :tobias => Point(206.0, 636.0)
+  :pip    => Point(516.0, 632.0)
+}
+
+pub fn paint_home(pen: Pen, villager: Villager, known: [Sign]) {
+  step = doorstep(villager)
+  glow(pen, step - Point(0.0, 14.0), 92.0, "255 200 110", 0.2)
+  brush.placed(pen, step, 1.0, () => paint_house(pen, looks.of(villager).coat))
+  disc(pen, step + Point(-50.0, -14.0), 29.0, "#f6eed9")
+  brush.placed(pen, step + Point(-77.0, -41.0), 0.54, () => portrait.paint(pen, villager, :glad))
+  brush.tag(pen, villager.called, step + Point(10.0, 18.0), "rgb(10 16 32 / 0.6)")
+  for i, sign in known {
+    across = (F64(i) - F64(known.size - 1) / 2.0) * 27.0
+    paint_glyph(pen, sign, step + Point(across, 49.0), "#a9d4ff")
+  }
+}
+
+fn paint_house(pen: Pen, roof: Str) {
+  fill(pen, "M22 -60 V-86 H32 V-50 Z", "#5b5260")
+  fill(pen, "M-38 0 V-44 H42 V0 Z", "#b9ae9f")
+  stroke(pen, "M-37 0 V-44 M41 0 V-44 M10 0 V-44 M-37 0 H41", "#4a382e", 2.5)
+  fill(pen, "M-48 -40 L-30 -76 Q2 -80 34 -76 L52 -40 Q2 -36 -48 -40 Z", roof)
+  stroke(pen, "M-40 -52 Q2 -49 44 -52 M-34 -64 Q2 -63 38 -64", "rgb(0 0 0 / 0.2)", 1.5)
+  fill(pen, "M-14 0 V-20 a8 8 0 0 1 16 0 V0 Z", "#4a382e")
+  fill(pen, "M18 -30 h16 v16 h-16 Z", "#ffd979")
+  stroke(pen, "M18 -30 h16 v16 h-16 Z M26 -30 v16 M18 -22 h16", "#4a382e", 1.5)
+}
+
+// A sign on its way from one house to another, which leaves a trail of growing sparks.
+pub fn paint_rumor(pen: Pen, teller: Villager, hearer: Villager, sign: Sign, progress: F64) {
+  if progress <= 0.0 { return }
+
+  (from, to) = (doorstep(teller) + Point(27.0, -88.0), doorstep(hearer) + Point(-12.0, -92.0))
+  sparks = (from.distance_to(to) / 11.0).to_int_clamped(1, 100)
+  for spark in 0..sparks {
+    share = F64(spark) / F64(sparks)
+    if share < progress {
+      disc(pen, flight(from, to, share), 1.0 + 2.0 * share, "#e9c46f")
+    }
+  }
+
+  place = flight(from, to, progress)
+  glow(pen, place, 46.0, "255 214 120", 0.55)
+  disc(pen, place, 18.0, "#fbeec4")
+  paint_glyph(pen, sign, place, "#1c3a94")
+}
+
+fn flight(from: Point, to: Point, share: F64) -> Point {
+  bend = from.toward(to, 0.5) + Point((to.y - from.y) * 0.2, -90.0)
+  from.toward(bend, share).toward(bend.toward(to, share), share)
+}
+
+fn paint_glyph(pen: Pen, sign: Sign, center: Point, color: Str) {
+  brush.placed(pen, center, 1.0, () => stroke(pen, glyph.path(sign), color, 2.6))
+}

@@ -1,0 +1,83 @@
+// The end of a day, when the oracle's readings go from house to house.
+import browser
+import ../game
+import ../paint/brush
+import ../paint/valley
+import ../paint/village
+import ../rules/lore { Lore }
+import ../rules/reading { Day }
+import ../rules/villager { Villager }
+import ../wording
+import ./motion
+import ./speech { Speech }
+import ./stage { Onward, Stage }
+
+table nightfall(day: Day) -> Str {
+  :monday    => "You wash the knife. Surely nobody was really listening."
+  :tuesday   => "Someone has started chalking the signs on doors."
+  :wednesday => "The woods are full of people with baskets."
+  :thursday  => "The children have a skipping rhyme about it."
+  :friday    => "The smith has sold out of small knives."
+  else       => "An old man tells you that it has always been done this way."
+}
+
+pub view Evening(day: Day, lore: Lore) {
+  <Stage>
+    view picture() {
+      <canvas
+        id="village"
+        role="img"
+        aria-label={describe(lore)}
+        on.mount={await show_gossip(element, day, lore)}
+      ></canvas>
+    }
+    view opening() {
+      <p class="eyebrow">"{day.called} evening"</p>
+      <h2>{nightfall(day)}</h2>
+    }
+    for i, telling in lore.tellings_on(day) key i {
+      <Speech villager={telling.teller} mood={:eager}>
+        <p class="telling">{wording.gossip(telling, lore.readings[telling.id])}</p>
+      </Speech>
+    }
+    if lore.tellings_on(day).is_empty() { <p>"Tonight there is nothing new to tell."</p> }
+    <p class="aside">
+      "Below each house are the signs that its owner has learned, from you or from the neighbors."
+    </p>
+    <Onward label="Sleep on it" on.press={game.play(:go_on)}/>
+  </Stage>
+}
+
+fn show_gossip(canvas: HTMLCanvasElement, day: Day, known: Lore) {
+  backdrop = brush.layer(valley.size)
+  valley.paint(backdrop)
+  for villager in Villager.all {
+    village.paint_home(backdrop, villager, known.signs_known_by(villager))
+  }
+
+  pen = brush.prepare(canvas, valley.size)
+  pen.draw_image(backdrop.canvas, 0, 0, valley.size, valley.size)
+  tonight = known.tellings_on(day)
+  await motion.animate(4s, share => {
+    pen.draw_image(backdrop.canvas, 0, 0, valley.size, valley.size)
+    for i, telling in tonight {
+      progress = brush.ramp(share * F64(tonight.size), F64(i), F64(i + 1))
+      village.paint_rumor(
+        pen,
+        telling.teller,
+        telling.hearer,
+        known.readings[telling.id].sign(),
+        progress,
+      )
+    }
+  })
+}
+
+fn describe(known: Lore) -> Text {
+  households = Villager.all.map(villager => {
+    signs = known.signs_known_by(villager).map(sign => "the {sign.name}")
+    "{villager.called} knows {if signs.is_empty() { "no signs" } else { wording.listed(signs) }}."
+  })
+
+  "The village at night. {households.join(" ")}"
+}

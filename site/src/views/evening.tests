@@ -1,0 +1,37 @@
+import test_tabs { BrowserTab, TestColor, css, wait }
+import ../player { open_at }
+
+with test_tabs
+
+fn color_in_valley(tab: BrowserTab, x: F64, y: F64) -> TestColor {
+  scale = tab.bounding_box(css("#village")).width / 720.0
+  tab.color_at(css("#village"), x * scale, y * scale)
+}
+
+// On Monday, Hesper was read a ring, Wren a moon and Aldous a serpent.
+test "the evening shows who told what to whom, and what each house now knows" {
+  tab = open_at(4)
+  wait(6s)
+  expect tab.texts(css(".telling")) == [
+    "Through the hedge, Wren tells Aldous that a moon means ‘a slow ripening’.",
+    "While winding wool, Hesper tells Tobias that a ring means ‘a false friend’.",
+    "In strictest confidence, Aldous tells Hesper that a serpent means ‘an open door’.",
+    "Halfway over the river, Tobias tells Marta that a ring means ‘a false friend’.",
+  ]
+  expect tab.name_of(css("#village"))
+    == "The village at night. Marta knows the ring. Odo knows no signs. "
+      + "Wren knows the moon. Tobias knows the ring. Hesper knows the ring and the serpent. "
+      + "Aldous knows the moon and the serpent. Pip knows no signs."
+
+  // A rumor has landed on Marta's roof and not on Wren's, and Marta has chalked a ring but Odo
+  // hasn't.
+  expect color_in_valley(tab, 606.0, 351.0).r > 240 and color_in_valley(tab, 528.0, 181.0).r < 150
+  expect color_in_valley(tab, 626.0, 505.0).b > 200 and color_in_valley(tab, 112.0, 509.0).b < 150
+}
+
+test "an evening lists only that night's gossip, and leads to the next day" {
+  tab = open_at(8)
+  expect tab.count(css(".telling")) == 4 and tab.is_visible("Tuesday evening")
+  tab.click("Sleep on it")
+  expect tab.texts(css("[aria-current=true]")) == ["Wednesday"]
+}
