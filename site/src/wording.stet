@@ -1,10 +1,12 @@
 // The sentences in which readings are spoken of.
 import ./rules/handbook
-import ./rules/lore { Telling }
+import ./rules/lore { Belief, Telling }
 import ./rules/meaning { Meaning }
 import ./rules/reading { Condition, Reading }
 import ./rules/sign { Sign }
+import ./rules/tale { Aftermath }
 import ./rules/villager { Villager }
+import ./rules/visit { Challenge }
 
 pub fn quoted(meaning: Meaning) -> Text { "‘{meaning.words}’" }
 
@@ -21,10 +23,33 @@ pub fn when(condition: Condition) -> Text {
   }
 }
 
-// As in "a fork means ‘a journey’ when it lies in the stem".
-pub fn doctrine(reading: Reading) -> Text {
-  plain = "{reading.sign().with_article()} means {quoted(reading.meaning)}"
+// As in "‘a journey’ when it lies in the stem".
+fn teaching(reading: Reading) -> Text {
+  plain = quoted(reading.meaning)
   if reading.stance is :exception(condition) { "{plain} {when(condition)}" } else { plain }
+}
+
+fn doctrine(reading: Reading) -> Text {
+  "{reading.sign().with_article()} means {teaching(reading)}"
+}
+
+// A villager says how they know. `oracle` is "you" to the oracle's face.
+fn citation(belief: Belief, oracle: Str) -> Text {
+  source = belief.source
+  lesson = "that it means {teaching(source)}"
+  if belief.teller is some(teller) { return "{teller.called} told me {lesson}" }
+  if source.client == belief.holder { return "On {source.day.called} {oracle} told me {lesson}" }
+  "On {source.day.called} I heard {oracle} tell {source.client.called} {lesson}"
+}
+
+pub fn remark(belief: Belief, oracle: Str = "you") -> Text {
+  "That’s {belief.sighting.sign().with_article()}! {citation(belief, oracle)}."
+}
+
+pub fn objection(challenge: Challenge) -> Text {
+  belief = challenge.objection
+  "Be {challenge.spoken.meaning.counsel.name}? But that’s {belief.sighting.sign().with_article()}! "
+    + "{citation(belief, "you")}, so one must {belief.source.meaning.counsel.advice}."
 }
 
 // Reminds the oracle of all that they've said about a sign.
@@ -53,4 +78,19 @@ pub fn gossip(telling: Telling, reading: Reading) -> Text {
 
 pub fn pronouncement(reading: Reading) -> Text {
   "You declare that {doctrine(reading)}, and that {reading.client.called} must {reading.meaning.counsel.advice}."
+}
+
+// How the room takes a reading.
+pub fn reception(after: Aftermath, past: [Reading]) -> Text {
+  meanings = handbook.meanings_in(past.filter(reading => reading.sign() == after.reading.sign()))
+  audience = listed(after.visit.audience().map(villager => "{villager.called}"))
+  match after.answer {
+    some(:excuse(_)) =>
+      "So the art is subtler than anyone knew. {audience} will remember the exception."
+    some(:overrule) =>
+      "{audience} will go by the new meaning. The rest of the village has yet to hear."
+    some(:concede) => "Your slip is forgiven, and carefully written down."
+    none if meanings.size > 1 => "You have said otherwise before, but nobody here calls you on it."
+    none => "{audience} will remember that."
+  }
 }

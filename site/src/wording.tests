@@ -15,3 +15,16 @@ test "the oracle is reminded of each meaning of a sign, once" {
     == "So far you have said that a fork means ‘rain’, ‘sun’ and ‘snow’."
   expect precedent(:ring, past) == "You have never said what a ring means."
 }
+
+test "a villager says how they came to know a reading" {
+  fork = sighting_of(:fork)
+  var village = lore.Lore()
+  village.record(reading_for(:odo, fork, "rain", companion: :pip))
+  village.tell(Telling { day: :friday, teller: :pip, hearer: :wren, id: 0 })
+  beliefs = Villager.all.filter_map(villager => village.interpret(villager, fork))
+  expect beliefs.map(belief => remark(belief)) == [
+    "That’s a fork! On Monday you told me that it means ‘rain’.",
+    "That’s a fork! Pip told me that it means ‘rain’.",
+    "That’s a fork! On Monday I heard you tell Odo that it means ‘rain’.",
+  ]
+}

@@ -1,6 +1,7 @@
 // The circles and tags with which the oracle and the villagers point things out.
 import browser
 import ../rules/circling
+import ../rules/lore { Belief }
 import ../rules/point { Point }
 import ../rules/stain { Mark, mark_radius }
 import ./brush { Pen }
@@ -17,9 +18,10 @@ pub fn by_oracle(mark: Mark, line: [Point], tag: Str) -> Annotation {
   Annotation { hand: :oracle, line, center: mark.spot.center(), tag }
 }
 
-pub fn by_villager(mark: Mark, tag: Str) -> Annotation {
+pub fn by_villager(belief: Belief) -> Annotation {
+  mark = belief.sighting.mark()
   line = circling.loop_round(mark, mark_radius + 8.0)
-  Annotation { hand: :villager, line, center: mark.spot.center(), tag }
+  Annotation { hand: :villager, line, center: mark.spot.center(), tag: belief.holder.called }
 }
 
 pub fn paint_all(pen: Pen, annotations: [Annotation]) {

@@ -65,6 +65,19 @@ pub fn Tale.new(seed: Int) -> Tale {
 
 pub fn Tale.day(self) -> Day { week.turns[@turn].day }
 
+// Every sign that a villager names in this scene, and what they make of it.
+pub fn Tale.beliefs(self) -> List<Belief> {
+  claim every belief in result { @village.supports(belief) }
+
+  match @scene {
+    :visit(current) => current.remarks(@village)
+    :challenge(challenge) => [challenge.objection]
+    :home(home) => if home.dissent is some(other) { [home.belief, other] } else { [home.belief] }
+    :farewell(belief) => [belief]
+    else => []
+  }
+}
+
 // Returns false, and changes nothing, if the move doesn't fit the scene.
 pub fn Tale.play(edit self, move: Move) -> Bool {
   claim if not result { identical(self, old self) }

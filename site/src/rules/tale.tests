@@ -19,16 +19,6 @@ fn any_move(scene: Scene, edit rng: Rng) -> Move {
   }
 }
 
-fn beliefs_in(tale: Tale) -> List<Belief> {
-  match tale.scene {
-    :visit(current) => current.remarks(tale.village)
-    :challenge(challenge) => [challenge.objection]
-    :home(home) => [home.belief, home.dissent else home.belief]
-    :farewell(belief) => [belief]
-    else => []
-  }
-}
-
 // An eavesdropper's notes, which are kept apart from the tale's own records.
 type Notes { heard: Set<(Villager, Sign, Text)> = Set(), said: Set<(Sign, Text)> = Set() }
 
@@ -63,7 +53,7 @@ test "a careless week keeps all three rules, and reaches the handbook" {
   seed = each(0..12)
   var tale = Tale(seed), rng = random.new(seed), notes = Notes {}, challenges = 0
   while tale.scene is not :handbook {
-    for belief in beliefs_in(tale) {
+    for belief in tale.beliefs() {
       named = belief.source.sign()
       expect recognize(belief.sighting.mark().ink) == named
       expect notes.heard.has((belief.holder, named, copy belief.source.meaning.words))

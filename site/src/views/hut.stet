@@ -11,9 +11,10 @@ import ../rules/visit { Pronouncement, Visit }
 import ../wording
 import ./board { Board, Tool }
 import ./consequence { Consequence }
+import ./dispute { Dispute }
 import ./meaning_form { MeaningForm }
 import ./motion
-import ./speech { Plea }
+import ./speech { Plea, Remark }
 import ./stage { Onward, Stage }
 
 pub view Hut(visit: Visit, scene: Scene) {
@@ -22,6 +23,7 @@ pub view Hut(visit: Visit, scene: Scene) {
   var last_catch: Catch? = none
 
   live bloom = if scene is :visit(_) { @cut_so_far } else { 1.0 }
+  live pointers = game.current.beliefs()
   live tool: Tool = if @bloom == 0.0 {
     :knife
   } else if @bloom == 1.0 and scene is :visit(_) {
@@ -50,7 +52,7 @@ pub view Hut(visit: Visit, scene: Scene) {
     view picture() {
       <Board
         stain={visit.stain}
-        annotations={own_circle(scene, @circled)}
+        annotations={@pointers.map(annotation.by_villager) + own_circle(scene, @circled)}
         bloom={@bloom}
         tool={@tool}
         on.stroke={use_tool(value)}
@@ -65,7 +67,12 @@ pub view Hut(visit: Visit, scene: Scene) {
       <Onward label="Slice the mushroom" on.press={cut()}/>
     } else if scene is :aftermath(after) {
       <Parting after={after}/>
+    } else if scene is :challenge(challenge) {
+      <Dispute challenge={challenge}/>
     } else {
+      for belief in @pointers key belief.holder {
+        <Remark villager={belief.holder} mood={:eager} words={wording.remark(belief)}/>
+      }
       <SignButtons
         stain={visit.stain}
         chosen={@circled?.index}
@@ -85,6 +92,7 @@ pub view Hut(visit: Visit, scene: Scene) {
 
 view Parting(after: Aftermath) {
   <p class="declaration">{wording.pronouncement(after.reading)}</p>
+  <p class="aside">{wording.reception(after, game.current.village.readings)}</p>
   <Consequence villager={after.reading.client} outcome={after.outcome}/>
   <Onward label="Go on" on.press={game.play(:go_on)}/>
 }

@@ -15,6 +15,12 @@ pub view Speech(villager: Villager, mood: Mood, is_lead: Bool = false, children:
   </div>
 }
 
+pub view Remark(villager: Villager, mood: Mood, words: Str) {
+  <Speech villager={villager} mood={mood}>
+    <p class="remark"><strong>"{villager.called}:"</strong> " “{words}”"</p>
+  </Speech>
+}
+
 // The words with which a scene opens.
 pub view Plea(villager: Villager, setting: Str, words: Str) {
   <Speech villager={villager} mood={:worried} is_lead={true}>

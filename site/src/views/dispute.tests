@@ -1,0 +1,68 @@
+import test_tabs { BrowserTab, css }
+import ../player { color_on_board, is_deep_blue, open_at, pronounce, slice }
+import ../rules/point { Point, polar }
+import ../rules/stain { Spot }
+
+with test_tabs
+
+// Pip, who knows nothing, has come with Tobias. Hesper has told him of her own reading, which was
+// of a ring in the cap, with an island and a fork. This stain has a ring low in the stem, with a
+// spiral, a cross and an island.
+fn open_tuesday() -> BrowserTab { open_at(5) }
+
+test "a villager names a sign only once it shows, and it's really on the canvas where they point" {
+  set_time_limit(2m)
+  tab = open_tuesday()
+  expect tab.count(css(".remark")) == 0
+  slice(tab)
+  expect tab.texts(css(".remark"))
+    == ["Tobias: “That’s a ring! Hesper told me that it means ‘a false friend’.”"]
+
+  // The middle is pale, and every way out meets a wall of blue.
+  center = Spot.foot.center()
+  expect not is_deep_blue(color_on_board(tab, center))
+  for ray in 0..8 {
+    way_out = List.filled_by(7, step => center + polar(F64(ray) * 0.785, 32.0 + 6.0 * F64(step)))
+    expect way_out.any(point => is_deep_blue(color_on_board(tab, point)))
+  }
+
+  name_tag = color_on_board(tab, center + Point(0.0, -99.0))
+  expect (name_tag.r, name_tag.g, name_tag.b) == (0x1d, 0x6b, 0x45)
+}
+
+test "a reading that agrees with what the audience knows goes unchallenged" {
+  tab = open_tuesday()
+  pronounce(tab, "ring", "a false friend")
+  expect tab.texts(css(".declaration"))
+    == ["You declare that a ring means ‘a false friend’, and that Pip must be wary."]
+}
+
+test "a contradiction is challenged, and each answer settles it in its own way" {
+  set_time_limit(2m)
+  tab = open_tuesday()
+  pronounce(tab, "ring", "a journey")
+  expect tab.texts(css(".objection")) == [
+    "Tobias objects “Be bold? But that’s a ring! Hesper told me that it means ‘a false friend’, so one must be wary.”",
+  ]
+  expect tab.texts(css(".answers span:last-child")) == [
+    "“Ah, but not when it lies in the stem.”",
+    "“Ah, but not when it comes with a spiral.”",
+    "“Ah, but not when it comes with a cross.”",
+    "“The sign has changed its meaning.”",
+    "“Well remembered. I was testing you.”",
+  ]
+
+  (answer, ruling) = each(
+    ("a spiral", "‘a journey’ when it comes with a spiral, and that Pip must be bold"),
+    ("has changed", "‘a journey’, and that Pip must be bold"),
+    ("testing you", "‘a false friend’, and that Pip must be wary"),
+  )
+  tab.click(css(".answers button", showing: answer))
+  expect tab.texts(css(".declaration")) == ["You declare that a ring means {ruling}."]
+}
+
+test "the oracle gets away with a contradiction if nobody present has heard otherwise" {
+  tab = open_at(2)
+  pronounce(tab, "ring", "a journey")
+  expect tab.is_visible("You have said otherwise before, but nobody here calls you on it.")
+}
