@@ -48,6 +48,14 @@ h1, h2, h3, h4, p, figure, li { margin: 0 }
 
 .aside { color: var(--faded-ink); font-style: italic }
 
+.declaration {
+  padding-top: 0.85rem;
+  border-top: 1px solid var(--rule);
+  color: var(--blue);
+  font-size: 1.35rem;
+  font-style: italic;
+}
+
 button { font-size: 1rem }
 button.primary { min-height: 2.75rem; padding-inline: 1.4rem; font-size: 1.1rem }
 

@@ -1,6 +1,7 @@
 import widgets/dialog
 import ./game
 import ./views/evening { Evening }
+import ./views/home { Farewell, Home }
 import ./views/masthead { Masthead }
 import ./views/prologue { Prologue }
 import ./views/hut { Hut }
@@ -16,6 +17,8 @@ view Page() {
       match scene {
         :prologue => <Prologue/>
         :evening => <Evening day={game.current.day()} lore={game.current.village}/>
+        :home(home) => <Home home={home}/>
+        :farewell(belief) => <Farewell belief={belief}/>
         else => if scene.ongoing_visit() is some(visit) { <Hut visit={visit} scene={scene}/> }
       }
     </main>

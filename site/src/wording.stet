@@ -94,3 +94,9 @@ pub fn reception(after: Aftermath, past: [Reading]) -> Text {
     none => "{audience} will remember that."
   }
 }
+
+pub fn resolution(belief: Belief) -> Text {
+  "{remark(belief, oracle: "the oracle")} So I must {belief.source.meaning.counsel.advice}."
+}
+
+pub fn dissent(belief: Belief) -> Text { "No, no. {citation(belief, "the oracle")}!" }

@@ -37,6 +37,21 @@ pub fn paint_board(pen: Pen) {
   paint_knife(pen)
 }
 
+pub fn paint_cloth(pen: Pen, color: Str) {
+  fill(pen, "M0 0 H720 V720 H0 Z", color)
+  for at in 0..=720 by 72 {
+    for stripe in ["M{at} 0 V720", "M0 {at} H720"] {
+      stroke(pen, stripe, "rgb(8 6 20 / 0.24)", 36.0)
+    }
+  }
+
+  for at in 0..720 by 4 {
+    stroke(pen, "M{at} 0 V720 M0 {at} H720", "rgb(8 6 20 / 0.16)", 1.4)
+  }
+
+  paint_knife(pen)
+}
+
 fn paint_knife(pen: Pen) {
   brush.apart(pen, () => {
     pen.translate(626, 560)

@@ -2,7 +2,9 @@
 import browser
 import random
 import ../rules/stain { Mark, Stain, board_size, mark_radius }
+import ../rules/villager { Villager }
 import ./brush { Pen, ramp }
+import ./looks
 import ./mushroom
 import ./pigment
 
@@ -14,10 +16,16 @@ pub type Slice {
   outside: HTMLCanvasElement,
 }
 
-pub fn Slice.new(stain: Stain) -> Slice {
+// The host is the villager on whose cloth it lies, or none for the oracle's own board.
+pub fn Slice.new(stain: Stain, host: Villager?) -> Slice {
   var rng = random.new(stain.grain)
   bare = brush.layer(board_size)
-  mushroom.paint_board(bare)
+  if host is some(villager) {
+    mushroom.paint_cloth(bare, looks.of(villager).coat)
+  } else {
+    mushroom.paint_board(bare)
+  }
+
   mushroom.paint_inside(bare, edit rng)
 
   bruise = brush.layer(board_size)

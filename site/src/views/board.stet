@@ -5,6 +5,9 @@ import ../paint/brush { Pen }
 import ../paint/slice { Slice }
 import ../rules/point { Point }
 import ../rules/stain { Stain, board_size }
+import ../rules/villager { Villager }
+
+pub const bloom_time = 2200ms
 
 // What the pointer does on the board.
 pub type Tool = hands_off | knife | pencil
@@ -18,6 +21,7 @@ pub view Board(
   annotations: List<Annotation>,
   bloom: F64 = 1.0,
   tool: Tool = :hands_off,
+  host: Villager? = none,
   on.stroke: List<Point>,
 ) {
   var easel: (Pen, Slice)? = none
@@ -56,7 +60,7 @@ pub view Board(
     class="tool-{tool.name}"
     role="img"
     aria-label={if bloom < 1.0 { "A mushroom on a cutting board" } else { describe(stain) }}
-    on.mount={@easel = (brush.prepare(element, board_size), Slice(stain))}
+    on.mount={@easel = (brush.prepare(element, board_size), Slice(stain, host))}
     on.pointerdown={press(event)}
     on.pointermove={drag(event)}
     on.pointerup={release(event)}

@@ -1,5 +1,4 @@
 .hint { color: var(--red); font-style: italic }
-.declaration { padding-top: 0.85rem; border-top: 1px solid var(--rule); color: var(--blue); font-size: 1.35rem; font-style: italic }
 .signs { display: flex; flex-wrap: wrap; gap: 0.4rem }
 .signs button { flex: 1; --chosen: var(--red) }
 

@@ -35,7 +35,9 @@ pub view Hut(visit: Visit, scene: Scene) {
   action cut() {
     skip if running
 
-    if @bloom == 0.0 { await motion.animate(2200ms, share => @cut_so_far = share) }
+    if @bloom == 0.0 {
+      await motion.animate(board.bloom_time, share => @cut_so_far = share)
+    }
   }
 
   fn take_catch(caught: Catch) {

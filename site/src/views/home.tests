@@ -1,0 +1,32 @@
+import test_tabs { css, wait }
+import ../player { board, open_at }
+
+with test_tabs
+
+// The serpent was overruled on Friday, in front of Tobias and Pip, and nobody has told Aldous.
+test "a villager at home goes by what they know, even if the oracle has since overruled it" {
+  set_time_limit(2m)
+  tab = open_at(25)
+  tab.click("Watch through the window")
+  expect tab.count(css(".remark")) == 0
+  wait(5s)
+  expect tab.name_of(board()).contains("a serpent")
+  expect tab.texts(css(".remark")) == [
+    "Aldous: “That’s a serpent! On Monday the oracle told me that it means ‘an open door’. So I must be bold.”",
+    "Tobias: “No, no. On Friday the oracle told me that it means ‘a slow ripening’!”",
+  ]
+  expect tab.texts(css(".consequence"))
+    == ["It goes badly Aldous buys the hat. A buzzard takes it for a rival."]
+}
+
+test "at the end of the week, Pip reads a mushroom for the oracle" {
+  set_time_limit(2m)
+  tab = open_at(28)
+  tab.click("Let her read for you")
+  wait(5s)
+  expect tab.name_of(board()).contains("a ring")
+  expect tab.texts(css(".remark")) == [
+    "Pip: “That’s a ring! On Tuesday I heard you tell Marta that it means ‘a debt to repay’. So you must be generous.”",
+  ]
+  expect tab.has_text(css(".declaration"), "You give her your knife")
+}
