@@ -16,6 +16,10 @@ pub fn listed(items: [Text]) -> Text {
   "{items[..items.size - 1].join(", ")} and {items[items.size - 1]}"
 }
 
+pub fn names(villagers: [Villager]) -> Text {
+  listed(villagers.map(villager => "{villager.called}"))
+}
+
 pub fn when(condition: Condition) -> Text {
   match condition {
     :lies_in(part) => "when it lies in the {part.name}"
@@ -83,7 +87,7 @@ pub fn pronouncement(reading: Reading) -> Text {
 // How the room takes a reading.
 pub fn reception(after: Aftermath, past: [Reading]) -> Text {
   meanings = handbook.meanings_in(past.filter(reading => reading.sign() == after.reading.sign()))
-  audience = listed(after.visit.audience().map(villager => "{villager.called}"))
+  audience = names(after.visit.audience())
   match after.answer {
     some(:excuse(_)) =>
       "So the art is subtler than anyone knew. {audience} will remember the exception."
@@ -100,3 +104,14 @@ pub fn resolution(belief: Belief) -> Text {
 }
 
 pub fn dissent(belief: Belief) -> Text { "No, no. {citation(belief, "the oracle")}!" }
+
+// The handbook's note of one time that a meaning was given.
+pub fn occasion(reading: Reading) -> Text {
+  told = "Told to {reading.client.called} on {reading.day.called}"
+  match reading.stance {
+    :plain => "{told}."
+    :exception(condition) => "{told}, but only {when(condition)}."
+    :overruling => "{told}, overruling what went before."
+    :withdrawn => "{told}, and hastily taken back."
+  }
+}

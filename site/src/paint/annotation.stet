@@ -6,6 +6,8 @@ import ../rules/point { Point }
 import ../rules/stain { Mark, mark_radius }
 import ./brush { Pen }
 
+const line_width = 4.5
+
 // The oracle's tags hang below a mark and the villagers' above, so that both can fit.
 table Hand | color: Str | tag_drop: F64 {
   oracle   | "#c8381b"  | 84.0
@@ -28,7 +30,7 @@ pub fn paint_all(pen: Pen, annotations: [Annotation]) {
   for each in annotations {
     brush.apart(pen, () => {
       if each.hand == :villager { pen.set_line_dash([9.0, 10.0]) }
-      paint_line(pen, each.line, each.hand)
+      paint_line(pen, each.line, each.hand, line_width)
     })
   }
 
@@ -37,12 +39,14 @@ pub fn paint_all(pen: Pen, annotations: [Annotation]) {
   }
 }
 
-pub fn paint_oracles_line(pen: Pen, line: [Point]) { paint_line(pen, line, :oracle) }
+pub fn paint_oracles_line(pen: Pen, line: [Point], width: F64 = line_width) {
+  paint_line(pen, line, :oracle, width)
+}
 
-fn paint_line(pen: Pen, line: [Point], hand: Hand) {
+fn paint_line(pen: Pen, line: [Point], hand: Hand, width: F64) {
   if line.size < 2 { return }
 
   path = "M" + line.map(point => "{point.x} {point.y}").join(" L")
-  brush.stroke(pen, path, "rgb(255 248 225 / 0.6)", 8.0)
-  brush.stroke(pen, path, hand.color, 4.5)
+  brush.stroke(pen, path, "rgb(255 248 225 / 0.6)", width * 1.8)
+  brush.stroke(pen, path, hand.color, width)
 }

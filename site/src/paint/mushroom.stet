@@ -111,6 +111,16 @@ pub fn paint_inside(pen: Pen, edit rng: Rng) {
   stroke(pen, dome, "#96532a", 7.0)
 }
 
+// A plainer slice, for printing small.
+pub fn paint_engraving(pen: Pen) {
+  for (path, color) in [(pores, "#d9c26c"), (flesh, "#fdf6dc")] {
+    fill(pen, path, color)
+    stroke(pen, path, "#6b4426", 6.0)
+  }
+
+  stroke(pen, dome, "#6b4426", 16.0)
+}
+
 // The fibers run up the stem, and fan out into the cap.
 fn paint_fibers(pen: Pen, edit rng: Rng) {
   for _ in 0..170 {

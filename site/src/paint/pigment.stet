@@ -5,7 +5,7 @@ import ../rules/point { Point }
 import ../rules/stain { Mark, Stain, board_size, mark_radius }
 import ./brush { ramp }
 
-// The number of pixels across each kind of picture.
+// The number of pixels across each kind of picture, at its full size.
 pub const mark_side = 240
 pub const bruise_side = 300
 
@@ -13,9 +13,9 @@ pub const bruise_side = 300
 const heart = Point(360.0, 270.0)
 
 // The pixels of a mark's patch.
-pub fn of_mark(mark: Mark, grain: u64) -> List<u8> {
+pub fn of_mark(mark: Mark, grain: u64, side: Size = mark_side) -> List<u8> {
   fibers = Noise { grid_spacing: 0.11, seed: grain, octaves: 3, gain: 0.7 }
-  pixels(mark_side, share => {
+  pixels(side, share => {
     point = share * 2.0 - Point(1.0, 1.0)
     depth = mark.ink.depth_at(point)
     if depth < -0.32 { return 0.0 }
@@ -31,9 +31,9 @@ pub fn of_mark(mark: Mark, grain: u64) -> List<u8> {
 }
 
 // The pixels of the wash, which covers the whole board.
-pub fn of_bruise(stain: Stain) -> List<u8> {
+pub fn of_bruise(stain: Stain, side: Size = bruise_side) -> List<u8> {
   clouds = Noise { grid_spacing: 150.0, seed: stain.grain, octaves: 5, gain: 0.6 }
-  pixels(bruise_side, share => {
+  pixels(side, share => {
     point = share * board_size
     nearness = seepage(stain, point)
     if nearness <= -1.0 { return 0.0 }

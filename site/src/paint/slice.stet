@@ -29,8 +29,7 @@ pub fn Slice.new(stain: Stain, host: Villager?) -> Slice {
   mushroom.paint_inside(bare, edit rng)
 
   bruise = brush.layer(board_size)
-  bruise.clip(Path2D(mushroom.flesh))
-  cover(bruise, brush.picture(pigment.of_bruise(stain), pigment.bruise_side))
+  paint_bruise(bruise, stain)
 
   marks = brush.layer(board_size)
   for mark in stain.marks { paint_mark(marks, mark, stain.grain) }
@@ -41,8 +40,13 @@ pub fn Slice.new(stain: Stain, host: Villager?) -> Slice {
   Slice { bare: bare.canvas, bruise: bruise.canvas, marks: marks.canvas, outside: outside.canvas }
 }
 
-pub fn paint_mark(pen: Pen, mark: Mark, grain: u64) {
-  picture = brush.picture(pigment.of_mark(mark, grain), pigment.mark_side)
+pub fn paint_bruise(pen: Pen, stain: Stain, side: Size = pigment.bruise_side) {
+  picture = brush.picture(pigment.of_bruise(stain, side: side), side)
+  brush.within(pen, mushroom.flesh, () => cover(pen, picture))
+}
+
+pub fn paint_mark(pen: Pen, mark: Mark, grain: u64, side: Size = pigment.mark_side) {
+  picture = brush.picture(pigment.of_mark(mark, grain, side: side), side)
   across = mark_radius * 2.0
   pen.draw_image(picture, mark.spot.x - mark_radius, mark.spot.y - mark_radius, across, across)
 }

@@ -1,4 +1,5 @@
 // Who knows which readings, and what they make of a sign because of them.
+import ./meaning { Meaning }
 import ./reading { Day, Reading }
 import ./sign { Sign }
 import ./stain { Sighting, Stain }
@@ -64,6 +65,12 @@ pub fn Lore.known_by(self, villager: Villager) -> List<Reading> {
 pub fn Lore.signs_known_by(self, villager: Villager) -> List<Sign> {
   known = @known_by(villager)
   Sign.all.filter(sign => known.any(reading => reading.sign() == sign))
+}
+
+pub fn Lore.who_has_learned(self, sign: Sign, meaning: Meaning) -> List<Villager> {
+  Villager.all.filter(villager => {
+    @known_by(villager).any(reading => reading.sign() == sign and reading.meaning == meaning)
+  })
 }
 
 pub fn Lore.tellings_on(self, day: Day) -> List<Telling> {

@@ -29,9 +29,13 @@ li.past { border-color: #2f4fa8; background: #2f4fa8; color: white }
 li[aria-current="true"] { padding-inline: 0.8rem; border-color: var(--gold); color: var(--gold) }
 
 .tools { display: flex; gap: 0.4rem }
-button { border: 1px solid #494b66; background: none; color: var(--paper); font-weight: 400 }
-button:hover { border-color: var(--gold) }
-button:focus-visible { outline-color: var(--gold) }
+.tools button { border: 1px solid #494b66; background: none; color: var(--paper); font-weight: 400 }
+.tools button:hover { border-color: var(--gold) }
+.tools button:focus-visible { outline-color: var(--gold) }
+
+.draft { width: min(54rem, 100vw - 1rem); max-width: none }
+.draft-title { display: flex; align-items: center; justify-content: space-between; gap: 1rem; margin-bottom: 1rem }
+h2 { font-size: 1.6rem; font-weight: 400 }
 
 @media (max-width: 56rem) {
   h1 { flex: 1; font-size: 1.1rem }

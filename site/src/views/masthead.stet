@@ -2,6 +2,7 @@ import icons { Icon }
 import widgets/dialog
 import ../game
 import ../rules/reading { Day }
+import ./chapters { Chapters }
 
 pub action ask_to_start_over() {
   skip if running
@@ -17,6 +18,8 @@ pub action ask_to_start_over() {
 }
 
 pub view Masthead() {
+  var is_reading_handbook = false
+
   live today = game.current.day()
 
   <header>
@@ -30,10 +33,24 @@ pub view Masthead() {
     </ol>
     if game.current.scene is not :prologue {
       <div class="tools">
+        <button aria-label="Handbook" on.click={@is_reading_handbook = true}>
+          <Icon name={icons.book_open}/><span>"Handbook"</span>
+        </button>
         <button aria-label="Start over" on.click={ask_to_start_over()}>
           <Icon name={icons.rotate_ccw}/><span>"Start over"</span>
         </button>
       </div>
     }
   </header>
+  if @is_reading_handbook { <HandbookSoFar on.close={@is_reading_handbook = false}/> }
+}
+
+view HandbookSoFar(on.close) {
+  <dialog.Dialog class="paper draft" aria-label="The handbook so far" on.close={on.close()}>
+    <div class="draft-title">
+      <h2>"The handbook so far"</h2>
+      <button class="choice" on.click={on.close()}>"Close"</button>
+    </div>
+    <Chapters key={game.turn_key} lore={game.current.village}/>
+  </dialog.Dialog>
 }
