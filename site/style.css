@@ -25,6 +25,7 @@ h1, h2, h3, h4, p, figure, li { margin: 0 }
 
 .page {
   min-height: 100dvh;
+  padding-bottom: 1.5rem;
   background: radial-gradient(ellipse at 30% 40%, #2a2a42, var(--night) 75%);
   color: var(--paper);
   line-height: 1.38;
@@ -72,3 +73,7 @@ button.choice {
 
 button.choice:hover { border-color: var(--blue) }
 button.choice[aria-pressed="true"] { background: var(--chosen, var(--blue)); color: white }
+
+@media print {
+  html, body, .page, .paper { background: none; box-shadow: none }
+}

@@ -1,5 +1,6 @@
 import widgets/dialog
 import ./game
+import ./views/book { Book }
 import ./views/evening { Evening }
 import ./views/home { Farewell, Home }
 import ./views/masthead { Masthead }
@@ -19,6 +20,7 @@ view Page() {
         :evening => <Evening day={game.current.day()} lore={game.current.village}/>
         :home(home) => <Home home={home}/>
         :farewell(belief) => <Farewell belief={belief}/>
+        :handbook => <Book tale={game.current}/>
         else => if scene.ongoing_visit() is some(visit) { <Hut visit={visit} scene={scene}/> }
       }
     </main>

@@ -43,3 +43,7 @@ h2 { font-size: 1.6rem; font-weight: 400 }
   header { padding-inline: 0.75rem }
   li:not([aria-current="true"]) { display: none }
 }
+
+@media print {
+  header { display: none }
+}

@@ -3,14 +3,18 @@ import ../paint/brush
 import ../paint/portrait { Mood }
 import ../rules/villager { Villager }
 
+pub view Portrait(villager: Villager, mood: Mood) {
+  <canvas
+    key={(villager, mood)}
+    aria-hidden="true"
+    on.mount={portrait.paint(brush.prepare(element, portrait.size), villager, mood)}
+  ></canvas>
+}
+
 // A villager's face, beside what they say or do.
 pub view Speech(villager: Villager, mood: Mood, is_lead: Bool = false, children: view()) {
   <div class="speech" class.lead={is_lead}>
-    <canvas
-      key={(villager, mood)}
-      aria-hidden="true"
-      on.mount={portrait.paint(brush.prepare(element, portrait.size), villager, mood)}
-    ></canvas>
+    <Portrait villager={villager} mood={mood}/>
     <div>children()</div>
   </div>
 }

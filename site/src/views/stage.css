@@ -3,7 +3,7 @@
   grid-template-columns: min(100dvh - 6rem, 53vw, 46rem) minmax(0, 35rem);
   justify-content: center;
   gap: 1.5rem;
-  padding: 0 1.5rem 1.5rem;
+  padding-inline: 1.5rem;
 }
 
 .picture { position: sticky; top: 1rem; align-self: start }

@@ -1,0 +1,47 @@
+// What the week adds up to.
+import ./handbook
+import ./reading { Reading }
+import ./tale { Tale }
+
+pub table School | title: Str                            | creed: Str {
+  plain          | "The Plain Rule"                      | "Each sign means one thing, and the oracle never once wavered. Its followers are very sure, and sometimes right."
+  whispered      | "The Whispered Doctrine"              | "The oracle told different people different things, and was never caught. Its followers do not discuss it at dinner."
+  subtle         | "The School of Fine Distinctions"     | "Every sign means just what it means, except when it doesn’t. The full training takes eleven years."
+  reformed       | "The Perpetual Reformation"           | "The truth is eternal, and is whatever the oracle said most recently. Its followers write in pencil."
+  humble         | "The Order of the Deliberate Mistake" | "The oracle erred only to test the faithful. To this day, it is good manners to interrupt."
+}
+
+// The school is named for the oracle's favorite way out of a contradiction.
+fn school_of(readings: [Reading]) -> School {
+  excused = readings.count(reading => reading.stance is :exception(_))
+  overruled = readings.count(reading => reading.stance == :overruling)
+  withdrawn = readings.count(reading => reading.stance == :withdrawn)
+  if excused + overruled + withdrawn == 0 {
+    return if handbook.contradictions(handbook.compile(readings)) == 0 {
+      :plain
+    } else {
+      :whispered
+    }
+  }
+
+  if excused >= max(overruled, withdrawn) { return :subtle }
+  if overruled >= withdrawn { :reformed } else { :humble }
+}
+
+pub data Legacy {
+  school: School,
+  fortunes_told: Int,
+  contradictions: Int,
+  decided_alone: Int,
+  happy_endings: Int,
+}
+
+pub fn of(tale: Tale) -> Legacy {
+  Legacy {
+    school: school_of(tale.village.readings),
+    fortunes_told: tale.decisions.count(decision => not decision.was_alone),
+    contradictions: handbook.contradictions(handbook.compile(tale.village.readings)),
+    decided_alone: tale.decisions.count(decision => decision.was_alone),
+    happy_endings: tale.decisions.count(decision => decision.outcome.luck == :well),
+  }
+}

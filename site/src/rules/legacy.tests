@@ -1,0 +1,17 @@
+import ./reading { Stance }
+import ./samples { reading_for, sighting_of }
+
+// The oracle says that a fork means rain, and then says `words` once in each of the stances.
+fn school_after(words: Str, stances: [Stance]) -> School {
+  fork = sighting_of(:fork)
+  later = stances.map(stance => reading_for(:pip, fork, words, stance: stance))
+  school_of([reading_for(:odo, fork, "rain")] + later)
+}
+
+test "the school follows from how contradictions were handled" {
+  expect school_after("rain", [:plain]) == :plain
+  expect school_after("sun", [:plain]) == :whispered
+  expect school_after("sun", [:exception(:lies_in(:cap)), :withdrawn]) == :subtle
+  expect school_after("sun", [:exception(:lies_in(:cap)), :overruling, :overruling]) == :reformed
+  expect school_after("sun", [:overruling, :withdrawn, :withdrawn]) == :humble
+}
