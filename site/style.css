@@ -39,6 +39,8 @@ h1, h2, h3, h4, p, figure, li { margin: 0 }
   overflow-wrap: anywhere;
 }
 
+dialog.confirm { background: var(--paper) }
+
 .eyebrow {
   color: var(--faded-ink);
   font-size: 0.8rem;
@@ -69,6 +71,10 @@ button.choice {
   color: var(--blue);
   font-weight: 400;
   white-space: normal;
+}
+
+@media (pointer: coarse) {
+  button.choice { min-height: 2.6rem }
 }
 
 button.choice:hover { border-color: var(--blue) }

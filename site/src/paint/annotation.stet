@@ -3,27 +3,27 @@ import browser
 import ../rules/circling
 import ../rules/lore { Belief }
 import ../rules/point { Point }
-import ../rules/stain { Mark, mark_radius }
+import ../rules/stain { Mark, Spot, mark_radius }
 import ./brush { Pen }
 
 const line_width = 4.5
 
-// The oracle's tags hang below a mark and the villagers' above, so that both can fit.
-table Hand | color: Str | tag_drop: F64 {
-  oracle   | "#c8381b"  | 84.0
-  villager | "#1d6b45"  | -88.0
+// The oracle's tags and the villagers' go on opposite sides of a mark, so that both can fit.
+table Hand | color: Str | side: F64 {
+  oracle   | "#c8381b"  | 1.0
+  villager | "#1d6b45"  | -1.0
 }
 
-pub type Annotation { hand: Hand, line: List<Point>, center: Point, tag: Text }
+pub type Annotation { hand: Hand, line: List<Point>, spot: Spot, tag: Text }
 
 pub fn by_oracle(mark: Mark, line: [Point], tag: Str) -> Annotation {
-  Annotation { hand: :oracle, line, center: mark.spot.center(), tag }
+  Annotation { hand: :oracle, line, spot: mark.spot, tag }
 }
 
 pub fn by_villager(belief: Belief) -> Annotation {
   mark = belief.sighting.mark()
   line = circling.loop_round(mark, mark_radius + 8.0)
-  Annotation { hand: :villager, line, center: mark.spot.center(), tag: belief.holder.called }
+  Annotation { hand: :villager, line, spot: mark.spot, tag: belief.holder.called }
 }
 
 pub fn paint_all(pen: Pen, annotations: [Annotation]) {
@@ -34,9 +34,14 @@ pub fn paint_all(pen: Pen, annotations: [Annotation]) {
     })
   }
 
-  for each in annotations {
-    brush.tag(pen, each.tag, each.center + Point(0.0, each.hand.tag_drop), each.hand.color)
-  }
+  for each in annotations { brush.tag(pen, each.tag, each.tag_center(), each.hand.color) }
+}
+
+// A tag keeps clear of the neighboring marks, which are beside it in the cap and above or below it
+// in the stem.
+fn Annotation.tag_center(self) -> Point {
+  offset = if @spot.part == :cap { Point(0.0, 99.0) } else { Point(128.0, 0.0) }
+  @spot.center() + offset * @hand.side
 }
 
 pub fn paint_oracles_line(pen: Pen, line: [Point], width: F64 = line_width) {

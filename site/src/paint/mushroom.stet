@@ -5,7 +5,7 @@ import ../rules/point { Point }
 import ../rules/stain { board_size }
 import ./brush { Pen, disc, fill, glow, shade, stroke, within }
 
-const dome = "M36 285 C20 130 190 36 356 38 C530 36 702 126 684 285"
+pub const dome = "M36 285 C20 130 190 36 356 38 C530 36 702 126 684 285"
 
 const stem = "C470 310 462 335 466 370 C472 440 532 520 516 608 C506 668 440 690 360 690"
   + " C276 692 212 666 204 604 C192 520 248 440 254 370 C258 335 250 310 220 306"

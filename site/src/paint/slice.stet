@@ -31,6 +31,10 @@ pub fn Slice.new(stain: Stain, host: Villager?) -> Slice {
   bruise = brush.layer(board_size)
   paint_bruise(bruise, stain)
 
+  // The cap's skin doesn't take the color.
+  bruise.global_composite_operation = :destination_out
+  brush.stroke(bruise, mushroom.dome, "black", 13.0)
+
   marks = brush.layer(board_size)
   for mark in stain.marks { paint_mark(marks, mark, stain.grain) }
 

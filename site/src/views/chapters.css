@@ -9,6 +9,7 @@
 }
 
 .heading { display: grid; align-self: start; justify-items: center; gap: 0.3rem; text-align: center }
+.heading p { text-wrap: balance }
 h3 { font-size: 1.9rem; font-weight: 400 }
 
 .close-up {

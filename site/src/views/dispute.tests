@@ -26,7 +26,7 @@ test "a villager names a sign only once it shows, and it's really on the canvas 
     expect way_out.any(point => is_deep_blue(color_on_board(tab, point)))
   }
 
-  name_tag = color_on_board(tab, center + Point(0.0, -99.0))
+  name_tag = color_on_board(tab, center + Point(-128.0, -12.0))
   expect (name_tag.r, name_tag.g, name_tag.b) == (0x1d, 0x6b, 0x45)
 }
 

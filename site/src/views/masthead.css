@@ -39,7 +39,9 @@ h2 { font-size: 1.6rem; font-weight: 400 }
 
 @media (max-width: 56rem) {
   h1 { flex: 1; font-size: 1.1rem }
-  button span { display: none }
+  .tools button { width: 2.6rem; padding: 0 }
+  .tools span { display: none }
+  .tools :global(svg) { margin: 0 }
   header { padding-inline: 0.75rem }
   li:not([aria-current="true"]) { display: none }
 }

@@ -9,6 +9,7 @@ form > .primary { width: 100%; margin-top: auto }
 input, select { width: 100%; min-width: 0; background-color: #fffaec; color: var(--blue); font-size: 1.05rem }
 
 @media (max-width: 30rem), (56rem < width < 68rem) {
-  .suggestions { grid-template-columns: 1fr }
+  .suggestions { grid-template-columns: 1fr; row-gap: 0.1rem }
+  .suggestions div { margin-bottom: 0.4rem }
   .sentence { grid-template-columns: auto 1fr }
 }
