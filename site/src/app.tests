@@ -11,6 +11,7 @@ with test_tabs
 fn circled(tab: BrowserTab) -> List<Text> { tab.texts(css(".signs [aria-pressed=true]")) }
 
 test "a mushroom shows no blue until it's sliced, and then the island is where it's said to be" {
+  set_time_limit(2m)
   tab = open_the_door()
   for spot in Spot.all {
     color = color_on_board(tab, spot.center())
@@ -27,6 +28,7 @@ test "a mushroom shows no blue until it's sliced, and then the island is where i
 }
 
 test "the first visitor is introduced, with their own portrait and trouble" {
+  set_time_limit(2m)
   tab = open_the_door()
   expect tab.texts(css(".lead")) == ["Wren the beekeeper has come to your hut alone"]
   expect tab.has_text(css(".plea"), "forty letters")
@@ -35,6 +37,7 @@ test "the first visitor is introduced, with their own portrait and trouble" {
 }
 
 test "a drawn circle picks its sign, and stays on the mushroom until another replaces it" {
+  set_time_limit(2m)
   tab = open_the_door()
   slice(tab)
   ring = spot_of(tab, "ring").center()
@@ -48,6 +51,7 @@ test "a drawn circle picks its sign, and stays on the mushroom until another rep
 }
 
 test "a circle round everything, or round nothing, gets a hint" {
+  set_time_limit(2m)
   tab = open_the_door()
   slice(tab)
   draw_round(tab, Point(360.0, 360.0), 320.0)
@@ -58,6 +62,7 @@ test "a circle round everything, or round nothing, gets a hint" {
 }
 
 test "an interrupted touch circles nothing, and a second finger is ignored" {
+  set_time_limit(2m)
   tab = open_the_door()
   slice(tab)
   ring = on_screen(tab, spot_of(tab, "ring").center())
@@ -75,6 +80,7 @@ test "an interrupted touch circles nothing, and a second finger is ignored" {
 }
 
 test "the visitor acts on the meaning that's picked" {
+  set_time_limit(2m)
   tab = open_the_door()
   slice(tab)
   tab.click("fork")
@@ -111,4 +117,19 @@ test "a made-up meaning needs words, survives a change of sign, and is offered a
   expect tab.value("It means") == ""
   expect tab.texts(css("[aria-label='be wary'] button"))
     == ["a coming storm", "a false friend", "too many geese"]
+}
+
+test "a reading can be given with the keyboard alone" {
+  set_time_limit(2m)
+  tab = open_the_door()
+  for key in ["tab", "enter"] { tab.press(key) }
+  wait(5s)
+  for key in ["tab", "enter", "tab", "tab", "tab", "enter"] { tab.press(key) }
+  tab.press_in("Pronounce it", "enter")
+  expect tab.is_visible("You declare that a ring means ‘a journey’, and that Wren must be bold.")
+}
+
+test "the page survives someone pressing things at random" {
+  set_time_limit(5m)
+  player.open_at(5).run_random_steps(40)
 }

@@ -4,6 +4,7 @@ import ./player { open_the_door, pronounce }
 with test_tabs
 
 test "a reload comes back to the same scene" {
+  set_time_limit(2m)
   tab = open_the_door()
   pronounce(tab, "fork", "a journey")
   before = tab.screen()
@@ -20,6 +21,7 @@ test "a second tab follows the first, even if it hasn't sliced the mushroom" {
 }
 
 test "starting over asks first, and lasts through a reload" {
+  set_time_limit(2m)
   tab = open_the_door()
   tab.click("Start over")
   tab.click("Stay")
@@ -32,6 +34,7 @@ test "starting over asks first, and lasts through a reload" {
 }
 
 test "a save that can't be read gives a new tale, and full storage doesn't stop it" {
+  set_time_limit(2m)
   tab = open_blank_tab()
   tab.store(:local, "mushroom-oracle", "soup")
   tab.visit("/")

@@ -37,6 +37,17 @@ pub fn Scene.ongoing_visit(self) -> Visit? {
   }
 }
 
+// Whether the scene's mushroom has ink in the shape of this sign.
+spec fn Scene.shows(self, sign: Sign) -> Bool {
+  match self {
+    :visit(current) => current.stain.has(sign)
+    :challenge(challenge) => challenge.visit.stain.has(sign)
+    :home(home) => home.belief.sighting.stain.has(sign)
+    :farewell(belief) => belief.sighting.stain.has(sign)
+    else => false
+  }
+}
+
 pub type Move = go_on | pronounce(Pronouncement) | answer(Answer)
 pub Move is Json
 
@@ -57,6 +68,13 @@ pub type Tale {
     :farewell(belief) => @village.supports(belief)
     else => true
   }
+  // Everyone in a scene is looking at the same mushroom.
+  claim if @scene is :challenge(challenge) {
+    identical(challenge.objection.sighting.stain, challenge.visit.stain)
+  }
+  claim if @scene is :home(home) and home.dissent is some(other) {
+    identical(other.sighting, home.belief.sighting)
+  }
 
 // The same seed and the same moves always give the same tale.
 pub fn Tale.new(seed: Int) -> Tale {
@@ -68,6 +86,12 @@ pub fn Tale.day(self) -> Day { week.turns[@turn].day }
 // Every sign that a villager names in this scene, and what they make of it.
 pub fn Tale.beliefs(self) -> List<Belief> {
   claim every belief in result { @village.supports(belief) }
+
+  // Nobody names a sign that the player could search the mushroom for in vain.
+  claim every belief in result {
+    @scene.shows(belief.source.sign())
+      and if belief.source.stance is :exception(:shares_with(other)) { @scene.shows(other) }
+  }
 
   match @scene {
     :visit(current) => current.remarks(@village)

@@ -79,6 +79,10 @@ pub data Pronouncement { index: Int, circle: List<Point>, meaning: Meaning }
 pub Pronouncement is Json
 
 pub fn Visit.hear(self, said: Pronouncement) -> Reading? {
+  claim if result is some(heard) {
+    every villager: Villager { heard.was_attended_by(villager) == @audience().has(villager) }
+  }
+
   if not 0 <= said.index < @stain.marks.size { return none }
 
   Reading {

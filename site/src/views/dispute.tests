@@ -31,6 +31,7 @@ test "a villager names a sign only once it shows, and it's really on the canvas 
 }
 
 test "a reading that agrees with what the audience knows goes unchallenged" {
+  set_time_limit(2m)
   tab = open_tuesday()
   pronounce(tab, "ring", "a false friend")
   expect tab.texts(css(".declaration"))
@@ -62,6 +63,7 @@ test "a contradiction is challenged, and each answer settles it in its own way" 
 }
 
 test "the oracle gets away with a contradiction if nobody present has heard otherwise" {
+  set_time_limit(2m)
   tab = open_at(2)
   pronounce(tab, "ring", "a journey")
   expect tab.is_visible("You have said otherwise before, but nobody here calls you on it.")

@@ -10,6 +10,7 @@ fn color_in_valley(tab: BrowserTab, x: F64, y: F64) -> TestColor {
 
 // On Monday, Hesper was read a ring, Wren a moon and Aldous a serpent.
 test "the evening shows who told what to whom, and what each house now knows" {
+  set_time_limit(2m)
   tab = open_at(4)
   wait(6s)
   expect tab.texts(css(".telling")) == [
@@ -30,6 +31,7 @@ test "the evening shows who told what to whom, and what each house now knows" {
 }
 
 test "an evening lists only that night's gossip, and leads to the next day" {
+  set_time_limit(2m)
   tab = open_at(8)
   expect tab.count(css(".telling")) == 4 and tab.is_visible("Tuesday evening")
   tab.click("Sleep on it")
