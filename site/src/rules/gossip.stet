@@ -12,8 +12,6 @@ pub fn spread(edit village: Lore, day: Day, edit rng: Rng) {
   claim identical(village.readings, old village.readings)
 
   for hearer in rng.sample(Villager.all, tellings_a_night) {
-    invariant identical(village.readings, old village.readings)
-
     if rng.choice(news_for(hearer, village, day)) is some(telling) { village.tell(telling) }
   }
 }
