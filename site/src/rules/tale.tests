@@ -103,3 +103,19 @@ test "a move that doesn't fit the scene is refused" {
   said = Pronouncement { index: each(-1, 3), circle: [], meaning: meaning.suggestions[0] }
   expect not tale.play(:pronounce(said))
 }
+
+test "a villager at home acts on the counsel that they remember" {
+  var tale = Tale(2), rng = random.new(2), counsels = Set<meaning.Counsel>()
+  while tale.scene is not :handbook {
+    if tale.scene is :home(home) {
+      worry = troubles.all.first_where(each => each.plea == home.plea) else panic("it was dealt")
+      expect worry.villager == home.belief.holder
+      expect home.outcome == worry.outcome(home.belief.source.meaning.counsel)
+      counsels.add(home.belief.source.meaning.counsel)
+    }
+
+    expect tale.play(any_move(tale.scene, edit rng))
+  }
+
+  expect counsels.size > 1
+}
