@@ -10,10 +10,15 @@ with test_tabs
 // spiral, a cross and an island.
 fn open_tuesday() -> BrowserTab { open_at(5) }
 
+fn has_name_tag(tab: BrowserTab, spot_in_stem: Spot) -> Bool {
+  color = color_on_board(tab, spot_in_stem.center() + Point(-128.0, -12.0))
+  (color.r, color.g, color.b) == (0x1d, 0x6b, 0x45)
+}
+
 test "a villager names a sign only once it shows, and it's really on the canvas where they point" {
   set_time_limit(2m)
   tab = open_tuesday()
-  expect tab.count(css(".remark")) == 0
+  expect tab.count(css(".remark")) == 0 and not has_name_tag(tab, :foot)
   slice(tab)
   expect tab.texts(css(".remark"))
     == ["Tobias: “That’s a ring! Hesper told me that it means ‘a false friend’.”"]
@@ -26,8 +31,7 @@ test "a villager names a sign only once it shows, and it's really on the canvas 
     expect way_out.any(point => is_deep_blue(color_on_board(tab, point)))
   }
 
-  name_tag = color_on_board(tab, center + Point(-128.0, -12.0))
-  expect (name_tag.r, name_tag.g, name_tag.b) == (0x1d, 0x6b, 0x45)
+  expect has_name_tag(tab, :foot)
 }
 
 test "a reading that agrees with what the audience knows goes unchallenged" {

@@ -3,6 +3,7 @@ import ../game
 import ../paint/annotation { Annotation }
 import ../paint/glyph
 import ../rules/circling { Catch, Circled }
+import ../rules/lore { Belief }
 import ../rules/meaning { Meaning }
 import ../rules/point { Point }
 import ../rules/stain { Mark, Stain }
@@ -23,7 +24,9 @@ pub view Hut(visit: Visit, scene: Scene) {
   var last_catch: Catch? = none
 
   live bloom = if scene is :visit(_) { @cut_so_far } else { 1.0 }
-  live pointers = game.current.beliefs()
+
+  // Nobody can point at a sign until it shows.
+  live pointers: List<Belief> = if @bloom == 1.0 { game.current.beliefs() } else { [] }
   live tool: Tool = if @bloom == 0.0 {
     :knife
   } else if @bloom == 1.0 and scene is :visit(_) {
