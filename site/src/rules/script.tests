@@ -1,0 +1,45 @@
+import json
+import ./handbook
+
+// This is spelled out, so that it stays as it was saved whatever becomes of the code.
+const saved_on_wednesday = [
+  `{"seed":11,"moves":["go_on"`,
+  `{"pronounce":{"index":0,"circle":[],"meaning":{"words":"rain","counsel":"wary"}}},"go_on"`,
+  `{"pronounce":{"index":0,"circle":[],"meaning":{"words":"buns","counsel":"generous"}}},"go_on"`,
+  `{"pronounce":{"index":3,"circle":[],"meaning":{"words":"Rain","counsel":"bold"}}},"go_on"`,
+  `"go_on"`,
+  `{"pronounce":{"index":0,"circle":[],"meaning":{"words":"pears","counsel":"patient"}}},"go_on"`,
+  `{"pronounce":{"index":0,"circle":[],"meaning":{"words":"pears","counsel":"patient"}}}`,
+  `{"answer":{"excuse":{"shares_with":"island"}}},"go_on"`,
+  `{"pronounce":{"index":0,"circle":[],"meaning":{"words":"a trip","counsel":"bold"}}},"go_on"`,
+  `"go_on"`,
+  `{"pronounce":{"index":1,"circle":[],"meaning":{"words":"pears","counsel":"patient"}}},"go_on"]}`,
+].join(",")
+
+test "a tale that was saved by the first version comes back as the same tale" {
+  played = json.decode<Script>(saved_on_wednesday).perform()
+  expect played.scene is :home(home)
+    and home.belief.holder == :odo
+    and home.dissent?.holder == :wren
+  expect played.village.tellings.map(told => (told.teller, told.hearer, told.id)) == [
+    (:odo, :aldous, 0), (:marta, :hesper, 1), (:wren, :odo, 2), (:aldous, :pip, 0),
+    (:wren, :hesper, 3), (:hesper, :odo, 3), (:marta, :pip, 1), (:aldous, :marta, 0),
+  ]
+  expect played.decisions.map(made => made.outcome.luck)
+    == [:badly, :oddly, :badly, :badly, :oddly, :well, :badly, :badly]
+
+  entries = handbook.compile(played.village.readings).flat_map(chapter => {
+    chapter.entries.map(
+      each => "{chapter.sign.name}: {each.meaning.words}, {each.meaning.counsel.name}"
+    )
+  })
+
+  expect entries == [
+    "fork: rain, wary",
+    "fork: Rain, bold",
+    "island: pears, patient",
+    "moon: buns, generous",
+    "moon: pears, patient",
+    "spiral: a trip, bold",
+  ]
+}
