@@ -3,6 +3,7 @@ import json
 import test_tabs { BrowserTab, TestColor, css, open_blank_tab, open_tab, wait }
 import ./rules/samples
 import ./rules/point { Point }
+import ./rules/script { Script }
 import ./rules/stain { Spot }
 
 pub fn board() -> Text { css("#board") }
@@ -15,9 +16,11 @@ pub fn open_the_door() -> BrowserTab {
 }
 
 // Opens the page on the sample week, just as the given turn begins.
-pub fn open_at(turn: Int) -> BrowserTab {
+pub fn open_at(turn: Int) -> BrowserTab { open_saved(samples.week_until(turn)) }
+
+pub fn open_saved(script: Script) -> BrowserTab {
   tab = open_blank_tab()
-  tab.store(:local, "mushroom-oracle", json.encode(samples.week_until(turn)))
+  tab.store(:local, "mushroom-oracle", json.encode(script))
   tab.visit("/")
   tab.set_frame_rate(1)
   tab

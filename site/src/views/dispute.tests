@@ -1,6 +1,7 @@
 import test_tabs { BrowserTab, css }
-import ../player { color_on_board, is_deep_blue, open_at, pronounce, slice }
+import ../player { color_on_board, is_deep_blue, open_at, open_saved, pronounce, slice }
 import ../rules/point { Point, polar }
+import ../rules/rehearsal { Rehearsal }
 import ../rules/stain { Spot }
 
 with test_tabs
@@ -71,4 +72,34 @@ test "the oracle gets away with a contradiction if nobody present has heard othe
   tab = open_at(2)
   pronounce(tab, "ring", "a journey")
   expect tab.is_visible("You have said otherwise before, but nobody here calls you on it.")
+}
+
+test "an objector opens with the oracle's counsel, or with their words if the counsel is her own" {
+  set_time_limit(2m)
+  var played = Rehearsal()
+  played.tell(:odo, :fork, "a coming storm", :wary)
+  played.tell(:marta, :moon, "plenty to share", :generous)
+  played.tell(:wren, :fork, "an open door", :bold)
+  played.tell(:tobias, :island, "a slow ripening", :patient)
+  played.receive(:hesper)
+
+  (words, counsel, objection) = each(
+    (
+      "a debt to repay",
+      "be generous",
+      "‘a debt to repay’? But that’s a moon! Marta told me that it means ‘plenty to share’.",
+    ),
+    (
+      "plenty to share",
+      "be bold",
+      "Be bold? But that’s a moon! Marta told me that it means ‘plenty to share’, so one must be generous.",
+    ),
+  )
+  tab = open_saved(played.script)
+  slice(tab)
+  tab.click("moon")
+  tab.click(words)
+  tab.type("Counsel", counsel)
+  tab.click("Pronounce it")
+  expect tab.texts(css(".objection")) == ["Hesper objects “{objection}”"]
 }

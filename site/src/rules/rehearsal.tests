@@ -1,0 +1,31 @@
+// Tales that are played up to a particular quarrel, for the tests of several files.
+import ./meaning { Counsel, Meaning }
+import ./script { Script }
+import ./sign { Sign }
+import ./tale { Move, Tale }
+import ./villager { Villager }
+import ./visit { Pronouncement }
+
+pub data Rehearsal { script: Script, tale: Tale }
+
+pub fn Rehearsal.new() -> Rehearsal { Rehearsal { script: Script { seed: 11 }, tale: Tale(11) } }
+
+pub fn Rehearsal.play(edit self, move: Move) {
+  expect @tale.play(move)
+  @script.moves.push(move)
+}
+
+// Goes on to the next visit, which has to be this client's.
+pub fn Rehearsal.receive(edit self, client: Villager) {
+  while @tale.scene is not :visit(_) { @play(:go_on) }
+
+  expect @tale.scene.ongoing_visit()?.trouble.villager == client
+}
+
+pub fn Rehearsal.tell(edit self, client: Villager, sign: Sign, words: Str, counsel: Counsel) {
+  @receive(client)
+  current = @tale.scene.ongoing_visit() else panic("the client has come")
+  index = current.stain.marks.find_where(mark => mark.sign == sign) else panic("no such sign")
+  @play(:pronounce(Pronouncement { index, circle: [], meaning: Meaning { words, counsel } }))
+}
+
