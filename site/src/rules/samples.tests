@@ -1,7 +1,7 @@
 // Stains, readings and a whole week, for the tests of several files.
 import random
 import ./circling
-import ./meaning { Meaning }
+import ./meaning { Counsel, Meaning }
 import ./reading { Reading, Stance }
 import ./sign { Sign }
 import ./stain { Part, Sighting }
@@ -27,8 +27,9 @@ pub fn reading_for(
   words: Str,
   stance: Stance = :plain,
   companion: Villager? = none,
+  counsel: Counsel = :bold,
 ) -> Reading {
-  meaning = Meaning { words, counsel: :bold }
+  meaning = Meaning { words, counsel }
   Reading { day: :monday, client, companion, sighting, circle: [], meaning, stance }
 }
 
