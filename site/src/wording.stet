@@ -50,10 +50,13 @@ pub fn remark(belief: Belief, oracle: Str = "you") -> Text {
   "That’s {belief.sighting.sign().with_article()}! {citation(belief, oracle)}."
 }
 
+// An objector scoffs at the oracle's counsel, or at their words if that's all that differs.
 pub fn objection(challenge: Challenge) -> Text {
-  belief = challenge.objection
-  "Be {challenge.spoken.meaning.counsel.name}? But that’s {belief.sighting.sign().with_article()}! "
-    + "{citation(belief, "you")}, so one must {belief.source.meaning.counsel.advice}."
+  (spoken, belief) = (challenge.spoken.meaning, challenge.objection)
+  known = belief.source.meaning
+  retort = "But that’s {belief.sighting.sign().with_article()}! {citation(belief, "you")}"
+  if spoken.counsel == known.counsel { return "{quoted(spoken)}? {retort}." }
+  "Be {spoken.counsel.name}? {retort}, so one must {known.counsel.advice}."
 }
 
 // Reminds the oracle of all that they've said about a sign.
