@@ -1,6 +1,7 @@
 import test_tabs { BrowserTab, css }
-import ../player { open_saved, slice }
+import ../player { open_at, open_saved, slice }
 import ../rules/rehearsal { Rehearsal }
+import ../rules/sign { Sign }
 
 with test_tabs
 
@@ -31,4 +32,22 @@ test "on a phone, the names of the second visitor's four signs are whole" {
   slice(tab)
   expect tab.texts(css(".signs button")) == ["moon", "fork", "serpent", "ring"]
   for width in [360, 390, 320] { expect_whole_names(tab, width) }
+}
+
+// The text is at its narrowest at 320, and narrow again from 897, where it moves beside the
+// picture.
+const widths = [320, 340, 375, 414, 440, 480, 540, 640, 896, 897, 940, 1024, 1280]
+
+test "every sign's name is whole at any width, among three signs or four" {
+  set_time_limit(5m)
+  var seen = Set<Text>()
+  for turn in [1, 2, 3, 5] {
+    tab = open_at(turn)
+    slice(tab)
+    for name in tab.texts(css(".signs button")) { seen.add(name) }
+    for width in widths { expect_whole_names(tab, width) }
+    tab.close()
+  }
+
+  expect seen.size == Sign.all.size
 }
