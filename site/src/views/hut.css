@@ -1,6 +1,6 @@
 .hint { color: var(--red); font-style: italic }
 .signs { display: flex; flex-wrap: wrap; gap: 0.4rem }
-.signs button { flex: 1; --chosen: var(--red) }
+.signs button { flex: 1; white-space: nowrap; --chosen: var(--red) }
 
 svg {
   width: 1.2rem;
