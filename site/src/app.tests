@@ -1,9 +1,10 @@
 import test_tabs { BrowserTab, css, wait }
 import ./player {
-  board, color_on_board, draw_round, is_deep_blue, is_pencil_red, on_screen, open_the_door, slice,
-  spot_of,
+  board, color_on_board, draw_round, is_deep_blue, is_pencil_red, on_screen, open_saved,
+  open_the_door, slice, spot_of,
 }
 import ./rules/point { Point }
+import ./rules/rehearsal
 import ./rules/stain { Spot }
 
 with test_tabs
@@ -117,6 +118,15 @@ test "a made-up meaning needs words, survives a change of sign, and is offered a
   expect tab.value("It means") == ""
   expect tab.texts(css("[aria-label='be wary'] button"))
     == ["a coming storm", "a false friend", "too many geese"]
+}
+
+test "the reminder gives the counsels of two meanings that have the same words" {
+  set_time_limit(2m)
+  tab = open_saved(rehearsal.rainy_tuesday().script)
+  slice(tab)
+  tab.click("fork")
+  expect tab.texts(css(".precedent"))
+    == ["So far you have said that a fork means ‘rain’ (be wary) and ‘rain’ (be bold)."]
 }
 
 test "a reading can be given with the keyboard alone" {

@@ -29,3 +29,22 @@ pub fn Rehearsal.tell(edit self, client: Villager, sign: Sign, words: Str, couns
   @play(:pronounce(Pronouncement { index, circle: [], meaning: Meaning { words, counsel } }))
 }
 
+// A week in which a fork means ‘rain’ with two counsels, up to Monday evening.
+pub fn rainy_monday() -> Rehearsal {
+  var played = Rehearsal()
+  played.tell(:odo, :fork, "rain", :wary)
+  played.tell(:marta, :moon, "plenty to share", :generous)
+  played.tell(:wren, :fork, "rain", :bold)
+  played.play(:go_on)
+  played
+}
+
+// The same week, up to Pip's visit.
+pub fn rainy_tuesday() -> Rehearsal {
+  var played = rainy_monday()
+  played.tell(:tobias, :island, "a slow ripening", :patient)
+  played.tell(:hesper, :moon, "a slow ripening", :patient)
+  played.play(:answer(:excuse(:shares_with(:island))))
+  played.receive(:pip)
+  played
+}

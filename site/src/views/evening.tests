@@ -1,5 +1,6 @@
 import test_tabs { BrowserTab, TestColor, css, wait }
-import ../player { open_at }
+import ../player { open_at, open_saved }
+import ../rules/rehearsal
 
 with test_tabs
 
@@ -36,4 +37,12 @@ test "an evening lists only that night's gossip, and leads to the next day" {
   expect tab.count(css(".telling")) == 4 and tab.is_visible("Tuesday evening")
   tab.click("Sleep on it")
   expect tab.texts(css("[aria-current=true]")) == ["Wednesday"]
+}
+
+test "gossip gives the counsel to someone who knew the same words with another" {
+  set_time_limit(2m)
+  lines = open_saved(rehearsal.rainy_monday().script).texts(css(".telling"))
+  expect lines[0] == "Above the din of the mill, Odo tells Aldous that a fork means ‘rain’."
+  expect lines[2]
+    == "Through the hedge, Wren tells Odo that a fork means ‘rain’, so one must be bold."
 }

@@ -1,5 +1,6 @@
 import test_tabs { css, wait }
-import ../player { board, open_at }
+import ../player { board, open_at, open_saved }
+import ../rules/rehearsal
 
 with test_tabs
 
@@ -17,6 +18,21 @@ test "a villager at home goes by what they know, even if the oracle has since ov
   ]
   expect tab.texts(css(".consequence"))
     == ["It goes badly Aldous buys the hat. A buzzard takes it for a rival."]
+}
+
+test "a neighbor who knows the reader's own words dissents by the counsel" {
+  set_time_limit(2m)
+  var played = rehearsal.rainy_tuesday()
+  played.tell(:pip, :spiral, "a journey", :bold)
+  played.tell(:aldous, :moon, "a slow ripening", :patient)
+  played.play(:go_on)
+  tab = open_saved(played.script)
+  tab.click("Watch through the window")
+  wait(5s)
+  expect tab.texts(css(".remark")) == [
+    "Odo: “That’s a fork! On Monday the oracle told me that it means ‘rain’. So I must be wary.”",
+    "Wren: “No, no. On Monday the oracle told me that it means ‘rain’, so one must be bold!”",
+  ]
 }
 
 test "at the end of the week, Pip reads a mushroom for the oracle" {
