@@ -1,6 +1,6 @@
 // The sentences in which readings are spoken of.
 import ./rules/handbook
-import ./rules/lore { Belief, Telling }
+import ./rules/lore { Belief, Lore, Telling }
 import ./rules/meaning { Meaning }
 import ./rules/reading { Condition, Reading }
 import ./rules/sign { Sign }
@@ -79,7 +79,8 @@ table haunt(villager: Villager) -> Str {
   :pip    => "From up a tree"
 }
 
-pub fn gossip(telling: Telling, reading: Reading) -> Text {
+pub fn gossip(telling: Telling, village: Lore) -> Text {
+  reading = village.readings[telling.id]
   "{haunt(telling.teller)}, {telling.teller.called} tells {telling.hearer.called} that {doctrine(reading)}."
 }
 
@@ -106,7 +107,9 @@ pub fn resolution(belief: Belief) -> Text {
   "{remark(belief, oracle: "the oracle")} So I must {belief.source.meaning.counsel.advice}."
 }
 
-pub fn dissent(belief: Belief) -> Text { "No, no. {citation(belief, "the oracle")}!" }
+pub fn dissent(belief: Belief, _from: Belief) -> Text {
+  "No, no. {citation(belief, "the oracle")}!"
+}
 
 // The handbook's note of one time that a meaning was given.
 pub fn occasion(reading: Reading) -> Text {

@@ -1,4 +1,7 @@
+import random
+import ./rules/gossip as talk
 import ./rules/meaning { Counsel }
+import ./rules/reading { Day, Stance }
 import ./rules/samples { reading_for, sighting_of }
 import ./rules/troubles
 import ./rules/visit { Visit }
@@ -83,4 +86,69 @@ test "every objection scoffs at something that the oracle said, and sets somethi
       expect not gist(retort).contradicts(gist_of(known.meaning))
     }
   }
+}
+
+test "every dissent differs from what the reader said, and has a counsel only if it needs one" {
+  beliefs = forecasts().map(belief_in)
+  for reader in beliefs {
+    resolved = gist(resolution(reader))
+    for neighbor in beliefs.filter(each => gist_of(each.source.meaning) != resolved) {
+      heard = gist(dissent(neighbor, reader))
+      expect heard.contradicts(resolved) and not heard.contradicts(gist_of(neighbor.source.meaning))
+      expect (heard.counsel is not none) == (heard.weather == resolved.weather)
+    }
+  }
+}
+
+test "no two meanings in a reminder sound alike, and each has a counsel only if it needs one" {
+  readings = forecasts()
+  var rng = random.new(1)
+  for _ in 0..200 {
+    var past = List<Reading>()
+    for next in rng.sample(readings, 1 + rng.below(4)) {
+      if past.all(each => gist_of(each.meaning) != gist_of(next.meaning)) { past.push(next) }
+    }
+
+    items = precedent(:fork, past).split_text("‘").list()[1..].map(gist)
+    expect items.size == past.size
+    for i, item in items {
+      expect items.count(other => item.contradicts(other)) == items.size - 1
+      expect not item.contradicts(gist_of(past[i].meaning))
+      expect (item.counsel is not none) == (items.count(other => other.weather == item.weather) > 1)
+    }
+  }
+}
+
+test "gossip has a counsel just when the hearer knew that sign by those words with another" {
+  (readings, sightings) = (forecasts(), [sighting_of(:fork), sighting_of(:ring)])
+  stances: List<Stance> = [:plain, :overruling, :withdrawn, :exception(:lies_in(:cap))]
+  var village = Lore(), rng = random.new(each(0..10)), counseled = 0
+  for day in Day.all {
+    for given in rng.sample(readings, 3) {
+      village.record(Reading {
+        ..given,
+        client: Villager.all[rng.below(Villager.all.size)],
+        sighting: sightings[rng.below(sightings.size)],
+        stance: stances[rng.below(stances.size)],
+      })
+    }
+
+    var before = copy village
+    talk.spread(edit village, day, edit rng)
+    for telling in village.tellings_on(day) {
+      news = village.readings[telling.id]
+      meant = gist_of(news.meaning)
+      could_mistake = before.known_by(telling.hearer).any(known => {
+        was = gist_of(known.meaning)
+        known.sign() == news.sign() and was.weather == meant.weather and was != meant
+      })
+
+      heard = gist(gossip(telling, village))
+      expect heard == if could_mistake { meant } else { Gist { ..meant, counsel: none } }
+      if could_mistake { counseled += 1 }
+      before.tell(telling)
+    }
+  }
+
+  expect 0 < counseled < village.tellings.size
 }

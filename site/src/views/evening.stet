@@ -37,7 +37,7 @@ pub view Evening(day: Day, lore: Lore) {
     }
     for i, telling in lore.tellings_on(day) key i {
       <Speech villager={telling.teller} mood={:eager}>
-        <p class="telling">{wording.gossip(telling, lore.readings[telling.id])}</p>
+        <p class="telling">{wording.gossip(telling, lore)}</p>
       </Speech>
     }
     if lore.tellings_on(day).is_empty() { <p>"Tonight there is nothing new to tell."</p> }
