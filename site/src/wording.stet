@@ -37,6 +37,13 @@ fn doctrine(reading: Reading) -> Text {
   "{reading.sign().with_article()} means {teaching(reading)}"
 }
 
+fn moral(meaning: Meaning) -> Text { ", so one must {meaning.counsel.advice}" }
+
+// A meaning's counsel is left unsaid, unless it's all that sets it apart from one of these others.
+fn moral_if_needed(meaning: Meaning, others: [Meaning]) -> Text {
+  if others.any(other => other.differs_only_in_counsel(meaning)) { moral(meaning) } else { "" }
+}
+
 // A villager says how they know. `oracle` is "you" to the oracle's face.
 fn citation(belief: Belief, oracle: Str) -> Text {
   source = belief.source
@@ -56,7 +63,7 @@ pub fn objection(challenge: Challenge) -> Text {
   known = belief.source.meaning
   retort = "But that’s {belief.sighting.sign().with_article()}! {citation(belief, "you")}"
   if spoken.counsel == known.counsel { return "{quoted(spoken)}? {retort}." }
-  "Be {spoken.counsel.name}? {retort}, so one must {known.counsel.advice}."
+  "Be {spoken.counsel.name}? {retort}{moral(known)}."
 }
 
 // Reminds the oracle of all that they've said about a sign.
@@ -66,7 +73,12 @@ pub fn precedent(sign: Sign, past: [Reading]) -> Text {
     return "You have never said what {sign.with_article()} means."
   }
 
-  "So far you have said that {sign.with_article()} means {listed(meanings.map(quoted))}."
+  items = meanings.map(meaning => {
+    needs_counsel = meanings.any(other => other.differs_only_in_counsel(meaning))
+    if needs_counsel { "{quoted(meaning)} ({meaning.counsel.advice})" } else { quoted(meaning) }
+  })
+
+  "So far you have said that {sign.with_article()} means {listed(items)}."
 }
 
 table haunt(villager: Villager) -> Str {
@@ -79,9 +91,13 @@ table haunt(villager: Villager) -> Str {
   :pip    => "From up a tree"
 }
 
+// `village` is as it stands that evening. Nobody is told two things in a night, so whatever else
+// the hearer knows, they knew before this telling.
 pub fn gossip(telling: Telling, village: Lore) -> Text {
   reading = village.readings[telling.id]
-  "{haunt(telling.teller)}, {telling.teller.called} tells {telling.hearer.called} that {doctrine(reading)}."
+  known = village.known_by(telling.hearer).filter(heard => heard.sign() == reading.sign())
+  "{haunt(telling.teller)}, {telling.teller.called} tells {telling.hearer.called} that "
+    + "{doctrine(reading)}{moral_if_needed(reading.meaning, handbook.meanings_in(known))}."
 }
 
 pub fn pronouncement(reading: Reading) -> Text {
@@ -107,8 +123,9 @@ pub fn resolution(belief: Belief) -> Text {
   "{remark(belief, oracle: "the oracle")} So I must {belief.source.meaning.counsel.advice}."
 }
 
-pub fn dissent(belief: Belief, _from: Belief) -> Text {
-  "No, no. {citation(belief, "the oracle")}!"
+pub fn dissent(belief: Belief, from: Belief) -> Text {
+  counsel = moral_if_needed(belief.source.meaning, [from.source.meaning])
+  "No, no. {citation(belief, "the oracle")}{counsel}!"
 }
 
 // The handbook's note of one time that a meaning was given.

@@ -15,6 +15,14 @@ pub Counsel is Json
 pub data Meaning { words: Text, counsel: Counsel }
 pub Meaning is Json
 
+// Whether someone who heard only the words would take two meanings for one.
+pub fn Meaning.differs_only_in_counsel(self, other: Meaning) -> Bool {
+  @counsel != other.counsel and sound_of(@words) == sound_of(other.words)
+}
+
+// Nobody can hear capitals, or how much space there is between two words.
+fn sound_of(words: Str) -> Text { unicode.name_key(unicode.words(words).join(" ")) }
+
 // A meaning has to fit in a villager's sentence.
 pub const longest_words = 40
 
