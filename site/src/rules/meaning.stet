@@ -51,6 +51,7 @@ pub fn coin(typed: Str, counsel: Counsel, in_use: [Meaning]) -> Meaning? {
 expect coin(" too  many geese ", :wary, []) == Meaning { words: "too many geese", counsel: :wary }
 expect coin("A Journey", :bold, suggestions) == Meaning { words: "a journey", counsel: :bold }
 expect coin("A Journey", :wary, suggestions) == Meaning { words: "A Journey", counsel: :wary }
+expect coin("a\u{a0}journey", :bold, suggestions) == suggestions[0]
 expect coin("  ", :bold, []) is none
 expect coin("é".repeat(40), :bold, []) is not none
 expect coin("é".repeat(41), :bold, []) is none
