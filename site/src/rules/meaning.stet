@@ -40,6 +40,13 @@ pub const suggestions: List<Meaning> = [
 // Makes a meaning from typed words. If only their spelling sets them apart from a meaning that's in
 // use, it's that one, since nobody could hear the difference.
 pub fn coin(typed: Str, counsel: Counsel, in_use: [Meaning]) -> Meaning? {
+  // A new meaning can be told by ear from every one that's in use.
+  claim if result is some(coined) and not in_use.has(coined) {
+    every used in in_use {
+      used.counsel != coined.counsel or sound_of(used.words) != sound_of(coined.words)
+    }
+  }
+
   words = unicode.trim(typed).words().list().join(" ")
   key = unicode.name_key(words)
   if key.is_empty() or words.char_count() > longest_words { return none }
