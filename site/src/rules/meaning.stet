@@ -48,10 +48,10 @@ pub fn coin(typed: Str, counsel: Counsel, in_use: [Meaning]) -> Meaning? {
   }
 
   words = unicode.trim(typed).words().list().join(" ")
-  key = unicode.name_key(words)
+  key = sound_of(words)
   if key.is_empty() or words.char_count() > longest_words { return none }
 
-  in_use.first_where(used => used.counsel == counsel and unicode.name_key(used.words) == key)
+  in_use.first_where(used => used.counsel == counsel and sound_of(used.words) == key)
     else Meaning { words, counsel }
 }
 
