@@ -46,3 +46,19 @@ test "gossip gives the counsel to someone who knew the same words with another" 
   expect lines[2]
     == "Through the hedge, Wren tells Odo that a fork means ‘rain’, so one must be bold."
 }
+
+fn is_spark(color: TestColor) -> Bool { (color.r, color.g, color.b) == (0xe9, 0xc4, 0x6f) }
+
+test "the trail from Wren to Odo keeps off Hesper's name and her sign" {
+  set_time_limit(5m)
+  tab = open_saved(rehearsal.rainy_monday().script)
+  wait(6s)
+  scale = tab.bounding_box(css("#village")).width / 720.0
+  for (left, top, right, bottom) in [(156, 297, 224, 320), (168, 327, 192, 351)] {
+    for x in left..right by 3 {
+      for y in top..bottom by 3 {
+        expect not is_spark(tab.color_at(css("#village"), F64(x) * scale, F64(y) * scale))
+      }
+    }
+  }
+}
