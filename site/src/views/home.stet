@@ -20,7 +20,11 @@ pub view Home(home: HomeReading) {
   >
     <Remark villager={home.belief.holder} mood={:eager} words={wording.resolution(home.belief)}/>
     if home.dissent is some(dissent) {
-      <Remark villager={dissent.holder} mood={:stern} words={wording.dissent(dissent, home.belief)}/>
+      <Remark
+        villager={dissent.holder}
+        mood={:stern}
+        words={wording.dissent(dissent, home.belief)}
+      />
     }
     <Consequence villager={home.belief.holder} outcome={home.outcome}/>
     <Onward label="Go on" on.press={game.play(:go_on)}/>
