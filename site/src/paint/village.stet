@@ -7,6 +7,7 @@ import ./brush { Pen, disc, fill, glow, stroke }
 import ./glyph
 import ./looks
 import ./portrait
+import ./trail { Trail }
 
 table doorstep(villager: Villager) -> Point {
   :hesper => Point(180.0, 290.0)
@@ -42,28 +43,22 @@ fn paint_house(pen: Pen, roof: Str) {
   stroke(pen, "M18 -30 h16 v16 h-16 Z M26 -30 v16 M18 -22 h16", "#4a382e", 1.5)
 }
 
+pub fn trail_between(teller: Villager, hearer: Villager) -> Trail {
+  Trail(doorstep(teller) + Point(27.0, -88.0), doorstep(hearer) + Point(-12.0, -92.0))
+}
+
 // A sign on its way from one house to another, which leaves a trail of growing sparks.
-pub fn paint_rumor(pen: Pen, teller: Villager, hearer: Villager, sign: Sign, progress: F64) {
+pub fn paint_rumor(pen: Pen, way: Trail, sign: Sign, progress: F64) {
   if progress <= 0.0 { return }
 
-  (from, to) = (doorstep(teller) + Point(27.0, -88.0), doorstep(hearer) + Point(-12.0, -92.0))
-  sparks = (from.distance_to(to) / 11.0).to_int_clamped(1, 100)
-  for spark in 0..sparks {
-    share = F64(spark) / F64(sparks)
-    if share < progress {
-      disc(pen, flight(from, to, share), 1.0 + 2.0 * share, "#e9c46f")
-    }
+  for spark in way.sparks() {
+    if spark.share < progress { disc(pen, spark.center, spark.radius, "#e9c46f") }
   }
 
-  place = flight(from, to, progress)
+  place = way.at(progress)
   glow(pen, place, 46.0, "255 214 120", 0.55)
   disc(pen, place, 18.0, "#fbeec4")
   paint_glyph(pen, sign, place, "#1c3a94")
-}
-
-fn flight(from: Point, to: Point, share: F64) -> Point {
-  bend = from.toward(to, 0.5) + Point((to.y - from.y) * 0.2, -90.0)
-  from.toward(bend, share).toward(bend.toward(to, share), share)
 }
 
 fn paint_glyph(pen: Pen, sign: Sign, center: Point, color: Str) {

@@ -58,17 +58,12 @@ fn show_gossip(canvas: HTMLCanvasElement, day: Day, known: Lore) {
   pen = brush.prepare(canvas, valley.size)
   pen.draw_image(backdrop.canvas, 0, 0, valley.size, valley.size)
   tonight = known.tellings_on(day)
+  trails = tonight.map(telling => village.trail_between(telling.teller, telling.hearer))
   await motion.animate(4s, share => {
     pen.draw_image(backdrop.canvas, 0, 0, valley.size, valley.size)
     for i, telling in tonight {
       progress = brush.ramp(share * F64(tonight.size), F64(i), F64(i + 1))
-      village.paint_rumor(
-        pen,
-        telling.teller,
-        telling.hearer,
-        known.readings[telling.id].sign(),
-        progress,
-      )
+      village.paint_rumor(pen, trails[i], known.readings[telling.id].sign(), progress)
     }
   })
 }
