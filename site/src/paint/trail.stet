@@ -1,13 +1,38 @@
 // The curve along which a rumor flies, and the sparks that it leaves.
-import ../rules/point { Point }
+import math { tau }
+import ../rules/point { Point, polar }
 
 pub type Trail { from: Point, bend: Point, to: Point }
 
 // `share` is how far along its trail a spark lies, from 0 to 1.
 pub data Spark { share: F64, center: Point, radius: F64 }
 
-pub fn Trail.new(from: Point, to: Point) -> Trail {
-  Trail { from, bend: from.toward(to, 0.5) + Point((to.y - from.y) * 0.2, -90.0), to }
+// All that's within `radius` of a level line, which has this center and length.
+pub data Obstacle { center: Point, length: F64, radius: F64 }
+
+// A spark's center keeps this far from an obstacle, which is more than any spark's radius.
+const clearance = 4.0
+
+// An arch, bent as little as it takes to miss every obstacle. It's none if no bend will do.
+pub fn around(obstacles: [Obstacle], from: Point, to: Point) -> Trail? {
+  arch = from.toward(to, 0.5) + Point((to.y - from.y) * 0.2, -90.0)
+  for distance in 0..=600 by 20 {
+    for degrees in 0..360 by 5 {
+      trail = Trail { from, bend: arch + polar(F64(degrees) / 360.0 * tau, F64(distance)), to }
+      if trail.misses(obstacles) { return trail }
+    }
+  }
+
+  none
+}
+
+fn Trail.misses(self, obstacles: [Obstacle]) -> Bool {
+  @sparks().all(spark => obstacles.all(each => each.distance_to(spark.center) >= clearance))
+}
+
+fn Obstacle.distance_to(self, place: Point) -> F64 {
+  offset = place - @center
+  Point(max(offset.x.abs() - @length / 2.0, 0.0), offset.y).length() - @radius
 }
 
 pub fn Trail.at(self, share: F64) -> Point {
@@ -15,7 +40,8 @@ pub fn Trail.at(self, share: F64) -> Point {
 }
 
 pub fn Trail.sparks(self) -> List<Spark> {
-  count = (@from.distance_to(@to) / 11.0).to_int_clamped(1, 100)
+  middle = @at(0.5)
+  count = ((@from.distance_to(middle) + middle.distance_to(@to)) / 11.0).to_int_clamped(1, 100)
   List.filled_by(count, i => {
     share = F64(i) / F64(count)
     Spark { share, center: @at(share), radius: 1.0 + 2.0 * share }

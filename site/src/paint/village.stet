@@ -7,7 +7,7 @@ import ./brush { Pen, disc, fill, glow, stroke }
 import ./glyph
 import ./looks
 import ./portrait
-import ./trail { Trail }
+import ./trail { Obstacle, Trail }
 
 table doorstep(villager: Villager) -> Point {
   :hesper => Point(180.0, 290.0)
@@ -19,17 +19,46 @@ table doorstep(villager: Villager) -> Point {
   :pip    => Point(516.0, 632.0)
 }
 
-pub fn paint_home(pen: Pen, villager: Villager, known: [Sign]) {
+// Where a villager's labels go, from their doorstep.
+const face_offset = Point(-50.0, -14.0)
+const name_offset = Point(10.0, 18.0)
+const signs_offset = Point(0.0, 49.0)
+
+const face_radius = 29.0
+const sign_spacing = 27.0
+
+pub fn paint_home(pen: Pen, villager: Villager) {
   step = doorstep(villager)
   glow(pen, step - Point(0.0, 14.0), 92.0, "255 200 110", 0.2)
   brush.placed(pen, step, 1.0, () => paint_house(pen, looks.of(villager).coat))
-  disc(pen, step + Point(-50.0, -14.0), 29.0, "#f6eed9")
-  brush.placed(pen, step + Point(-77.0, -41.0), 0.54, () => portrait.paint(pen, villager, :glad))
-  brush.tag(pen, villager.called, step + Point(10.0, 18.0), "rgb(10 16 32 / 0.6)")
+}
+
+// A villager's face, their name and the signs that they've learned.
+pub fn paint_labels(pen: Pen, villager: Villager, known: [Sign]) {
+  step = doorstep(villager)
+  face = step + face_offset
+  disc(pen, face, face_radius, "#f6eed9")
+  brush.placed(pen, face - Point(27.0, 27.0), 0.54, () => portrait.paint(pen, villager, :glad))
+  brush.tag(pen, villager.called, step + name_offset, "rgb(10 16 32 / 0.6)")
   for i, sign in known {
-    across = (F64(i) - F64(known.size - 1) / 2.0) * 27.0
-    paint_glyph(pen, sign, step + Point(across, 49.0), "#a9d4ff")
+    across = (F64(i) - F64(known.size - 1) / 2.0) * sign_spacing
+    paint_glyph(pen, sign, step + signs_offset + Point(across, 0.0), "#a9d4ff")
   }
+}
+
+// The room that those labels take. Every name is given enough for the longest.
+pub fn room_for_labels(villager: Villager, signs: Int) -> List<Obstacle> {
+  step = doorstep(villager)
+  var room: List<Obstacle> = [
+    Obstacle { center: step + face_offset, length: 0.0, radius: face_radius },
+    Obstacle { center: step + name_offset, length: 72.0, radius: 15.0 },
+  ]
+  if signs > 0 {
+    length = F64(signs - 1) * sign_spacing
+    room.push(Obstacle { center: step + signs_offset, length, radius: 14.0 })
+  }
+
+  room
 }
 
 fn paint_house(pen: Pen, roof: Str) {
@@ -43,8 +72,9 @@ fn paint_house(pen: Pen, roof: Str) {
   stroke(pen, "M18 -30 h16 v16 h-16 Z M26 -30 v16 M18 -22 h16", "#4a382e", 1.5)
 }
 
-pub fn trail_between(teller: Villager, hearer: Villager) -> Trail {
-  Trail(doorstep(teller) + Point(27.0, -88.0), doorstep(hearer) + Point(-12.0, -92.0))
+pub fn trail_between(teller: Villager, hearer: Villager, labels: [Obstacle]) -> Trail {
+  (from, to) = (doorstep(teller) + Point(27.0, -88.0), doorstep(hearer) + Point(-12.0, -92.0))
+  trail.around(labels, from, to) else panic("there's a way even if everyone knows every sign")
 }
 
 // A sign on its way from one house to another, which leaves a trail of growing sparks.

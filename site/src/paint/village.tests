@@ -17,9 +17,10 @@ fn covers_a_label(spark: Spark, villager: Villager, signs: Int) -> Bool {
 
 test "every trail can be followed from house to house, and covers no name, face or sign" {
   signs = each(0..=Sign.all.size)
+  labels = Villager.all.flat_map(villager => room_for_labels(villager, signs))
   for teller in Villager.all {
     for hearer in Villager.all.filter(other => other != teller) {
-      sparks = trail_between(teller, hearer).sparks()
+      sparks = trail_between(teller, hearer, labels).sparks()
       var last = doorstep(teller) + Point(27.0, -88.0)
       for spark in sparks {
         expect Villager.all.filter(villager => covers_a_label(spark, villager, signs)) == []

@@ -1,7 +1,8 @@
 // The end of a day, when the oracle's readings go from house to house.
 import browser
 import ../game
-import ../paint/brush
+import ../paint/brush { Pen }
+import ../paint/trail { Obstacle }
 import ../paint/valley
 import ../paint/village
 import ../rules/lore { Lore }
@@ -48,25 +49,36 @@ pub view Evening(day: Day, lore: Lore) {
   </Stage>
 }
 
+// The trails go round the labels. A sign in flight is wider than its trail, so it passes behind
+// them.
 fn show_gossip(canvas: HTMLCanvasElement, day: Day, known: Lore) {
-  backdrop = brush.layer(valley.size)
+  (backdrop, labels) = (brush.layer(valley.size), brush.layer(valley.size))
   valley.paint(backdrop)
+  var obstacles = List<Obstacle>()
   for villager in Villager.all {
-    village.paint_home(backdrop, villager, known.signs_known_by(villager))
+    signs = known.signs_known_by(villager)
+    village.paint_home(backdrop, villager)
+    village.paint_labels(labels, villager, signs)
+    obstacles += village.room_for_labels(villager, signs.size)
   }
 
   pen = brush.prepare(canvas, valley.size)
-  pen.draw_image(backdrop.canvas, 0, 0, valley.size, valley.size)
+  show_layer(pen, backdrop)
+  show_layer(pen, labels)
   tonight = known.tellings_on(day)
-  trails = tonight.map(telling => village.trail_between(telling.teller, telling.hearer))
+  trails = tonight.map(telling => village.trail_between(telling.teller, telling.hearer, obstacles))
   await motion.animate(4s, share => {
-    pen.draw_image(backdrop.canvas, 0, 0, valley.size, valley.size)
+    show_layer(pen, backdrop)
     for i, telling in tonight {
       progress = brush.ramp(share * F64(tonight.size), F64(i), F64(i + 1))
       village.paint_rumor(pen, trails[i], known.readings[telling.id].sign(), progress)
     }
+
+    show_layer(pen, labels)
   })
 }
+
+fn show_layer(pen: Pen, layer: Pen) { pen.draw_image(layer.canvas, 0, 0, valley.size, valley.size) }
 
 fn describe(known: Lore) -> Text {
   households = Villager.all.map(villager => {

@@ -62,3 +62,18 @@ test "the trail from Wren to Odo keeps off Hesper's name and her sign" {
     }
   }
 }
+
+test "the trail from Wren to Odo shows all the way from one house to the other" {
+  set_time_limit(5m)
+  played = rehearsal.rainy_monday()
+  tab = open_saved(played.script)
+  wait(6s)
+  labels = Villager.all.flat_map(villager => {
+    village.room_for_labels(villager, played.tale.village.signs_known_by(villager).size)
+  })
+
+  for spark in village.trail_between(:wren, :odo, labels).sparks() {
+    color = color_in_valley(tab, spark.center.x, spark.center.y)
+    expect color.r > 170 and color.r > color.b + 40
+  }
+}
