@@ -39,11 +39,14 @@ pub fn Trail.at(self, share: F64) -> Point {
   @from.toward(@bend, share).toward(@bend.toward(@to, share), share)
 }
 
+// They're about 11 apart, and closer in a tight turn, where the speed falls toward nothing.
 pub fn Trail.sparks(self) -> List<Spark> {
-  middle = @at(0.5)
-  count = ((@from.distance_to(middle) + middle.distance_to(@to)) / 11.0).to_int_clamped(1, 100)
-  List.filled_by(count, i => {
-    share = F64(i) / F64(count)
-    Spark { share, center: @at(share), radius: 1.0 + 2.0 * share }
-  })
+  var sparks = List<Spark>(), share = 0.0
+  while share < 1.0 {
+    sparks.push(Spark { share, center: @at(share), radius: 1.0 + 2.0 * share })
+    speed = 2.0 * (@bend - @from).toward(@to - @bend, share).length()
+    share += 11.0 / max(speed, 200.0)
+  }
+
+  sparks
 }

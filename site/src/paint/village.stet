@@ -72,18 +72,29 @@ fn paint_house(pen: Pen, roof: Str) {
   stroke(pen, "M18 -30 h16 v16 h-16 Z M26 -30 v16 M18 -22 h16", "#4a382e", 1.5)
 }
 
+// Where a rumor comes to rest.
+fn perch(villager: Villager) -> Point { doorstep(villager) + Point(-12.0, -92.0) }
+
+// If there's room, a trail keeps away from the neighbors' perches too, lest it seem to end at one.
 pub fn trail_between(teller: Villager, hearer: Villager, labels: [Obstacle]) -> Trail {
-  (from, to) = (doorstep(teller) + Point(27.0, -88.0), doorstep(hearer) + Point(-12.0, -92.0))
+  (from, to) = (doorstep(teller) + Point(27.0, -88.0), perch(hearer))
+  perches = Villager.all
+    .filter(other => other != teller and other != hearer)
+    .map(other => Obstacle { center: perch(other), length: 0.0, radius: 36.0 })
+  if trail.around(labels + perches, from, to) is some(roomy) { return roomy }
   trail.around(labels, from, to) else panic("there's a way even if everyone knows every sign")
 }
 
-// A sign on its way from one house to another, which leaves a trail of growing sparks.
-pub fn paint_rumor(pen: Pen, way: Trail, sign: Sign, progress: F64) {
-  if progress <= 0.0 { return }
-
+// The growing sparks that a rumor has left so far.
+pub fn paint_trail(pen: Pen, way: Trail, progress: F64) {
   for spark in way.sparks() {
     if spark.share < progress { disc(pen, spark.center, spark.radius, "#e9c46f") }
   }
+}
+
+// A sign on its way from one house to another.
+pub fn paint_rumor(pen: Pen, way: Trail, sign: Sign, progress: F64) {
+  if progress <= 0.0 { return }
 
   place = way.at(progress)
   glow(pen, place, 46.0, "255 214 120", 0.55)

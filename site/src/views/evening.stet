@@ -69,9 +69,13 @@ fn show_gossip(canvas: HTMLCanvasElement, day: Day, known: Lore) {
   trails = tonight.map(telling => village.trail_between(telling.teller, telling.hearer, obstacles))
   await motion.animate(4s, share => {
     show_layer(pen, backdrop)
+    progress = List.filled_by(tonight.size, i => {
+      brush.ramp(share * F64(tonight.size), F64(i), F64(i + 1))
+    })
+
+    for i, way in trails { village.paint_trail(pen, way, progress[i]) }
     for i, telling in tonight {
-      progress = brush.ramp(share * F64(tonight.size), F64(i), F64(i + 1))
-      village.paint_rumor(pen, trails[i], known.readings[telling.id].sign(), progress)
+      village.paint_rumor(pen, trails[i], known.readings[telling.id].sign(), progress[i])
     }
 
     show_layer(pen, labels)
