@@ -11,13 +11,28 @@ const tellings_a_night = 4
 pub fn spread(edit village: Lore, day: Day, edit rng: Rng) {
   claim identical(village.readings, old village.readings)
 
+  // Earlier talk stays as it was, and all that's added is dated tonight.
+  spec earlier = old village.tellings.size
+  claim earlier <= village.tellings.size and village.tellings[..earlier] == old village.tellings
+  claim every i in earlier..village.tellings.size { village.tellings[i].day == day }
+  claim if every telling in old village.tellings { telling.day != day } {
+    village.tellings == old village.tellings + village.tellings_on(day)
+  }
+
   for hearer in rng.sample(Villager.all, tellings_a_night) {
     if rng.choice(news_for(hearer, village, day)) is some(telling) { village.tell(telling) }
   }
+
+  spec tonight = village.tellings[earlier..]
+  prove village.tellings == old village.tellings + tonight
+  proof filter_all(tonight, telling => telling.day == day)
+  proof filter_join(old village.tellings, tonight, telling => telling.day == day)
 }
 
 // Nobody passes on more than one reading in a night.
 fn news_for(hearer: Villager, village: Lore, day: Day) -> List<Telling> {
+  claim every telling in result { telling.day == day }
+
   tonight = village.tellings_on(day)
   tellers = Villager.all.filter(teller => not tonight.any(told => told.teller == teller))
   known = village.known_by(hearer)

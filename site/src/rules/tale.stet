@@ -2,7 +2,7 @@
 import json { Json }
 import random { Rng }
 import ./gossip
-import ./lore { Belief, Lore }
+import ./lore { Belief, Lore, Telling }
 import ./meaning { Meaning }
 import ./reading { Day, Reading }
 import ./sign { Sign }
@@ -75,6 +75,14 @@ pub type Tale {
   claim if @scene is :home(home) and home.dissent is some(other) {
     identical(other.sighting, home.belief.sighting)
   }
+  // It's evening just when the week's plan says so.
+  claim 0 <= @turn < week.turns.size
+  claim (@scene is :evening) == (week.turns[@turn].happening is :evening)
+  // Nobody has been told anything on an evening that's still to come.
+  claim every telling in @village.tellings {
+    Int(telling.day) < Int(week.turns[@turn].day)
+      or (telling.day == week.turns[@turn].day and @scene is :evening)
+  }
 
 // The same seed and the same moves always give the same tale.
 pub fn Tale.new(seed: Int) -> Tale {
@@ -123,6 +131,11 @@ pub fn Tale.play(edit self, move: Move) -> Bool {
     @has_on_record(challenge.spoken.sign(), challenge.spoken.meaning)
   }
 
+  // Villagers are told things only as an evening begins, and then just what that evening shows.
+  claim if result {
+    @village.tellings == old @village.tellings + @gossip_on_show()
+  }
+
   match (copy @scene, move) {
     (:visit(current), :pronounce(said)) => @pronounce(current, said)
     (:challenge(challenge), :answer(answer)) => @answer(challenge, answer)
@@ -132,6 +145,11 @@ pub fn Tale.play(edit self, move: Move) -> Bool {
     }
     else => false
   }
+}
+
+// The evening's view lists `tellings_on` its day, and no other scene has any gossip.
+spec fn Tale.gossip_on_show(self) -> [Telling] {
+  if @scene is :evening { @village.tellings_on(@day()) } else { [] }
 }
 
 spec fn Tale.has_on_record(self, sign: Sign, meaning: Meaning) -> Bool {
@@ -145,6 +163,9 @@ spec fn Tale.is_disputing(self, sign: Sign, meaning: Meaning) -> Bool {
 }
 
 fn Tale.pronounce(edit self, current: Visit, said: Pronouncement) -> Bool {
+  proved require identical(@scene, Scene.visit(current))
+  claim @village.tellings == old @village.tellings and @scene is not :evening
+
   spoken = current.hear(said) else return false
   if current.objection(@village, spoken) is some(objection) {
     @scene = :challenge(Challenge { visit: current, spoken, objection })
@@ -156,6 +177,9 @@ fn Tale.pronounce(edit self, current: Visit, said: Pronouncement) -> Bool {
 }
 
 fn Tale.answer(edit self, challenge: Challenge, answer: Answer) -> Bool {
+  proved require identical(@scene, Scene.challenge(challenge))
+  claim @village.tellings == old @village.tellings and @scene is not :evening
+
   var final = challenge.settle(answer) else return false
   if answer == :concede {
     // The slip stays on record, and is followed by the reading that the objector wanted.
@@ -168,6 +192,8 @@ fn Tale.answer(edit self, challenge: Challenge, answer: Answer) -> Bool {
 }
 
 fn Tale.send_off(edit self, current: Visit, reading: Reading, answer: Answer?) {
+  proved require @scene is :visit(_) | :challenge(_)
+
   outcome = current.trouble.outcome(reading.meaning.counsel)
   @village.record(reading)
   @decisions.push(Decision { outcome, was_alone: false })
@@ -176,32 +202,34 @@ fn Tale.send_off(edit self, current: Visit, reading: Reading, answer: Answer?) {
 
 fn Tale.go_on(edit self) {
   claim identical(@village.readings, old @village.readings)
+  claim @village.tellings == old @village.tellings + @gossip_on_show()
 
-  @turn += 1
-  (day, happening) = (@day(), week.turns[@turn].happening)
-  var rng = random.stream(@seed, @turn)
-  match happening {
-    :prologue => @scene = :prologue
-    :visit(number) => @scene = :visit(visit.arrange(day, @trouble(number), @village, edit rng))
-    :home(number) => @decide_at_home(@trouble(number), edit rng)
+  next = @turn + 1
+  (day, happening) = (week.turns[next].day, week.turns[next].happening)
+  var rng = random.stream(@seed, next)
+  @scene = match happening {
+    :prologue => :prologue
+    :visit(number) => :visit(visit.arrange(day, @trouble(number), @village, edit rng))
+    :home(number) => :home(@decide_at_home(@trouble(number), edit rng))
     :evening => {
-      @scene = :evening
       gossip.spread(edit @village, day, edit rng)
+      :evening
     }
-    :farewell =>
-      @scene = :farewell(gossip.read_alone(:pip, @village, edit rng) else panic(untaught))
-    :handbook => @scene = :handbook
+    :farewell => :farewell(gossip.read_alone(:pip, @village, edit rng) else panic(untaught))
+    :handbook => :handbook
   }
+
+  @turn = next
 }
 
 const untaught = "every villager visits the oracle before reading alone"
 
-fn Tale.decide_at_home(edit self, worry: Trouble, edit rng: Rng) {
+fn Tale.decide_at_home(edit self, worry: Trouble, edit rng: Rng) -> HomeReading {
   belief = gossip.read_alone(worry.villager, @village, edit rng) else panic(untaught)
   dissent = gossip.dissent(belief, @village)
   outcome = worry.outcome(belief.source.meaning.counsel)
   @decisions.push(Decision { outcome, was_alone: true })
-  @scene = :home(HomeReading { plea: worry.plea, belief, dissent, outcome })
+  HomeReading { plea: worry.plea, belief, dissent, outcome }
 }
 
 fn Tale.trouble(self, number: Int) -> Trouble {
