@@ -60,6 +60,7 @@ pub type Tale {
   pub readonly village: Lore,
   pub readonly decisions: List<Decision>,
 }
+  claim 0 <= @turn < week.turns.size
   // Whatever a villager makes of a sign, they have it from a reading that they know of.
   claim match @scene {
     :challenge(challenge) => @village.supports(challenge.objection)
@@ -75,8 +76,12 @@ pub type Tale {
   claim if @scene is :home(home) and home.dissent is some(other) {
     identical(other.sighting, home.belief.sighting)
   }
+  // A visit is dated today, and a challenge is to something that was said at that visit.
+  claim if @scene.ongoing_visit() is some(current) { current.day == week.turns[@turn].day }
+  claim if @scene is :challenge(challenge) {
+    challenge.visit.is_occasion_of(challenge.spoken) and challenge.spoken.stance == :plain
+  }
   // It's evening just when the week's plan says so.
-  claim 0 <= @turn < week.turns.size
   claim (@scene is :evening) == (week.turns[@turn].happening is :evening)
   // Nobody has been told anything on an evening that's still to come.
   claim every telling in @village.tellings {
@@ -131,6 +136,23 @@ pub fn Tale.play(edit self, move: Move) -> Bool {
     @has_on_record(challenge.spoken.sign(), challenge.spoken.meaning)
   }
 
+  // Nothing else goes on record.
+  spec earlier = old @village.readings.size
+  claim earlier <= @village.readings.size
+  claim if result {
+    (old @scene).puts_on_record(move, @village.readings[earlier..], @scene)
+  }
+
+  // A new reading is of the mushroom on the table, and its audience is who was in the room.
+  claim every id in earlier..@village.readings.size {
+    (old @scene).ongoing_visit() is some(current) and current.is_occasion_of(@village.readings[id])
+  }
+
+  // Nobody comes or goes in the middle of a visit, and the mushroom stays the same.
+  claim if move is not :go_on {
+    identical(@scene.ongoing_visit(), (old @scene).ongoing_visit())
+  }
+
   // Villagers are told things only as an evening begins, and then just what that evening shows.
   claim if result {
     @village.tellings == old @village.tellings + @gossip_on_show()
@@ -144,6 +166,19 @@ pub fn Tale.play(edit self, move: Move) -> Bool {
       true
     }
     else => false
+  }
+}
+
+// Whether `added` is just what goes on record, when a move leads from this scene to the next.
+spec fn Scene.puts_on_record(self, move: Move, added: [Reading], next: Scene) -> Bool {
+  match (self, move) {
+    (:visit(_), :pronounce(said)) => if next is :challenge(challenge) {
+      added.size == 0 and said.is_written_as(challenge.spoken)
+    } else {
+      added.size == 1 and said.is_written_as(added[0])
+    }
+    (:challenge(challenge), :answer(answer)) => challenge.is_settled_as(answer, added)
+    else => added.size == 0
   }
 }
 
@@ -192,7 +227,7 @@ fn Tale.answer(edit self, challenge: Challenge, answer: Answer) -> Bool {
 }
 
 fn Tale.send_off(edit self, current: Visit, reading: Reading, answer: Answer?) {
-  proved require @scene is :visit(_) | :challenge(_)
+  proved require identical(@scene.ongoing_visit(), some(current))
 
   outcome = current.trouble.outcome(reading.meaning.counsel)
   @village.record(reading)

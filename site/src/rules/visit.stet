@@ -13,6 +13,8 @@ import ./villager { Villager }
 pub data Visit { day: Day, trouble: Trouble, companion: Villager?, stain: Stain }
 
 pub fn arrange(day: Day, trouble: Trouble, village: Lore, edit rng: Rng) -> Visit {
+  claim result.day == day
+
   converts = Villager.all.filter(
     other => other != trouble.villager and not village.known_by(other).is_empty()
   )
@@ -36,7 +38,19 @@ fn choose_signs(day: Day, village: Lore, familiar: [Sign], edit rng: Rng) -> Lis
 }
 
 pub fn Visit.audience(self) -> List<Villager> {
+  claim every villager: Villager {
+    result.has(villager) == (villager == @trouble.villager or @companion == villager)
+  }
+
   if @companion is some(companion) { [@trouble.villager, companion] } else { [@trouble.villager] }
+}
+
+// Whether a reading is written down with this visit's day, audience and mushroom.
+pub spec fn Visit.is_occasion_of(self, reading: Reading) -> Bool {
+  reading.day == @day
+    and reading.client == @trouble.villager
+    and reading.companion == @companion
+    and identical(reading.sighting.stain, @stain)
 }
 
 // What the audience blurts out on seeing the stain. Each names a different sign, if they know one.
@@ -78,6 +92,13 @@ pub fn Visit.objection(self, village: Lore, spoken: Reading) -> Belief? {
 pub data Pronouncement { index: Int, circle: List<Point>, meaning: Meaning }
 pub Pronouncement is Json
 
+pub spec fn Pronouncement.is_written_as(self, reading: Reading) -> Bool {
+  reading.sighting.index == @index
+    and identical(reading.circle, @circle)
+    and reading.meaning == @meaning
+    and reading.stance == :plain
+}
+
 pub fn Visit.hear(self, said: Pronouncement) -> Reading? {
   claim if result is some(heard) {
     every villager: Villager { heard.was_attended_by(villager) == @audience().has(villager) }
@@ -111,6 +132,19 @@ pub fn Challenge.excuses(self) -> List<Condition> {
   var conditions = now.stain.marks.map(mark => Condition.shares_with(mark.sign))
   conditions.insert(0, :lies_in(now.part()))
   conditions.filter(each => each.holds_for(now) and not each.holds_for(@objection.source.sighting))
+}
+
+// An answer changes only the reading's stance. After a concession, the objector's meaning follows.
+pub spec fn Challenge.is_settled_as(self, answer: Answer, added: [Reading]) -> Bool {
+  match answer {
+    :overrule => identical(added, [Reading { ..@spoken, stance: :overruling }])
+    :excuse(condition) => condition.holds_for(@spoken.sighting)
+      and identical(added, [Reading { ..@spoken, stance: :exception(condition) }])
+    :concede => identical(added, [
+      Reading { ..@spoken, stance: :withdrawn },
+      Reading { ..@spoken, meaning: @objection.source.meaning },
+    ])
+  }
 }
 
 // The challenged reading as it goes on record. It's none if the excuse is a lie.
