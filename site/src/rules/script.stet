@@ -1,6 +1,8 @@
 // All that has to be saved of a tale. The rest is played out again, so no saved text can put a tale
 // in a state that its rules forbid.
 import json { Json }
+import ./meaning { Meaning }
+import ./sign { Sign }
 import ./tale { Move, Tale }
 
 pub data Script { seed: Int, moves: List<Move> = [] }
@@ -8,8 +10,23 @@ pub Script is Json
 
 // A move that doesn't fit is skipped.
 pub fn Script.perform(self) -> Tale {
+  // Over a whole tale, every meaning on record is one that the player pronounced.
+  claim every reading in result.village.readings { @pronounces(reading.meaning) }
+
   var performed = Tale(@seed)
-  for move in @moves { _ = performed.play(move) }
+  for move in @moves {
+    invariant every sign: Sign {
+      every meaning: Meaning {
+        if performed.has_said(sign, meaning) { @pronounces(meaning) }
+      }
+    }
+
+    _ = performed.play(move)
+  }
 
   performed
+}
+
+spec fn Script.pronounces(self, meaning: Meaning) -> Bool {
+  any move in @moves { move is :pronounce(said) and said.meaning == meaning }
 }

@@ -10,6 +10,7 @@ import ./trouble { Outcome, Trouble }
 import ./troubles
 import ./visit { Answer, Challenge, Pronouncement, Visit }
 import ./week
+import ./villager { Villager }
 
 // A client has acted on a reading. There's an answer if it was challenged first.
 pub data Aftermath { visit: Visit, reading: Reading, answer: Answer?, outcome: Outcome }
@@ -81,6 +82,10 @@ pub type Tale {
   claim if @scene is :challenge(challenge) {
     challenge.visit.is_occasion_of(challenge.spoken) and challenge.spoken.stance == :plain
   }
+  // An objection is about the very mark that was circled.
+  claim if @scene is :challenge(challenge) {
+    identical(challenge.objection.sighting, challenge.spoken.sighting)
+  }
   // It's evening just when the week's plan says so.
   claim (@scene is :evening) == (week.turns[@turn].happening is :evening)
   // Nobody has been told anything on an evening that's still to come.
@@ -148,6 +153,15 @@ pub fn Tale.play(edit self, move: Move) -> Bool {
     (old @scene).ongoing_visit() is some(current) and current.is_occasion_of(@village.readings[id])
   }
 
+  // No words are put in the oracle's mouth: a sign gains a meaning only by being circled and given
+  // it.
+  claim every sign: Sign {
+    every meaning: Meaning {
+      @has_said(sign, meaning)
+        == ((old self).has_said(sign, meaning) or (old @scene).hears(move, sign, meaning))
+    }
+  }
+
   // Nobody comes or goes in the middle of a visit, and the mushroom stays the same.
   claim if move is not :go_on {
     identical(@scene.ongoing_visit(), (old @scene).ongoing_visit())
@@ -156,6 +170,22 @@ pub fn Tale.play(edit self, move: Move) -> Bool {
   // Villagers are told things only as an evening begins, and then just what that evening shows.
   claim if result {
     @village.tellings == old @village.tellings + @gossip_on_show()
+  }
+
+  // Nobody learns of a reading behind the player's back, and nobody forgets one.
+  claim if result {
+    every villager: Villager {
+      every id in 0..@village.readings.size {
+        @village.knows(villager, id)
+          == if id < earlier {
+            (old @village).knows(villager, id) or any telling in @gossip_on_show() {
+              telling.hearer == villager and telling.id == id
+            }
+          } else {
+            @scene.ongoing_visit() is some(current) and current.audience().has(villager)
+          }
+      }
+    }
   }
 
   match (copy @scene, move) {
@@ -187,6 +217,18 @@ spec fn Tale.gossip_on_show(self) -> [Telling] {
   if @scene is :evening { @village.tellings_on(@day()) } else { [] }
 }
 
+// Whether the move circles this sign on the scene's mushroom, and gives it this meaning.
+spec fn Scene.hears(self, move: Move, sign: Sign, meaning: Meaning) -> Bool {
+  self is :visit(current)
+    and move is :pronounce(said)
+    and current.stain.marks.get(said.index)?.sign == sign
+    and said.meaning == meaning
+}
+
+pub spec fn Tale.has_said(self, sign: Sign, meaning: Meaning) -> Bool {
+  @has_on_record(sign, meaning) or @is_disputing(sign, meaning)
+}
+
 spec fn Tale.has_on_record(self, sign: Sign, meaning: Meaning) -> Bool {
   any past in @village.readings { past.sign() == sign and past.meaning == meaning }
 }
@@ -213,11 +255,13 @@ fn Tale.pronounce(edit self, current: Visit, said: Pronouncement) -> Bool {
 
 fn Tale.answer(edit self, challenge: Challenge, answer: Answer) -> Bool {
   proved require identical(@scene, Scene.challenge(challenge))
+  claim every reading in @village.readings { (old self).has_said(reading.sign(), reading.meaning) }
   claim @village.tellings == old @village.tellings and @scene is not :evening
 
   var final = challenge.settle(answer) else return false
   if answer == :concede {
     // The slip stays on record, and is followed by the reading that the objector wanted.
+    prove @has_on_record(challenge.spoken.sign(), challenge.objection.source.meaning)
     @village.record(final)
     final = Reading { ..challenge.spoken, meaning: challenge.objection.source.meaning }
   }
