@@ -16,6 +16,8 @@ pub type Lore { pub readonly readings: List<Reading>, pub readonly tellings: Lis
       @tellings[j].hearer == telling.teller and @tellings[j].id == telling.id
     }
   }
+  // Nobody is told of a reading that they were at.
+  claim every telling in @tellings { not @readings[telling.id].was_attended_by(telling.hearer) }
 
 // What a villager makes of a mark, and the reading that they have it from. The teller is none if
 // they were there themselves. Only this file can make one.
@@ -103,8 +105,21 @@ pub fn Lore.interpret(self, villager: Villager, sighting: Sighting) -> Belief? {
     belief.holder == villager and identical(belief.sighting, sighting) and @supports(belief)
   }
 
+  claim if result is some(belief) {
+    any id, reading in @readings {
+      identical(reading, belief.source) and @trusts(villager, id, sighting)
+    }
+  }
+
   var best: Int? = none
   for id, reading in @readings {
+    invariant if best is some(leader) { leader < id and @could_go_by(villager, leader, sighting) }
+    invariant every other in 0..id {
+      if @could_go_by(villager, other, sighting) {
+        best is some(leader) and (leader == other or @prefers(villager, leader, other))
+      }
+    }
+
     if not @knows(villager, id) or not reading.applies_to(sighting) { continue }
     if best is some(rival) and @weight(villager, rival) > @weight(villager, id) { continue }
     best = id
@@ -130,11 +145,39 @@ pub fn Lore.beliefs_about(self, villager: Villager, stain: Stain) -> List<Belief
   beliefs
 }
 
-// Whether a belief comes from a reading that its holder attended or was told about.
+// Whether a belief comes from a reading that its holder attended or was told about, and
+// whether they heard it in the way that they say they did.
 pub spec fn Lore.supports(self, belief: Belief) -> Bool {
   any id, reading in @readings {
-    @knows(belief.holder, id) and identical(reading, belief.source)
+    @knows(belief.holder, id) and identical(reading, belief.source) and match belief.teller {
+      none => reading.was_attended_by(belief.holder)
+      some(teller) => any telling in @tellings {
+        telling.teller == teller and telling.hearer == belief.holder and telling.id == id
+      }
+    }
   }
+}
+
+pub spec fn Lore.could_go_by(self, villager: Villager, id: Int, sighting: Sighting) -> Bool {
+  0 <= id < @readings.size and @knows(villager, id) and @readings[id].applies_to(sighting)
+}
+
+// Whether this is the reading that a villager goes by, of all those that they could.
+pub spec fn Lore.trusts(self, villager: Villager, id: Int, sighting: Sighting) -> Bool {
+  @could_go_by(villager, id, sighting) and every other in 0..@readings.size {
+    if other != id and @could_go_by(villager, other, sighting) { @prefers(villager, id, other) }
+  }
+}
+
+// The rule that `weight` has to follow, in the README's terms.
+spec fn Lore.prefers(self, villager: Villager, id: Int, other: Int) -> Bool {
+  require 0 <= id < @readings.size and 0 <= other < @readings.size
+
+  (reading, rival) = (@readings[id], @readings[other])
+  if reading.stance != :plain { return rival.stance == :plain or id > other }
+  if rival.stance != :plain { return false }
+  if reading.was_attended_by(villager) == rival.was_attended_by(villager) { return id < other }
+  reading.was_attended_by(villager)
 }
 
 // A villager trusts the oracle's latest ruling under challenge, then the first thing that they

@@ -58,6 +58,9 @@ pub fn Reading.teaches_the_same_as(self, other: Reading) -> Bool {
 
 // Whether this reading is a precedent for a mark in another stain.
 pub fn Reading.applies_to(self, sighting: Sighting) -> Bool {
+  claim result
+    == (@sign() == sighting.sign() and @stance != :withdrawn and @stance.is_true_of(sighting))
+
   if @sign() != sighting.sign() { return false }
   match @stance {
     :plain | :overruling => true
