@@ -63,7 +63,13 @@ pub fn read_alone(villager: Villager, village: Lore, edit rng: Rng) -> Belief? {
 // A neighbor who would read the same mark differently.
 pub fn dissent(from: Belief, village: Lore) -> Belief? {
   claim if result is some(belief) {
-    village.supports(belief) and identical(belief.sighting, from.sighting)
+    village.supports(belief)
+      and identical(belief.sighting, from.sighting)
+      and belief.source.meaning != from.source.meaning
+  }
+
+  claim (result is not none) == any neighbor in Villager.all {
+    village.knows_better(neighbor, from.sighting, from.source.meaning)
   }
 
   for neighbor in Villager.all {

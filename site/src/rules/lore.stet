@@ -105,12 +105,6 @@ pub fn Lore.interpret(self, villager: Villager, sighting: Sighting) -> Belief? {
     belief.holder == villager and identical(belief.sighting, sighting) and @supports(belief)
   }
 
-  claim if result is some(belief) {
-    any id, reading in @readings {
-      identical(reading, belief.source) and @trusts(villager, id, sighting)
-    }
-  }
-
   var best: Int? = none
   for id, reading in @readings {
     invariant if best is some(leader) { leader < id and @could_go_by(villager, leader, sighting) }
@@ -145,16 +139,19 @@ pub fn Lore.beliefs_about(self, villager: Villager, stain: Stain) -> List<Belief
   beliefs
 }
 
-// Whether a belief comes from a reading that its holder attended or was told about, and
-// whether they heard it in the way that they say they did.
+// Whether a belief comes from a reading that its holder attended or was told about, which is the
+// one that they trust, and which they heard in the way that they say they did.
 pub spec fn Lore.supports(self, belief: Belief) -> Bool {
   any id, reading in @readings {
-    @knows(belief.holder, id) and identical(reading, belief.source) and match belief.teller {
-      none => reading.was_attended_by(belief.holder)
-      some(teller) => any telling in @tellings {
-        telling.teller == teller and telling.hearer == belief.holder and telling.id == id
+    @knows(belief.holder, id)
+      and identical(reading, belief.source)
+      and @trusts(belief.holder, id, belief.sighting)
+      and match belief.teller {
+        none => reading.was_attended_by(belief.holder)
+        some(teller) => any telling in @tellings {
+          telling.teller == teller and telling.hearer == belief.holder and telling.id == id
+        }
       }
-    }
   }
 }
 
@@ -163,9 +160,21 @@ pub spec fn Lore.could_go_by(self, villager: Villager, id: Int, sighting: Sighti
 }
 
 // Whether this is the reading that a villager goes by, of all those that they could.
-pub spec fn Lore.trusts(self, villager: Villager, id: Int, sighting: Sighting) -> Bool {
+spec fn Lore.trusts(self, villager: Villager, id: Int, sighting: Sighting) -> Bool {
   @could_go_by(villager, id, sighting) and every other in 0..@readings.size {
     if other != id and @could_go_by(villager, other, sighting) { @prefers(villager, id, other) }
+  }
+}
+
+// Whether a villager takes the mark to mean something other than this.
+pub spec fn Lore.knows_better(
+  self,
+  villager: Villager,
+  sighting: Sighting,
+  meaning: Meaning,
+) -> Bool {
+  any id, reading in @readings {
+    @trusts(villager, id, sighting) and reading.meaning != meaning
   }
 }
 

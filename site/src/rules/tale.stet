@@ -6,6 +6,7 @@ import ./lore { Belief, Lore, Telling }
 import ./meaning { Meaning }
 import ./reading { Day, Reading }
 import ./sign { Sign }
+import ./stain { Sighting }
 import ./trouble { Outcome, Trouble }
 import ./troubles
 import ./visit { Answer, Challenge, Pronouncement, Visit }
@@ -82,9 +83,20 @@ pub type Tale {
   claim if @scene is :challenge(challenge) {
     challenge.visit.is_occasion_of(challenge.spoken) and challenge.spoken.stance == :plain
   }
-  // An objection is about the very mark that was circled.
+  // An objector is in the room, and has another meaning for the very mark that was circled.
   claim if @scene is :challenge(challenge) {
-    identical(challenge.objection.sighting, challenge.spoken.sighting)
+    challenge.visit.audience().has(challenge.objection.holder)
+      and challenge.objection.source.meaning != challenge.spoken.meaning
+      and identical(challenge.objection.sighting, challenge.spoken.sighting)
+  }
+  // A neighbor dissents just when one of them knows better.
+  claim if @scene is :home(home) {
+    (home.dissent is not none) == any neighbor in Villager.all {
+      @village.knows_better(neighbor, home.belief.sighting, home.belief.source.meaning)
+    }
+  }
+  claim if @scene is :home(home) and home.dissent is some(other) {
+    other.source.meaning != home.belief.source.meaning
   }
   // It's evening just when the week's plan says so.
   claim (@scene is :evening) == (week.turns[@turn].happening is :evening)
@@ -122,6 +134,7 @@ pub fn Tale.beliefs(self) -> List<Belief> {
 
 // Returns false, and changes nothing, if the move doesn't fit the scene.
 pub fn Tale.play(edit self, move: Move) -> Bool {
+  claim result == (old @scene).allows(move)
   claim if not result { identical(self, old self) }
 
   // Nothing that's on record is ever changed or removed.
@@ -134,6 +147,19 @@ pub fn Tale.play(edit self, move: Move) -> Bool {
       and move is :pronounce(said)
       and current.stain.marks.get(said.index) is some(mark) {
     result and (@has_on_record(mark.sign, said.meaning) or @is_disputing(mark.sign, said.meaning))
+  }
+
+  // It's challenged just when someone in the room knows better.
+  claim if old @scene is :visit(current)
+      and move is :pronounce(said)
+      and 0 <= said.index < current.stain.marks.size {
+    (@scene is :challenge(_)) == any villager in current.audience() {
+      (old @village).knows_better(
+        villager,
+        Sighting { stain: current.stain, index: said.index },
+        said.meaning,
+      )
+    }
   }
 
   // It goes on record however the challenge is answered.
@@ -199,6 +225,18 @@ pub fn Tale.play(edit self, move: Move) -> Bool {
   }
 }
 
+// An exception has to be true of this stain, and false of the one that the objector remembers.
+spec fn Scene.allows(self, move: Move) -> Bool {
+  match move {
+    :go_on => self is not (:visit(_) | :challenge(_) | :handbook)
+    :pronounce(said) => self is :visit(current) and 0 <= said.index < current.stain.marks.size
+    :answer(:excuse(condition)) => self is :challenge(challenge)
+      and condition.holds_for(challenge.spoken.sighting)
+      and not condition.holds_for(challenge.objection.source.sighting)
+    :answer(_) => self is :challenge(_)
+  }
+}
+
 // Whether `added` is just what goes on record, when a move leads from this scene to the next.
 spec fn Scene.puts_on_record(self, move: Move, added: [Reading], next: Scene) -> Bool {
   match (self, move) {
@@ -244,6 +282,9 @@ fn Tale.pronounce(edit self, current: Visit, said: Pronouncement) -> Bool {
   claim @village.tellings == old @village.tellings and @scene is not :evening
 
   spoken = current.hear(said) else return false
+
+  // Without this step, the proof of who objects is a long search.
+  prove identical(spoken.sighting, Sighting { stain: current.stain, index: said.index })
   if current.objection(@village, spoken) is some(objection) {
     @scene = :challenge(Challenge { visit: current, spoken, objection })
   } else {
@@ -255,6 +296,7 @@ fn Tale.pronounce(edit self, current: Visit, said: Pronouncement) -> Bool {
 
 fn Tale.answer(edit self, challenge: Challenge, answer: Answer) -> Bool {
   proved require identical(@scene, Scene.challenge(challenge))
+  claim result == (old @scene).allows(:answer(answer))
   claim every reading in @village.readings { (old self).has_said(reading.sign(), reading.meaning) }
   claim @village.tellings == old @village.tellings and @scene is not :evening
 

@@ -56,7 +56,9 @@ pub spec fn Visit.is_occasion_of(self, reading: Reading) -> Bool {
 // What the audience blurts out on seeing the stain. Each names a different sign, if they know one.
 pub fn Visit.remarks(self, village: Lore) -> List<Belief> {
   claim every remark in result {
-    village.supports(remark) and identical(remark.sighting.stain, @stain)
+    village.supports(remark)
+      and identical(remark.sighting.stain, @stain)
+      and @audience().has(remark.holder)
   }
 
   var remarks = List<Belief>()
@@ -78,6 +80,23 @@ pub fn Visit.objection(self, village: Lore, spoken: Reading) -> Belief? {
       and identical(belief.sighting, spoken.sighting)
       and @audience().has(belief.holder)
       and belief.source.meaning != spoken.meaning
+  }
+
+  // Someone objects just when someone in the room knows better.
+  claim (result is not none) == any villager in @audience() {
+    village.knows_better(villager, spoken.sighting, spoken.meaning)
+  }
+
+  // Whichever reading they trust, nobody who can read the mark sits through a meaning that's new to
+  // them.
+  claim if result is none {
+    every villager in @audience() {
+      if any id in 0..village.readings.size { village.could_go_by(villager, id, spoken.sighting) } {
+        any id, known in village.readings {
+          village.could_go_by(villager, id, spoken.sighting) and known.meaning == spoken.meaning
+        }
+      }
+    }
   }
 
   for villager in @audience() {
@@ -126,6 +145,12 @@ pub Answer is Json
 pub fn Challenge.excuses(self) -> List<Condition> {
   claim every excuse in result {
     excuse.holds_for(@spoken.sighting) and not excuse.holds_for(@objection.source.sighting)
+  }
+
+  claim every excuse: Condition {
+    if excuse.holds_for(@spoken.sighting) and not excuse.holds_for(@objection.source.sighting) {
+      result.has(excuse)
+    }
   }
 
   now = @spoken.sighting
