@@ -19,6 +19,10 @@ pub fn spread(edit village: Lore, day: Day, edit rng: Rng) {
     village.tellings == old village.tellings + village.tellings_on(day)
   }
 
+  claim every i in earlier..village.tellings.size {
+    village.readings[village.tellings[i].id].stance != :withdrawn
+  }
+
   for hearer in rng.sample(Villager.all, tellings_a_night) {
     if rng.choice(news_for(hearer, village, day)) is some(telling) { village.tell(telling) }
   }
@@ -31,7 +35,9 @@ pub fn spread(edit village: Lore, day: Day, edit rng: Rng) {
 
 // Nobody passes on more than one reading in a night.
 fn news_for(hearer: Villager, village: Lore, day: Day) -> List<Telling> {
-  claim every telling in result { telling.day == day }
+  claim every telling in result {
+    telling.day == day and village.readings.get(telling.id)?.stance != :withdrawn
+  }
 
   tonight = village.tellings_on(day)
   tellers = Villager.all.filter(teller => not tonight.any(told => told.teller == teller))

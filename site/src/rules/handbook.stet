@@ -26,6 +26,9 @@ pub fn compile(readings: [Reading]) -> List<Chapter> {
     }
   }
 
+  // An entry's occasions are just the readings that gave it, so its picture is of the right sign.
+  claim every chapter in result { not chapter.entries.is_empty() and chapter.cites(readings) }
+
   chapters = Sign.all.map(sign => chapter_on(sign, readings))
 
   chapters.filter(chapter => not chapter.entries.is_empty())
@@ -35,8 +38,19 @@ spec fn Chapter.lists(self, meaning: Meaning) -> Bool {
   any entry in @entries { entry.meaning == meaning }
 }
 
+spec fn Chapter.cites(self, readings: [Reading]) -> Bool {
+  every entry in @entries {
+    identical(
+      entry.readings,
+      readings
+        .filter(reading => reading.sign() == @sign)
+        .filter(reading => reading.meaning == entry.meaning),
+    )
+  }
+}
+
 fn chapter_on(sign: Sign, readings: [Reading]) -> Chapter {
-  claim result.sign == sign
+  claim result.sign == sign and result.cites(readings)
   claim every reading in readings {
     if reading.sign() == sign { result.lists(reading.meaning) }
   }

@@ -56,6 +56,16 @@ pub fn Lore.knows(self, villager: Villager, id: Int) -> Bool {
 
 // The readings that a villager knows of, apart from those that were taken back.
 pub fn Lore.known_by(self, villager: Villager) -> List<Reading> {
+  claim every id, reading in @readings {
+    if @has_learned(villager, id) {
+      any kept in result { identical(kept, reading) }
+    }
+  }
+
+  claim every kept in result {
+    any id, reading in @readings { @has_learned(villager, id) and identical(kept, reading) }
+  }
+
   var known = List<Reading>()
   for id, reading in @readings {
     if @knows(villager, id) and reading.stance != :withdrawn { known.push(reading) }
@@ -65,14 +75,29 @@ pub fn Lore.known_by(self, villager: Villager) -> List<Reading> {
 }
 
 pub fn Lore.signs_known_by(self, villager: Villager) -> List<Sign> {
+  claim every sign: Sign {
+    result.has(sign)
+      == any id, reading in @readings { @has_learned(villager, id) and reading.sign() == sign }
+  }
+
   known = @known_by(villager)
   Sign.all.filter(sign => known.any(reading => reading.sign() == sign))
 }
 
 pub fn Lore.who_has_learned(self, sign: Sign, meaning: Meaning) -> List<Villager> {
+  claim every villager: Villager {
+    result.has(villager) == any id, reading in @readings {
+      @has_learned(villager, id) and reading.sign() == sign and reading.meaning == meaning
+    }
+  }
+
   Villager.all.filter(villager => {
     @known_by(villager).any(reading => reading.sign() == sign and reading.meaning == meaning)
   })
+}
+
+spec fn Lore.has_learned(self, villager: Villager, id: Int) -> Bool {
+  @knows(villager, id) and @readings.get(id)?.stance != :withdrawn
 }
 
 pub fn Lore.tellings_on(self, day: Day) -> List<Telling> {

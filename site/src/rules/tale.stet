@@ -89,6 +89,12 @@ pub type Tale {
       and challenge.objection.source.meaning != challenge.spoken.meaning
       and identical(challenge.objection.sighting, challenge.spoken.sighting)
   }
+  // A client leaves with the reading that's on record, and acts on its counsel.
+  claim if @scene is :aftermath(after) {
+    @village.readings.last() is some(last)
+      and identical(last, after.reading)
+      and after.outcome == after.visit.trouble.outcome(after.reading.meaning.counsel)
+  }
   // A neighbor dissents just when one of them knows better.
   claim if @scene is :home(home) {
     (home.dissent is not none) == any neighbor in Villager.all {
@@ -100,6 +106,8 @@ pub type Tale {
   }
   // It's evening just when the week's plan says so.
   claim (@scene is :evening) == (week.turns[@turn].happening is :evening)
+  // What the oracle took back is never passed on.
+  claim every telling in @village.tellings { @village.readings[telling.id].stance != :withdrawn }
   // Nobody has been told anything on an evening that's still to come.
   claim every telling in @village.tellings {
     Int(telling.day) < Int(week.turns[@turn].day)
