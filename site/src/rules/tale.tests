@@ -1,14 +1,14 @@
 import ./handbook
+import ./notes { Notes, lesson_in }
 import ./sign { recognize }
-import ./villager { Villager }
 
 // A careless oracle, who says anything about any sign.
-fn any_move(scene: Scene, edit rng: Rng) -> Move {
+fn any_move(scene: Scene, edit rng: Rng, meanings: [Meaning] = meaning.suggestions) -> Move {
   match scene {
     :visit(current) => :pronounce(Pronouncement {
       index: rng.below(current.stain.marks.size),
       circle: [],
-      meaning: meaning.suggestions[rng.below(meaning.suggestions.size)],
+      meaning: meanings[rng.below(meanings.size)],
     })
     :challenge(challenge) => {
       answers =
@@ -19,58 +19,85 @@ fn any_move(scene: Scene, edit rng: Rng) -> Move {
   }
 }
 
-// An eavesdropper's notes, which are kept apart from the tale's own records.
-type Notes { heard: Set<(Villager, Sign, Text)> = Set(), said: Set<(Sign, Text)> = Set() }
+// Plays a week against an eavesdropper's notes, and returns the tale as it stood after each move.
+fn checked_week(seed: Int, meanings: [Meaning]) -> List<Tale> {
+  var tale = Tale(seed), rng = random.new(seed), overheard = Notes(), history = List<Tale>()
+  while tale.scene is not :handbook {
+    move = any_move(tale.scene, edit rng, meanings: meanings)
+    overheard.follow(edit tale, move)
+    overheard.check(tale)
+    for belief in tale.beliefs() {
+      expect recognize(belief.sighting.mark().ink) == belief.source.sign()
+    }
 
-fn Notes.overhear(edit self, audience: [Villager], about: Sign, words: Str) {
-  @said.add((about, words))
-  for villager in audience { @heard.add((villager, about, copy words)) }
+    check_handbook(tale.village, overheard)
+    history.push(tale)
+  }
+
+  expect tale.decisions.size == 21 and tale.decisions.count(made => made.was_alone) == 8
+  expect not tale.play(:go_on)
+  history
 }
 
-fn Notes.follow(edit self, tale: Tale, move: Move) {
-  match (tale.scene, move) {
-    (:visit(current), :pronounce(said)) => {
-      @overhear(current.audience(), current.stain.marks[said.index].sign, said.meaning.words)
-    }
-    (:challenge(challenge), :answer(:concede)) => {
-      @overhear(
-        challenge.visit.audience(),
-        challenge.spoken.sign(),
-        challenge.objection.source.meaning.words,
+fn check_handbook(village: Lore, overheard: Notes) {
+  var listed = List<(Sign, Meaning)>()
+  for chapter in handbook.compile(village.readings) {
+    for entry in chapter.entries {
+      listed.push((chapter.sign, entry.meaning))
+      expect entry.readings.map(lesson_in) == overheard.said.filter(
+        said => said.sign == chapter.sign and said.meaning == entry.meaning
       )
+      expect village.who_has_learned(chapter.sign, entry.meaning)
+        == overheard.learners(chapter.sign, entry.meaning)
     }
-    (:evening, _) => for telling in tale.village.tellings {
-      past = tale.village.readings[telling.id]
-      expect @heard.has((telling.teller, past.sign(), copy past.meaning.words))
-      @overhear([telling.hearer], past.sign(), past.meaning.words)
-    }
-    else => {}
   }
+
+  given = Set.of(overheard.said.map(said => (said.sign, copy said.meaning)))
+  expect listed.size == given.size and listed.all(entry => given.has(entry))
 }
 
 test "a careless week keeps all three rules, and reaches the handbook" {
   set_time_limit(120s)
-  seed = each(0..12)
-  var tale = Tale(seed), rng = random.new(seed), notes = Notes {}, challenges = 0
-  while tale.scene is not :handbook {
-    for belief in tale.beliefs() {
-      named = belief.source.sign()
-      expect recognize(belief.sighting.mark().ink) == named
-      expect notes.heard.has((belief.holder, named, copy belief.source.meaning.words))
-    }
+  expect checked_week(each(0..12), meaning.suggestions).any(tale => tale.scene is :challenge(_))
+}
 
-    if tale.scene is :challenge(_) { challenges += 1 }
-    move = any_move(tale.scene, edit rng)
-    notes.follow(tale, move)
-    expect tale.play(move)
+// With so few, a sign is often given the same words with two counsels, or a meaning that was once
+// taken back.
+const forecasts: List<Meaning> = [
+  Meaning { words: "rain", counsel: :wary },
+  Meaning { words: "rain", counsel: :bold },
+  Meaning { words: "snow", counsel: :wary },
+]
+
+test "a week of the same words with different counsels keeps them too" (seed: u32) {
+  set_time_limit(120s)
+  _ = checked_week(seed, forecasts)
+}
+
+test "the notes are tried on each kind of quarrel and each way of knowing" {
+  set_time_limit(120s)
+  var challenges = List<Challenge>(), beliefs = List<Belief>(), answers = List<Answer?>()
+  for seed in 0..8 {
+    for tale in checked_week(seed, forecasts) {
+      beliefs += tale.beliefs()
+      if tale.scene is :challenge(challenge) { challenges.push(challenge) }
+      if tale.scene is :aftermath(after) { answers.push(after.answer) }
+    }
   }
 
-  listed = handbook.compile(tale.village.readings)
-    .flat_map(chapter => chapter.entries.map(entry => (chapter.sign, copy entry.meaning.words)))
-  expect listed.size == notes.said.size and listed.all(entry => notes.said.has(entry))
-  expect challenges > 0
-  expect tale.decisions.size == 21 and tale.decisions.count(made => made.was_alone) == 8
-  expect not tale.play(:go_on)
+  expect challenges.any(each => each.spoken.meaning.words == each.objection.source.meaning.words)
+  expect challenges.any(
+    each => each.spoken.meaning.counsel == each.objection.source.meaning.counsel
+  )
+  expect challenges.any(each => each.objection.holder == each.spoken.client)
+  expect challenges.any(each => each.objection.holder == each.spoken.companion)
+  expect answers.has(some(:concede))
+
+  hearsay = beliefs.filter(belief => belief.teller is not none)
+  expect 0 < hearsay.size < beliefs.size
+  expect hearsay.any(belief => belief.source.stance is :exception(:lies_in(_)))
+  expect hearsay.any(belief => belief.source.stance is :exception(:shares_with(_)))
+  expect hearsay.any(belief => belief.source.stance is :overruling)
 }
 
 test "a client acts on the counsel of the meaning that they're given" {

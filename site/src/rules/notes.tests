@@ -1,0 +1,158 @@
+// An eavesdropper's notes, which are a slow model of who knows what. They're taken from the moves
+// and from what each scene shows, and must share no logic with the rules that they check.
+import ./lore { Belief }
+import ./meaning { Meaning }
+import ./reading { Day, Reading, Stance }
+import ./sign { Sign }
+import ./stain { Stain }
+import ./tale { Move, Tale }
+import ./villager { Villager }
+import ./visit { Answer, Pronouncement, Visit }
+
+// One thing that the oracle said. The stance has its condition, if it's an exception.
+pub data Lesson { day: Day, room: List<Villager>, sign: Sign, meaning: Meaning, stance: Stance }
+
+pub fn lesson_in(reading: Reading) -> Lesson {
+  Lesson {
+    day: reading.day,
+    room: room_of(reading.client, reading.companion),
+    sign: reading.sign(),
+    meaning: reading.meaning,
+    stance: reading.stance,
+  }
+}
+
+fn room_of(client: Villager, companion: Villager?) -> List<Villager> {
+  if companion is some(other) { [client, other] } else { [client] }
+}
+
+fn Lesson.bears_on(self, stain: Stain, index: Int) -> Bool {
+  stain.marks[index].sign == @sign and match @stance {
+    :exception(:lies_in(part)) => stain.marks[index].spot.part == part
+    :exception(:shares_with(other)) => stain.marks.any(mark => mark.sign == other)
+    else => true
+  }
+}
+
+// `number` is the lesson's place among all that were said.
+data Memory { holder: Villager, number: Int, lesson: Lesson, teller: Villager? }
+
+// A lesson that awaits the oracle's answer, and the memory that was set against it.
+data Quarrel { lesson: Lesson, grounds: Memory }
+
+pub type Notes { pub readonly said: List<Lesson>, memories: List<Memory>, quarrel: Quarrel? }
+
+pub fn Notes.new() -> Notes { Notes { said: [], memories: [], quarrel: none } }
+
+// Makes a move, and notes down what's heard.
+pub fn Notes.follow(edit self, edit tale: Tale, move: Move) {
+  match (tale.scene, move) {
+    (:visit(current), :pronounce(said)) => @hear_reading(tale.day(), current, said)
+    (_, :answer(answer)) => @hear_answer(answer)
+    else => {}
+  }
+
+  expect tale.play(move)
+  if tale.scene is :evening { @hear_gossip(tale) }
+}
+
+fn Notes.hear_reading(edit self, day: Day, current: Visit, said: Pronouncement) {
+  room = room_of(current.trouble.villager, current.companion)
+  sign = current.stain.marks[said.index].sign
+  lesson = Lesson { day, room, sign, meaning: said.meaning, stance: :plain }
+  trusted = room.filter_map(villager => @trusted_by(villager, current.stain, said.index))
+  if trusted.first_where(memory => memory.lesson.meaning != said.meaning) is some(grounds) {
+    @quarrel = Quarrel { lesson, grounds }
+  } else {
+    @teach(lesson)
+  }
+}
+
+fn Notes.hear_answer(edit self, answer: Answer) {
+  Quarrel { lesson, grounds } = @quarrel.take() else panic("nobody had grounds to object")
+  match answer {
+    :overrule => @teach(Lesson { ..lesson, stance: :overruling })
+    :excuse(condition) => @teach(Lesson { ..lesson, stance: :exception(condition) })
+    :concede => {
+      // The slip was said, but nobody learns it.
+      @said.push(Lesson { ..lesson, stance: :withdrawn })
+      @teach(Lesson { ..lesson, meaning: grounds.lesson.meaning })
+    }
+  }
+}
+
+fn Notes.teach(edit self, lesson: Lesson) {
+  for holder in lesson.room {
+    @memories.push(Memory { holder, number: @said.size, lesson, teller: none })
+  }
+
+  @said.push(lesson)
+}
+
+// Only what this evening lists is heard.
+fn Notes.hear_gossip(edit self, tale: Tale) {
+  tonight = tale.village.tellings_on(tale.day())
+  for told in tonight {
+    expect @remembers(told.teller, told.id) and not @remembers(told.hearer, told.id)
+    expect tonight.count(other => other.hearer == told.hearer) == 1
+    @memories.push(Memory {
+      holder: told.hearer,
+      number: told.id,
+      lesson: @said[told.id],
+      teller: told.teller,
+    })
+  }
+}
+
+fn Notes.remembers(self, villager: Villager, number: Int) -> Bool {
+  @memories.any(memory => memory.holder == villager and memory.number == number)
+}
+
+fn Notes.trusted_by(self, villager: Villager, stain: Stain, index: Int) -> Memory? {
+  usable = @memories
+    .filter(memory => memory.holder == villager and memory.lesson.bears_on(stain, index))
+    .sorted_by(memory => memory.number)
+  if usable.last_where(memory => memory.lesson.stance != :plain) is some(ruling) { return ruling }
+  if usable.first_where(memory => memory.teller is none) is some(firsthand) { return firsthand }
+  usable.first()
+}
+
+pub fn Notes.learners(self, sign: Sign, meaning: Meaning) -> List<Villager> {
+  learned =
+    @memories.filter(memory => memory.lesson.sign == sign and memory.lesson.meaning == meaning)
+  Villager.all.filter(villager => learned.any(memory => memory.holder == villager))
+}
+
+// The tale's records, and all that's said in its scene, have to agree with the notes.
+pub fn Notes.check(self, tale: Tale) {
+  expect tale.village.readings.map(lesson_in) == @said
+  for villager in Villager.all {
+    for number, lesson in @said {
+      saw_slip = lesson.stance == :withdrawn and lesson.room.has(villager)
+      expect tale.village.knows(villager, number) == (saw_slip or @remembers(villager, number))
+    }
+  }
+
+  for belief in tale.beliefs() { @check_belief(belief) }
+
+  objector = if tale.scene is :challenge(challenge) {
+    some(challenge.objection.holder)
+  } else {
+    none
+  }
+
+  expect objector == @quarrel?.grounds.holder
+
+  if tale.scene is :home(home) {
+    seen = home.belief.sighting
+    trusted = Villager.all.filter_map(neighbor => @trusted_by(neighbor, seen.stain, seen.index))
+    expect home.dissent?.holder
+      == trusted.first_where(memory => memory.lesson.meaning != home.belief.source.meaning)?.holder
+  }
+}
+
+fn Notes.check_belief(self, belief: Belief) {
+  trusted = @trusted_by(belief.holder, belief.sighting.stain, belief.sighting.index)
+  expect trusted?.lesson == lesson_in(belief.source)
+  expect trusted?.teller == belief.teller
+}
