@@ -5,6 +5,7 @@ import ./rules/samples
 import ./rules/point { Point }
 import ./rules/script { Script }
 import ./rules/stain { Spot }
+import ./rules/tale { Move, Tale }
 
 pub fn board() -> Text { css("#board") }
 
@@ -67,4 +68,42 @@ pub fn pronounce(tab: BrowserTab, sign: Str, words: Str) {
   tab.click(sign)
   tab.click(words)
   tab.click("Pronounce it")
+}
+
+// Plays a script from its start in one tab, by the page's own controls. After each move, and once
+// any mushroom has been sliced, `check` gets the tab and the tale that it ought to be showing.
+pub fn play_through(script: Script, check: fn(BrowserTab, Tale)) {
+  tab = open_saved(Script { seed: script.seed })
+  tab.set_reduced_motion(true)
+  var tale = Tale(script.seed)
+  for move in script.moves {
+    make_move(tab, move)
+    expect tale.play(move)
+    if tale.scene is :visit(_) | :home(_) | :farewell(_) { press_onward(tab) }
+    check(tab, tale)
+  }
+}
+
+pub fn make_move(tab: BrowserTab, move: Move) {
+  match move {
+    :go_on => press_onward(tab)
+    :pronounce(said) => {
+      tab.click(css(".signs button:nth-child({said.index + 1})"))
+      tab.paste("It means", said.meaning.words)
+      tab.type("Counsel", said.meaning.counsel.advice)
+      tab.click("Pronounce it")
+    }
+    :answer(:concede) => retort(tab, "Take it back")
+    :answer(:overrule) => retort(tab, "Overrule yourself")
+    :answer(:excuse(:lies_in(part))) => retort(tab, part.name)
+    :answer(:excuse(:shares_with(other))) => retort(tab, other.with_article())
+  }
+}
+
+fn retort(tab: BrowserTab, words: Str) { tab.click(css(".answers button", showing: words)) }
+
+// Without the pause, the page would ignore it as a double press.
+fn press_onward(tab: BrowserTab) {
+  wait(1s)
+  tab.click(css(".onward"))
 }

@@ -8,7 +8,7 @@ import ./stain { Part, Sighting }
 import ./script { Script }
 import ./tale { Move, Tale }
 import ./villager { Villager }
-import ./visit { Answer, Pronouncement }
+import ./visit { Answer, Pronouncement, Visit }
 
 // A stain with `sign` in the given part of the mushroom, and `others` anywhere.
 pub fn sighting_of(sign: Sign, part: Part = :cap, others: [Sign] = []) -> Sighting {
@@ -51,11 +51,7 @@ fn next_move(played: Tale, challenges: Int) -> Move {
     :visit(current) => {
       pointed_at = current.remarks(played.village).last()?.sighting.index
       index = if played.turn % 4 == 3 { 1 } else { pointed_at else 0 }
-      :pronounce(Pronouncement {
-        index,
-        circle: circling.neatly(current.stain, index).line,
-        meaning: meaning.suggestions[played.turn * 3 % meaning.suggestions.size],
-      })
+      pronounce(played, current, index)
     }
     :challenge(challenge) => {
       excuse = challenge.excuses().first().map(each => Answer.excuse(each)) else Answer.overrule
@@ -63,4 +59,33 @@ fn next_move(played: Tale, challenges: Int) -> Move {
     }
     else => :go_on
   }
+}
+
+// A whole week whose oracle reads a new sign whenever there is one. Its seed was picked so that
+// villagers name all seven signs, and cite both kinds of exception.
+pub fn varied_week() -> Script {
+  seed = 246
+  var played = Tale(seed), moves = List<Move>()
+  while played.scene is not :handbook {
+    move = read_new_sign(played) else next_move(played, moves.count(made => made is :answer(_)))
+    expect played.play(move)
+    moves.push(move)
+  }
+
+  Script { seed, moves }
+}
+
+fn read_new_sign(played: Tale) -> Move? {
+  :visit(current) = played.scene else return none
+  familiar = played.village.readings.map(past => past.sign())
+  index = try current.stain.marks.find_where(mark => not familiar.has(mark.sign))
+  pronounce(played, current, index)
+}
+
+fn pronounce(played: Tale, current: Visit, index: Int) -> Move {
+  :pronounce(Pronouncement {
+    index,
+    circle: circling.neatly(current.stain, index).line,
+    meaning: meaning.suggestions[played.turn * 3 % meaning.suggestions.size],
+  })
 }

@@ -1,0 +1,72 @@
+// These read the signs back from the canvas's pixels, and compare them with what villagers say.
+import test_tabs { BrowserTab, css }
+import ../player { board, color_on_board, is_deep_blue }
+import ../rules/ink { Ink }
+import ../rules/samples
+import ../rules/sign { Sign, recognize }
+import ../rules/stain { Spot, mark_radius }
+
+with test_tabs
+
+// This takes some seconds, since the pixels are fetched one by one.
+fn sign_painted_at(tab: BrowserTab, spot: Spot) -> Sign? {
+  scale = tab.bounding_box(board()).width / board_size
+  recognize(Ink.sampled(point => {
+    place = (spot.center() + point * mark_radius) * scale
+    is_blue = point.length() <= 1.0 and is_deep_blue(tab.color_at(board(), place.x, place.y))
+    if is_blue { 1.0 } else { -1.0 }
+  }))
+}
+
+// A villager's green tag is above a mark in the cap, and to the left of one in the stem.
+fn is_pointed_at(tab: BrowserTab, spot: Spot) -> Bool {
+  offset = if spot.part == :cap { Point(0.0, -111.0) } else { Point(-128.0, -12.0) }
+  color = color_on_board(tab, spot.center() + offset)
+  (color.r, color.g, color.b) == (0x1d, 0x6b, 0x45)
+}
+
+// Each sign that's named has to be painted where a villager points, and any exception has to be
+// true of the picture. Returns the lines that it checked.
+fn expect_named_signs_painted(tab: BrowserTab) -> List<Text> {
+  pointed = Spot.all.filter(spot => is_pointed_at(tab, spot))
+  painted = pointed.map(spot => sign_painted_at(tab, spot))
+  lines = tab.texts(css(".remark, .objection"))
+  var named = List<Spot>()
+  for line in lines {
+    if Sign.all.first_where(each => line.contains("’s {each.with_article()}!")) is some(sign) {
+      named.push(
+        pointed[painted.find(some(sign)) else panic("nobody points at a painted {sign.name}")]
+      )
+    } else {
+      // A dissent is about the sign that was just named.
+      expect line.contains("No, no.")
+    }
+
+    spot = named.last() else panic("no sign was named")
+    if line.contains("when it lies in") { expect line.contains("lies in the {spot.part.name}") }
+    for other in Sign.all.filter(each => line.contains("comes with {each.with_article()}")) {
+      expect sign_painted_at(tab, player.spot_of(tab, other.name)) == other
+    }
+  }
+
+  expect named.sorted_by(spot => Int(spot)) == pointed
+  lines
+}
+
+test "all week, each sign that a villager names is painted on the mushroom that's shown" {
+  set_time_limit(15m)
+  var lines = List<Text>()
+  player.play_through(samples.varied_week(), (tab, tale) => {
+    checked = if tale.scene is :evening | :handbook { [] } else { expect_named_signs_painted(tab) }
+    expect checked.size == tale.beliefs().size
+    lines += checked
+  })
+
+  expect lines.count(line => line.contains("So I must")) == 8
+  expect lines.count(line => line.contains("So you must")) == 1
+  for kind in ["objects", "No, no.", "when it lies in", "when it comes with"] {
+    expect lines.any(line => line.contains(kind))
+  }
+
+  for sign in Sign.all { expect lines.any(line => line.contains("{sign.name}!")) }
+}
