@@ -8,8 +8,11 @@ live saved = storage.slot("mushroom-oracle", Script { seed: 0 }, on.outside_chan
 var so_far = @saved.found else fresh_script()
 pub var current = @so_far.perform()
 
+// How often the tale has been swapped for a different one, which may be on the same turn.
+var swaps = 0
+
 // It changes whenever there's a new mushroom or a new evening to show.
-pub live turn_key = (@so_far.seed, @current.turn)
+pub live turn_key = (@swaps, @current.turn)
 
 fn fresh_script() -> Script { Script { seed: Random.below(1_000_000_000) } }
 
@@ -31,6 +34,7 @@ fn catch_up() {
 }
 
 fn take_up(script: Script) {
+  if not script.continues(@so_far) { @swaps += 1 }
   @so_far = script
   @current = script.perform()
 }

@@ -8,6 +8,11 @@ import ./tale { Move, Tale }
 pub data Script { seed: Int, moves: List<Move> = [] }
 pub Script is Json
 
+// Whether this is the earlier script, with or without some more moves.
+pub fn Script.continues(self, earlier: Script) -> Bool {
+  @seed == earlier.seed and earlier.moves.size <= @moves.size and @moves[..earlier.moves.size] == earlier.moves
+}
+
 // A move that doesn't fit is skipped.
 pub fn Script.perform(self) -> Tale {
   // Over a whole tale, every meaning on record is one that the player pronounced.

@@ -1,8 +1,9 @@
 // These read the signs back from the canvas's pixels, and compare them with what villagers say.
-import test_tabs { BrowserTab, css }
+import test_tabs { BrowserTab, css, open_tab }
 import ../player { board, color_on_board, is_deep_blue }
 import ../rules/ink { Ink }
 import ../rules/samples
+import ../rules/script { Script }
 import ../rules/sign { Sign, recognize }
 import ../rules/stain { Spot, mark_radius }
 
@@ -69,4 +70,35 @@ test "all week, each sign that a villager names is painted on the mushroom that'
   }
 
   for sign in Sign.all { expect lines.any(line => line.contains("{sign.name}!")) }
+}
+
+test "a tab that catches up with another paints that one's mushroom, even on the same turn" {
+  set_time_limit(5m)
+  tabs = [player.open_saved(Script { seed: 2, moves: [:go_on] }), open_tab("/")]
+
+  // While nothing can be saved, each tab goes its own way, and their fork and ring change places.
+  for tab in tabs {
+    tab.set_frame_rate(1)
+    tab.set_storage_full(true)
+  }
+
+  for i, tab in tabs {
+    player.pronounce(tab, ["fork", "island"][i], "a journey")
+    player.make_move(tab, :go_on)
+    player.slice(tab)
+  }
+
+  (follower, leader) = (tabs[0], tabs[1])
+  expect follower.name_of(board()) != leader.name_of(board())
+
+  // Once there's room again, the last tab to save leads the other.
+  for tab in tabs {
+    tab.set_storage_full(false)
+    for label in ["ring", "a journey", "Pronounce it"] { tab.click(label) }
+  }
+
+  expect follower.name_of(board()) == leader.name_of(board())
+  for sign in [Sign.fork, Sign.ring] {
+    expect sign_painted_at(follower, player.spot_of(follower, sign.name)) == sign
+  }
 }
