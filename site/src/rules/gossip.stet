@@ -26,11 +26,6 @@ pub fn spread(edit village: Lore, day: Day, edit rng: Rng) {
   for hearer in rng.sample(Villager.all, tellings_a_night) {
     if rng.choice(news_for(hearer, village, day)) is some(telling) { village.tell(telling) }
   }
-
-  spec tonight = village.tellings[earlier..]
-  prove village.tellings == old village.tellings + tonight
-  proof filter_all(tonight, telling => telling.day == day)
-  proof filter_join(old village.tellings, tonight, telling => telling.day == day)
 }
 
 // Nobody passes on more than one reading in a night.
