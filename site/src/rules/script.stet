@@ -10,7 +10,9 @@ pub Script is Json
 
 // Whether this is the earlier script, with or without some more moves.
 pub fn Script.continues(self, earlier: Script) -> Bool {
-  @seed == earlier.seed and earlier.moves.size <= @moves.size and @moves[..earlier.moves.size] == earlier.moves
+  @seed == earlier.seed
+    and earlier.moves.size <= @moves.size
+    and @moves[..earlier.moves.size] == earlier.moves
 }
 
 // A move that doesn't fit is skipped.

@@ -145,6 +145,9 @@ pub fn Tale.play(edit self, move: Move) -> Bool {
   claim result == (old @scene).allows(move)
   claim if not result { identical(self, old self) }
 
+  // No turn of the week is skipped or played twice.
+  claim @turn == old @turn + if result and move is :go_on { 1 } else { 0 }
+
   // Nothing that's on record is ever changed or removed.
   claim every id, past in old @village.readings {
     id < @village.readings.size and identical(@village.readings[id], past)
