@@ -1,5 +1,7 @@
-import test_tabs { css, open_blank_tab, open_tab }
-import ./player { open_the_door, pronounce }
+import json
+import test_tabs { BrowserTab, css, open_blank_tab, open_tab }
+import ./player { open_at, open_the_door, pronounce }
+import ./rules/samples
 
 with test_tabs
 
@@ -41,4 +43,30 @@ test "a save that can't be read gives a new tale, and full storage doesn't stop 
   tab.set_storage_full(true)
   tab.click("Open the door")
   expect tab.is_visible("Slice the mushroom")
+}
+
+// Saves a tale as another tab would. A tab that's frozen, or that Back could return to, isn't told.
+fn save_elsewhere(tab: BrowserTab, script: Script, is_heard: Bool) {
+  tab.store(:local, "mushroom-oracle", json.encode(script), is_heard: is_heard)
+}
+
+test "a tab that slept through the week doesn't erase the finished handbook" {
+  set_time_limit(2m)
+  tab = open_at(4)
+  save_elsewhere(tab, samples.week_until(29), is_heard: false)
+  tab.click("Sleep on it")
+  tab.reload()
+  expect tab.is_visible("Print the handbook")
+}
+
+test "a tab that once couldn't save doesn't erase the finished handbook" {
+  set_time_limit(2m)
+  tab = open_at(4)
+  tab.set_storage_full(true)
+  tab.click("Sleep on it")
+  tab.set_storage_full(false)
+  save_elsewhere(tab, samples.week_until(29), is_heard: true)
+  pronounce(tab, "ring", "a false friend")
+  tab.reload()
+  expect tab.is_visible("Print the handbook")
 }
