@@ -1,6 +1,6 @@
 import json
 import test_tabs { BrowserTab, css, open_blank_tab, open_tab }
-import ./player { open_at, open_the_door, pronounce }
+import ./player { open_at, open_saved, open_the_door, pronounce }
 import ./rules/samples
 
 with test_tabs
@@ -69,4 +69,65 @@ test "a tab that once couldn't save doesn't erase the finished handbook" {
   pronounce(tab, "ring", "a false friend")
   tab.reload()
   expect tab.is_visible("Print the handbook")
+}
+
+fn stored(tab: BrowserTab) -> Script? {
+  json.decode<Script>(try tab.stored(:local, "mushroom-oracle"))
+}
+
+fn play_on(tab: BrowserTab, move: Move) {
+  if tab.count(css(".onward", text: "Slice the mushroom")) > 0 { player.slice(tab) }
+  player.make_move(tab, move)
+}
+
+const warning = "Your changes couldn't be saved on this device."
+
+// The ways in which a tab comes to miss another's save.
+type Lapse = asleep | failed_to_save
+
+test "whatever is pressed, a tab never saves over a tale that it hasn't seen" {
+  set_time_limit(5m)
+  week = samples.week_until(6)
+  expect week.moves[8..] is [:pronounce(_), :answer(_), :go_on]
+  (made, is_leaving) = each((8, false), (9, false), (10, false), (9, true))
+  lapse = each(Lapse.asleep, Lapse.failed_to_save)
+  other = each(samples.week_until(8), Script { seed: 2, moves: [:go_on] })
+
+  tab = open_saved(Script { ..week, moves: week.moves[..made - 1] })
+  tab.set_storage_full(lapse == :failed_to_save)
+  play_on(tab, week.moves[made - 1])
+  tab.set_storage_full(false)
+  save_elsewhere(tab, other, is_heard: lapse != :asleep)
+  if is_leaving {
+    for label in ["Start over", "Leave"] { tab.click(label) }
+  } else {
+    play_on(tab, week.moves[made])
+  }
+
+  expect stored(tab) == other
+
+  // A tab with nothing of its own to lose joins the other. One with unsaved moves keeps them, and
+  // says that they're unsaved.
+  expect tab.is_visible(warning) == (lapse == :failed_to_save)
+  own = Script { ..week, moves: week.moves[..if is_leaving { 0 } else { made + 1 }] }
+  shown = tab.texts(css("main"))
+  expect shown == open_saved(if lapse == :asleep { other } else { own }).texts(css("main"))
+}
+
+test "a tab goes on saving if nobody else has, after storage was full or was cleared" {
+  set_time_limit(2m)
+  week = samples.week_until(5)
+  tab = open_at(4)
+  was_full = each(true, false)
+  tab.set_storage_full(was_full)
+  tab.click("Sleep on it")
+  tab.set_storage_full(false)
+  if not was_full {
+    tab.store(:local, "mushroom-oracle", none, is_heard: each(true, false))
+  }
+
+  pronounce(tab, "ring", "a false friend")
+  expect stored(tab) is some(script)
+    and script.continues(week)
+    and script.moves.size == week.moves.size + 1
 }
