@@ -3,7 +3,10 @@ import storage
 import ./rules/script { Script }
 import ./rules/tale { Move }
 
-live saved = storage.slot("mushroom-oracle", Script { seed: 0 }, on.outside_change: catch_up())
+const save_key = "mushroom-oracle"
+const nothing_readable = Script { seed: 0 }
+
+live saved = storage.slot(save_key, nothing_readable, on.outside_change: catch_up())
 
 var so_far = @saved.found else fresh_script()
 pub var current = @so_far.perform()
@@ -19,13 +22,30 @@ fn fresh_script() -> Script { Script { seed: Random.below(1_000_000_000) } }
 // A move that doesn't fit the scene is ignored.
 pub fn play(move: Move) {
   if not @current.play(move) { return }
+  before = copy @so_far
   @so_far.moves.push(move)
-  @saved.set(@so_far)
+  save(replacing: before)
 }
 
 pub fn start_over() {
+  before = copy @so_far
   take_up(fresh_script())
-  @saved.set(@so_far)
+  save(replacing: before)
+}
+
+// If another tab has saved something that this one never saw, that's kept, and this tab joins it.
+// But a tab that has unsaved moves keeps to its own tale, and the slot says that it can't be saved.
+fn save(replacing: Script) {
+  // After a failed save, `change` would take storage that's been cleared for another tab's work.
+  if Storage.get(:local, save_key) is none { return @saved.set(@so_far) }
+
+  ours = copy @so_far
+  kept = @saved.change(newest => {
+    if newest == replacing or newest == nothing_readable { newest = copy ours }
+    copy newest
+  })
+
+  if kept != ours { take_up(kept) }
 }
 
 // Another tab has made a move.

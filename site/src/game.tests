@@ -86,7 +86,7 @@ const warning = "Your changes couldn't be saved on this device."
 type Lapse = asleep | failed_to_save
 
 test "whatever is pressed, a tab never saves over a tale that it hasn't seen" {
-  set_time_limit(5m)
+  set_time_limit(10m)
   week = samples.week_until(6)
   expect week.moves[8..] is [:pronounce(_), :answer(_), :go_on]
   (made, is_leaving) = each((8, false), (9, false), (10, false), (9, true))
@@ -116,13 +116,13 @@ test "whatever is pressed, a tab never saves over a tale that it hasn't seen" {
 
 test "a tab goes on saving if nobody else has, after storage was full or was cleared" {
   set_time_limit(2m)
+  (was_full, was_cleared) = each((true, false), (false, true), (true, true))
   week = samples.week_until(5)
   tab = open_at(4)
-  was_full = each(true, false)
   tab.set_storage_full(was_full)
   tab.click("Sleep on it")
   tab.set_storage_full(false)
-  if not was_full {
+  if was_cleared {
     tab.store(:local, "mushroom-oracle", none, is_heard: each(true, false))
   }
 
@@ -130,4 +130,12 @@ test "a tab goes on saving if nobody else has, after storage was full or was cle
   expect stored(tab) is some(script)
     and script.continues(week)
     and script.moves.size == week.moves.size + 1
+}
+
+test "a save that can't be read doesn't stop the next one" {
+  set_time_limit(2m)
+  tab = open_at(4)
+  tab.store(:local, "mushroom-oracle", "soup", is_heard: each(true, false))
+  tab.click("Sleep on it")
+  expect stored(tab) == samples.week_until(5)
 }

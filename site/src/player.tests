@@ -19,8 +19,8 @@ pub fn open_the_door() -> BrowserTab {
 // Opens the page on the sample week, just as the given turn begins.
 pub fn open_at(turn: Int) -> BrowserTab { open_saved(samples.week_until(turn)) }
 
-pub fn open_saved(script: Script) -> BrowserTab {
-  tab = open_blank_tab()
+pub fn open_saved(script: Script, browser: Str = "tab") -> BrowserTab {
+  tab = open_blank_tab(browser: browser)
   tab.store(:local, "mushroom-oracle", json.encode(script))
   tab.visit("/")
   tab.set_frame_rate(1)

@@ -1,5 +1,5 @@
 // These read the signs back from the canvas's pixels, and compare them with what villagers say.
-import test_tabs { BrowserTab, css, open_tab }
+import test_tabs { BrowserTab, css }
 import ../player { board, color_on_board, is_deep_blue }
 import ../rules/ink { Ink }
 import ../rules/samples
@@ -74,14 +74,10 @@ test "all week, each sign that a villager names is painted on the mushroom that'
 
 test "a tab that catches up with another paints that one's mushroom, even on the same turn" {
   set_time_limit(5m)
-  tabs = [player.open_saved(Script { seed: 2, moves: [:go_on] }), open_tab("/")]
+  start = Script { seed: 2, moves: [:go_on] }
+  tabs = [player.open_saved(start), player.open_saved(start, browser: "another")]
 
-  // While nothing can be saved, each tab goes its own way, and their fork and ring change places.
-  for tab in tabs {
-    tab.set_frame_rate(1)
-    tab.set_storage_full(true)
-  }
-
+  // With no storage in common, each tab goes its own way, and their fork and ring change places.
   for i, tab in tabs {
     player.pronounce(tab, ["fork", "island"][i], "a journey")
     player.make_move(tab, :go_on)
@@ -91,12 +87,11 @@ test "a tab that catches up with another paints that one's mushroom, even on the
   (follower, leader) = (tabs[0], tabs[1])
   expect follower.name_of(board()) != leader.name_of(board())
 
-  // Once there's room again, the last tab to save leads the other.
   for tab in tabs {
-    tab.set_storage_full(false)
     for label in ["ring", "a journey", "Pronounce it"] { tab.click(label) }
   }
 
+  follower.store(:local, "mushroom-oracle", leader.stored(:local, "mushroom-oracle"))
   expect follower.name_of(board()) == leader.name_of(board())
   for sign in [Sign.fork, Sign.ring] {
     expect sign_painted_at(follower, player.spot_of(follower, sign.name)) == sign
