@@ -139,3 +139,32 @@ test "a save that can't be read doesn't stop the next one" {
   tab.click("Sleep on it")
   expect stored(tab) == samples.week_until(5)
 }
+
+test "a tab that slept catches up as it's shown, before a meaning is spent on an old mushroom" {
+  set_time_limit(2m)
+  tab = open_at(5)
+  tab.hide()
+  save_elsewhere(tab, samples.week_until(8), is_heard: false)
+  tab.show()
+  expect tab.is_visible("Tuesday evening")
+}
+
+test "looking away from a tab loses neither its unsaved moves nor a half-made reading" {
+  set_time_limit(2m)
+  tab = open_at(4)
+  is_full = each(true, false)
+  tab.set_storage_full(is_full)
+  tab.click("Sleep on it")
+  player.slice(tab)
+  tab.click("ring")
+  tab.paste("It means", "soup")
+  if is_full and each(true, false) {
+    tab.set_storage_full(false)
+    save_elsewhere(tab, samples.week_until(8), is_heard: false)
+  }
+
+  before = tab.screen()
+  tab.hide()
+  tab.show()
+  expect tab.screen() == before and tab.value("It means") == "soup"
+}
