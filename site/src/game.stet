@@ -48,6 +48,14 @@ fn save(replacing: Script) {
   if kept != ours { take_up(kept) }
 }
 
+// A tab that's frozen, or that Back returns to, isn't told of the saves that it missed.
+task look_on_waking {
+  loop {
+    await Window.wait_for(["pageshow", "visibilitychange"])
+    @saved.read_again()
+  }
+}
+
 // Another tab has made a move.
 fn catch_up() {
   if @saved.found is some(found) { take_up(found) }
