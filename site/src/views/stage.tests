@@ -18,3 +18,23 @@ test "on a phone that's held sideways, a thumb can scroll past the sliced mushro
   tab.finger_up()
   expect tab.bounding_box(board()).y < before - 100.0
 }
+
+// A swipe on the mushroom draws a line, so a thumb needs this much of something else to scroll by.
+const thumb = 44.0
+
+test "in a window of any shape, the whole mushroom fits, and leaves room for a thumb" {
+  set_time_limit(5m)
+  tab = open_at(5)
+  slice(tab)
+  for width in [320, 360, 480, 568, 640, 740, 844, 896, 897, 1280] {
+    for height in [240, 320, 360, 414, 568, 800] {
+      tab.resize(width, height)
+      box = tab.bounding_box(board())
+      expect box.height + thumb <= F64(height) and box.width <= F64(width)
+
+      // It isn't shrunk by much more than that takes.
+      expect box.width.round() == box.height.round()
+      expect box.width >= min(F64(width) / 2.0, F64(height) - 100.0)
+    }
+  }
+}
