@@ -26,7 +26,8 @@
 @media (max-width: 56rem) {
   .stage { grid-template-columns: minmax(0, 35rem); gap: 0.6rem; padding-inline: 0.6rem }
   .script { display: contents }
-  .picture { position: static }
+  /* A swipe on the mushroom draws a line, so it must never fill the screen. */
+  .picture { position: static; justify-self: center; width: min(100%, 100svh - 3rem) }
   .opening { order: -1 }
   .opening, .rest { padding: 1rem; border-radius: 12px; background: var(--paper) }
 }
