@@ -103,3 +103,15 @@ test "an objector opens with the oracle's counsel, or with their words if the co
   tab.click("Pronounce it")
   expect tab.texts(css(".objection")) == ["Hesper objects “{objection}”"]
 }
+
+test "nobody objects to their own meaning, just because it was pasted with something invisible" {
+  set_time_limit(2m)
+  tab = open_tuesday()
+  slice(tab)
+  tab.click("ring")
+  tab.paste("It means", "a false\u{200b} friend\u{200e}")
+  tab.type("Counsel", "be wary")
+  tab.click("Pronounce it")
+  expect tab.texts(css(".objection, .declaration"))
+    == ["You declare that a ring means ‘a false friend’, and that Pip must be wary."]
+}
