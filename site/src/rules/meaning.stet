@@ -20,8 +20,23 @@ pub fn Meaning.differs_only_in_counsel(self, other: Meaning) -> Bool {
   @counsel != other.counsel and sound_of(@words) == sound_of(other.words)
 }
 
-// Nobody can hear capitals, or how much space there is between two words.
-fn sound_of(words: Str) -> Text { unicode.name_key(unicode.words(words).join(" ")) }
+// Nobody can hear capitals, invisible characters, or how much space there is between two words.
+fn sound_of(words: Str) -> Text { unicode.name_key(unicode.words(visible(words)).join(" ")) }
+
+// An emoji keeps its joiners and tags, since they make it a different picture.
+fn visible(words: Str) -> Text {
+  var kept = ""
+  for cluster in unicode.graphemes(words) {
+    var is_picture = false
+    for c in cluster.chars {
+      if unicode.category(c) == :other_symbol { is_picture = true }
+      alters_picture = is_picture and unicode.category(c) == :format
+      if alters_picture or not unicode.is_default_ignorable(c) { kept.push_char(c) }
+    }
+  }
+
+  kept
+}
 
 // A meaning has to fit in a villager's sentence.
 pub const longest_words = 40
