@@ -62,13 +62,22 @@ pub fn coin(typed: Str, counsel: Counsel, in_use: [Meaning]) -> Meaning? {
     }
   }
 
-  words = unicode.trim(typed).words().list().join(" ")
+  // The oracle is never taken to have said something else, and is refused only for too little or
+  // too much.
+  claim match result {
+    some(coined) => coined.counsel == counsel and sound_of(coined.words) == sound_of(tidied(typed))
+    none => sound_of(tidied(typed)).is_empty() or tidied(typed).char_count() > longest_words
+  }
+
+  words = tidied(typed)
   key = sound_of(words)
   if key.is_empty() or words.char_count() > longest_words { return none }
 
   in_use.first_where(used => used.counsel == counsel and sound_of(used.words) == key)
     else Meaning { words, counsel }
 }
+
+fn tidied(typed: Str) -> Text { unicode.trim(typed).words().list().join(" ") }
 
 expect coin(" too  many geese ", :wary, []) == Meaning { words: "too many geese", counsel: :wary }
 expect coin("A Journey", :bold, suggestions) == Meaning { words: "a journey", counsel: :bold }
