@@ -7,7 +7,7 @@ import ./views/masthead { Masthead }
 import ./views/prologue { Prologue }
 import ./views/hut { Hut }
 
-// A tale is never thrown away without asking.
+// Start over always asks first.
 claim before game.start_over() { dialog.confirm returned true }
 
 view Page() {
