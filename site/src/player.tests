@@ -20,8 +20,12 @@ pub fn open_the_door() -> BrowserTab {
 pub fn open_at(turn: Int) -> BrowserTab { open_saved(samples.week_until(turn)) }
 
 pub fn open_saved(script: Script, browser: Str = "tab") -> BrowserTab {
+  open_stored(json.encode(script), browser: browser)
+}
+
+pub fn open_stored(saved: Str, browser: Str = "tab") -> BrowserTab {
   tab = open_blank_tab(browser: browser)
-  tab.store(:local, "mushroom-oracle", json.encode(script))
+  tab.store(:local, "mushroom-oracle", saved)
   tab.visit("/")
   tab.set_frame_rate(1)
   tab

@@ -48,3 +48,30 @@ pub fn rainy_tuesday() -> Rehearsal {
   played.receive(:pip)
   played
 }
+
+// A week up to Hesper's visit. She has heard from Marta that a moon has this meaning, with the
+// counsel to be generous.
+pub fn before_hesper(moon: Str = "plenty to share") -> Rehearsal {
+  var played = Rehearsal()
+  played.tell(:odo, :fork, "a coming storm", :wary)
+  played.tell(:marta, :moon, moon, :generous)
+  played.tell(:wren, :fork, "an open door", :bold)
+  played.tell(:tobias, :island, "a slow ripening", :patient)
+  played.receive(:hesper)
+  played
+}
+
+pub fn hesper_objects() -> Rehearsal {
+  var played = before_hesper()
+  played.tell(:hesper, :moon, "a slow ripening", :patient)
+  played
+}
+
+// Hesper gets an exception, which Marta quotes at Aldous's visit.
+pub fn marta_objects() -> Rehearsal {
+  var played = hesper_objects()
+  played.play(:answer(:excuse(:shares_with(:island))))
+  played.tell(:pip, :spiral, "a journey", :bold)
+  played.tell(:aldous, :moon, "a false friend", :wary)
+  played
+}

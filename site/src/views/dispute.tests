@@ -1,7 +1,7 @@
 import test_tabs { BrowserTab, css }
 import ../player { color_on_board, is_deep_blue, open_at, open_saved, pronounce, slice }
 import ../rules/point { Point, polar }
-import ../rules/rehearsal { Rehearsal }
+import ../rules/rehearsal
 import ../rules/stain { Spot }
 
 with test_tabs
@@ -76,13 +76,6 @@ test "the oracle gets away with a contradiction if nobody present has heard othe
 
 test "an objector opens with the oracle's counsel, or with their words if the counsel is her own" {
   set_time_limit(2m)
-  var played = Rehearsal()
-  played.tell(:odo, :fork, "a coming storm", :wary)
-  played.tell(:marta, :moon, "plenty to share", :generous)
-  played.tell(:wren, :fork, "an open door", :bold)
-  played.tell(:tobias, :island, "a slow ripening", :patient)
-  played.receive(:hesper)
-
   (words, counsel, objection) = each(
     (
       "a debt to repay",
@@ -95,7 +88,7 @@ test "an objector opens with the oracle's counsel, or with their words if the co
       "Be bold? But that’s a moon! Marta told me that it means ‘plenty to share’, so one must be generous.",
     ),
   )
-  tab = open_saved(played.script)
+  tab = open_saved(rehearsal.before_hesper().script)
   slice(tab)
   tab.click("moon")
   tab.click(words)
