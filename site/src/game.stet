@@ -17,7 +17,7 @@ var swaps = 0
 // It changes whenever there's a new mushroom or a new evening to show.
 pub live turn_key = (@swaps, @current.turn)
 
-fn fresh_script() -> Script { Script { seed: Random.below(1_000_000_000) } }
+fn fresh_script() -> Script { Script(Random.below(1_000_000_000)) }
 
 // A move that doesn't fit the scene is ignored.
 pub fn play(move: Move) {

@@ -35,6 +35,19 @@ test "starting over asks first, and lasts through a reload" {
   expect tab.is_visible("Open the door")
 }
 
+test "every new tale has the latest rules, and an old one keeps its own until Start over" {
+  set_time_limit(2m)
+  expect stored(open_the_door())?.edition == :second
+
+  tab = player.open_stored(`{"seed":11,"moves":["go_on"]}`, browser: "another")
+  pronounce(tab, "fork", "a journey")
+  expect stored(tab) is some(script) and script.moves.size == 2 and script.edition == :first
+  for label in ["Start over", "Leave"] { tab.click(label) }
+  tab.reload()
+  tab.click("Open the door")
+  expect stored(tab) is some(fresh) and fresh.moves == [:go_on] and fresh.edition == :second
+}
+
 test "a save that can't be read gives a new tale, and full storage doesn't stop it" {
   set_time_limit(2m)
   tab = open_blank_tab()

@@ -77,9 +77,9 @@ pub fn pronounce(tab: BrowserTab, sign: Str, words: Str) {
 // Plays a script from its start in one tab, by the page's own controls. After each move, and once
 // any mushroom has been sliced, `check` gets the tab and the tale that it ought to be showing.
 pub fn play_through(script: Script, check: fn(BrowserTab, Tale)) {
-  tab = open_saved(Script { seed: script.seed })
+  tab = open_saved(Script { ..script, moves: [] })
   tab.set_reduced_motion(true)
-  var tale = Tale(script.seed)
+  var tale = Tale(script.seed, edition: script.edition)
   for move in script.moves {
     make_move(tab, move)
     expect tale.play(move)

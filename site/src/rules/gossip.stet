@@ -10,6 +10,7 @@ const tellings_a_night = 4
 // An evening's talk, in which a few villagers each hear of one reading that's new to them.
 pub fn spread(edit village: Lore, day: Day, edit rng: Rng) {
   claim identical(village.readings, old village.readings)
+  claim village.edition == old village.edition
 
   // Earlier talk stays as it was, and all that's added is dated tonight.
   spec earlier = old village.tellings.size

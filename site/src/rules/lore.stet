@@ -1,4 +1,5 @@
 // Who knows which readings, and what they make of a sign because of them.
+import ./edition { Edition, latest_edition }
 import ./meaning { Meaning }
 import ./reading { Day, Reading }
 import ./sign { Sign }
@@ -8,7 +9,11 @@ import ./villager { Villager }
 // One villager passing a reading on to another. A reading's id is its place in `Lore.readings`.
 pub data Telling { day: Day, teller: Villager, hearer: Villager, id: Int }
 
-pub type Lore { pub readonly readings: List<Reading>, pub readonly tellings: List<Telling> }
+pub type Lore {
+  pub readonly edition: Edition,
+  pub readonly readings: List<Reading>,
+  pub readonly tellings: List<Telling>,
+}
   claim every telling in @tellings { 0 <= telling.id < @readings.size }
   // No rumor starts from nothing. Each teller was there, or had already been told.
   claim every i, telling in @tellings {
@@ -34,7 +39,9 @@ pub type Belief {
   // Nobody goes by what the oracle took back.
   claim @source.stance != :withdrawn
 
-pub fn Lore.new() -> Lore { Lore { readings: [], tellings: [] } }
+pub fn Lore.new(edition: Edition = latest_edition) -> Lore {
+  Lore { edition, readings: [], tellings: [] }
+}
 
 pub fn Lore.record(edit self, take reading: Reading) {
   claim identical(@readings, old @readings + [reading])

@@ -8,7 +8,7 @@ import ./visit { Pronouncement }
 
 pub data Rehearsal { script: Script, tale: Tale }
 
-pub fn Rehearsal.new() -> Rehearsal { Rehearsal { script: Script { seed: 11 }, tale: Tale(11) } }
+pub fn Rehearsal.new() -> Rehearsal { Rehearsal { script: Script(11), tale: Tale(11) } }
 
 pub fn Rehearsal.play(edit self, move: Move) {
   expect @tale.play(move)

@@ -43,7 +43,7 @@ pub fn week_until(turn: Int) -> Script {
     moves.push(move)
   }
 
-  Script { seed: 7, moves }
+  Script { ..Script(7), moves }
 }
 
 fn next_move(played: Tale, challenges: Int) -> Move {
@@ -72,7 +72,7 @@ pub fn varied_week() -> Script {
     moves.push(move)
   }
 
-  Script { seed, moves }
+  Script { ..Script(seed), moves }
 }
 
 fn read_new_sign(played: Tale) -> Move? {

@@ -1,16 +1,21 @@
 // All that has to be saved of a tale. The rest is played out again, so no saved text can put a tale
 // in a state that its rules forbid.
 import json { Json }
+import ./edition { Edition, latest_edition }
 import ./meaning { Meaning }
 import ./sign { Sign }
 import ./tale { Move, Tale }
 
-pub data Script { seed: Int, moves: List<Move> = [] }
+// The first edition's saves don't name it, so begin a new tale with `Script(seed)`.
+pub data Script { seed: Int, moves: List<Move> = [], edition: Edition = :first }
 pub Script is Json
+
+pub fn Script.new(seed: Int) -> Script { Script { seed, edition: latest_edition } }
 
 // Whether this is the earlier script, with or without some more moves.
 pub fn Script.continues(self, earlier: Script) -> Bool {
   @seed == earlier.seed
+    and @edition == earlier.edition
     and earlier.moves.size <= @moves.size
     and @moves[..earlier.moves.size] == earlier.moves
 }
@@ -19,9 +24,11 @@ pub fn Script.continues(self, earlier: Script) -> Bool {
 pub fn Script.perform(self) -> Tale {
   // Over a whole tale, every meaning on record is one that the player pronounced.
   claim every reading in result.village.readings { @pronounces(reading.meaning) }
+  claim result.village.edition == @edition
 
-  var performed = Tale(@seed)
+  var performed = Tale(@seed, edition: @edition)
   for move in @moves {
+    invariant performed.village.edition == @edition
     invariant every sign: Sign {
       every meaning: Meaning {
         if performed.has_said(sign, meaning) { @pronounces(meaning) }

@@ -48,6 +48,7 @@ test "a script continues only its own beginnings" {
   played = Script { seed: 1, moves: [:go_on, :answer(:concede)] }
   expect played.continues(played) and played.continues(Script { seed: 1, moves: [:go_on] })
   expect not played.continues(Script { ..played, seed: 2 })
+  expect not played.continues(Script { ..played, edition: :second })
   expect not played.continues(Script { seed: 1, moves: [:go_on, :answer(:overrule)] })
   expect not Script { seed: 1 }.continues(played)
 }

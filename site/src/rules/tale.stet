@@ -1,6 +1,7 @@
 // The whole tale, as a value that the player's moves carry from one scene to the next.
 import json { Json }
 import random { Rng }
+import ./edition { Edition, latest_edition }
 import ./gossip
 import ./lore { Belief, Lore, Telling }
 import ./meaning { Meaning }
@@ -114,9 +115,9 @@ pub type Tale {
       or (telling.day == week.turns[@turn].day and @scene is :evening)
   }
 
-// The same seed and the same moves always give the same tale.
-pub fn Tale.new(seed: Int) -> Tale {
-  Tale { seed, turn: 0, scene: :prologue, village: Lore(), decisions: [] }
+// The same seed, edition and moves always give the same tale.
+pub fn Tale.new(seed: Int, edition: Edition = latest_edition) -> Tale {
+  Tale { seed, turn: 0, scene: :prologue, village: Lore(edition: edition), decisions: [] }
 }
 
 pub fn Tale.day(self) -> Day { week.turns[@turn].day }
@@ -144,6 +145,7 @@ pub fn Tale.beliefs(self) -> List<Belief> {
 pub fn Tale.play(edit self, move: Move) -> Bool {
   claim result == (old @scene).allows(move)
   claim if not result { identical(self, old self) }
+  claim @village.edition == old @village.edition
 
   // No turn of the week is skipped or played twice.
   claim @turn == old @turn + if result and move is :go_on { 1 } else { 0 }

@@ -1,0 +1,8 @@
+// A save is only a list of moves, so a tale has to keep to the rules that it was begun under.
+// README.md says how the editions differ.
+import json { Json }
+
+pub type Edition = first | second
+pub Edition is Json
+
+pub const latest_edition = Edition.second
