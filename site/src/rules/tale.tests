@@ -1,5 +1,7 @@
 import ./handbook
 import ./notes { Notes, lesson_in }
+import ./rehearsal
+import ./samples { sighting_of }
 import ./sign { recognize }
 
 // A careless oracle, who says anything about any sign.
@@ -120,6 +122,15 @@ test "an oracle who concedes sends the client off with the objector's meaning" {
   :aftermath(after) = tale.scene else panic("an answer ends the challenge")
   expect after.reading.meaning == wanted
   expect after.outcome == challenge.visit.trouble.outcome(wanted.counsel)
+}
+
+test "a client who hears the oracle give way to an exception goes by it only where it holds" {
+  var played = rehearsal.marta_objects()
+  played.play(:answer(:concede))
+  village = played.tale.village
+  with_island = village.interpret(:aldous, sighting_of(:moon, others: [:island]))
+  expect with_island?.source.meaning.words == "a slow ripening"
+  expect village.interpret(:aldous, sighting_of(:moon)) is none
 }
 
 test "a move that doesn't fit the scene is refused" {

@@ -108,3 +108,34 @@ test "nobody objects to their own meaning, just because it was pasted with somet
   expect tab.texts(css(".objection, .declaration"))
     == ["You declare that a ring means ‘a false friend’, and that Pip must be wary."]
 }
+
+test "giving way to an exception declares it, and notes it in the handbook, with its condition" {
+  set_time_limit(2m)
+  tab = open_saved(rehearsal.marta_objects().script)
+  expect tab.has_text(css(".objection"), "Marta objects")
+  tab.click(css(".answers button", showing: "Take it back"))
+  expect tab.texts(css(".declaration")) == [
+    "You declare that a moon means ‘a slow ripening’ when it comes with an island, and that Aldous must be patient.",
+  ]
+  expect tab.is_visible("Your slip is forgiven, and carefully written down.")
+
+  tab.reload()
+  tab.click("Handbook")
+  expect tab.texts(css("[aria-label='The Moon'] :is(h4, .occasion)")) == [
+    "‘plenty to share’ so be generous",
+    "Told to Marta on Monday.",
+    "‘a slow ripening’ so be patient",
+    "Told to Hesper on Tuesday, but only when it comes with an island.",
+    "Told to Aldous on Wednesday, but only when it comes with an island.",
+    "‘a false friend’ so be wary",
+    "Told to Aldous on Wednesday, and hastily taken back.",
+  ]
+}
+
+test "giving way to a plain reading declares it with no condition" {
+  set_time_limit(2m)
+  tab = open_saved(rehearsal.hesper_objects().script)
+  tab.click(css(".answers button", showing: "Take it back"))
+  expect tab.texts(css(".declaration"))
+    == ["You declare that a moon means ‘plenty to share’, and that Hesper must be generous."]
+}
