@@ -76,7 +76,9 @@ fn Notes.hear_answer(edit self, answer: Answer) {
     :concede => {
       // The slip was said, but nobody learns it.
       @said.push(Lesson { ..lesson, stance: :withdrawn })
-      @teach(Lesson { ..lesson, meaning: grounds.lesson.meaning })
+      var granted = Lesson { ..lesson, meaning: grounds.lesson.meaning }
+      if grounds.lesson.stance is :exception(condition) { granted.stance = :exception(condition) }
+      @teach(granted)
     }
   }
 }

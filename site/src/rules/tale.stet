@@ -201,6 +201,16 @@ pub fn Tale.play(edit self, move: Move) -> Bool {
     }
   }
 
+  // A meaning that was given only under a condition is never taught without one, unless the oracle
+  // pronounces it so.
+  claim if @village.edition != :first {
+    every id in earlier..@village.readings.size {
+      if @village.readings[id].stance is :plain | :overruling {
+        (old self).gives_outright(move, @village.readings[id].sign(), @village.readings[id].meaning)
+      }
+    }
+  }
+
   // Nobody comes or goes in the middle of a visit, and the mushroom stays the same.
   claim if move is not :go_on {
     identical(@scene.ongoing_visit(), (old @scene).ongoing_visit())
@@ -274,6 +284,15 @@ spec fn Scene.hears(self, move: Move, sign: Sign, meaning: Meaning) -> Bool {
     and move is :pronounce(said)
     and current.stain.marks.get(said.index)?.sign == sign
     and said.meaning == meaning
+}
+
+// Whether the oracle gives a sign this meaning with no condition, by this move or before it.
+spec fn Tale.gives_outright(self, move: Move, sign: Sign, meaning: Meaning) -> Bool {
+  @scene.hears(move, sign, meaning)
+    or (move is :answer(:overrule) and @is_disputing(sign, meaning))
+    or any past in @village.readings {
+      past.sign() == sign and past.meaning == meaning and past.stance is :plain | :overruling
+    }
 }
 
 pub spec fn Tale.has_said(self, sign: Sign, meaning: Meaning) -> Bool {

@@ -78,12 +78,14 @@ test "a week of the same words with different counsels keeps them too" (seed: u3
 
 test "the notes are tried on each kind of quarrel and each way of knowing" {
   set_time_limit(120s)
-  var challenges = List<Challenge>(), beliefs = List<Belief>(), answers = List<Answer?>()
+  var challenges = List<Challenge>(), beliefs = List<Belief>(), granted = List<Reading>()
   for seed in 0..8 {
     for tale in checked_week(seed, forecasts) {
       beliefs += tale.beliefs()
       if tale.scene is :challenge(challenge) { challenges.push(challenge) }
-      if tale.scene is :aftermath(after) { answers.push(after.answer) }
+      if tale.scene is :aftermath(after) and after.answer == :concede {
+        granted.push(after.reading)
+      }
     }
   }
 
@@ -93,7 +95,8 @@ test "the notes are tried on each kind of quarrel and each way of knowing" {
   )
   expect challenges.any(each => each.objection.holder == each.spoken.client)
   expect challenges.any(each => each.objection.holder == each.spoken.companion)
-  expect answers.has(some(:concede))
+  expect granted.any(reading => reading.stance == :plain)
+  expect granted.any(reading => reading.stance is :exception(_))
 
   hearsay = beliefs.filter(belief => belief.teller is not none)
   expect 0 < hearsay.size < beliefs.size
