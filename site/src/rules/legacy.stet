@@ -13,7 +13,7 @@ pub table School | title: Str                            | creed: Str {
 
 // The school is named for the oracle's favorite way out of a contradiction.
 fn school_of(readings: [Reading]) -> School {
-  excused = readings.count(reading => reading.stance is :exception(_))
+  excused = excuses_in(readings)
   overruled = readings.count(reading => reading.stance == :overruling)
   withdrawn = readings.count(reading => reading.stance == :withdrawn)
   if excused + overruled + withdrawn == 0 {
@@ -26,6 +26,17 @@ fn school_of(readings: [Reading]) -> School {
 
   if excused >= max(overruled, withdrawn) { return :subtle }
   if overruled >= withdrawn { :reformed } else { :humble }
+}
+
+// An exception that follows a taking back is the objector's, and no new excuse.
+fn excuses_in(readings: [Reading]) -> Int {
+  var excuses = 0
+  for id, reading in readings {
+    is_conceded = readings.get(id - 1)?.stance == :withdrawn
+    if reading.stance is :exception(_) and not is_conceded { excuses += 1 }
+  }
+
+  excuses
 }
 
 pub data Legacy {

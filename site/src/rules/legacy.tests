@@ -15,3 +15,10 @@ test "the school follows from how contradictions were handled" {
   expect school_after("sun", [:exception(:lies_in(:cap)), :overruling, :overruling]) == :reformed
   expect school_after("sun", [:overruling, :withdrawn, :withdrawn]) == :humble
 }
+
+test "giving way to an exception counts only as a taking back" {
+  excuse = Stance.exception(:lies_in(:cap))
+  (first, second) = each((excuse, Stance.plain), (Stance.plain, excuse), (excuse, excuse))
+  expect school_after("sun", [excuse, :withdrawn, first, :withdrawn, second]) == :humble
+  expect school_after("sun", [excuse, :withdrawn, first, :withdrawn, second, excuse]) == :subtle
+}

@@ -184,7 +184,7 @@ pub fn Tale.play(edit self, move: Move) -> Bool {
   spec earlier = old @village.readings.size
   claim earlier <= @village.readings.size
   claim if result {
-    (old @scene).puts_on_record(move, @village.readings[earlier..], @scene)
+    (old @scene).puts_on_record(move, @village.readings[earlier..], @scene, @village.edition)
   }
 
   // A new reading is of the mushroom on the table, and its audience is who was in the room.
@@ -261,14 +261,20 @@ spec fn Scene.allows(self, move: Move) -> Bool {
 }
 
 // Whether `added` is just what goes on record, when a move leads from this scene to the next.
-spec fn Scene.puts_on_record(self, move: Move, added: [Reading], next: Scene) -> Bool {
+spec fn Scene.puts_on_record(
+  self,
+  move: Move,
+  added: [Reading],
+  next: Scene,
+  edition: Edition,
+) -> Bool {
   match (self, move) {
     (:visit(_), :pronounce(said)) => if next is :challenge(challenge) {
       added.size == 0 and said.is_written_as(challenge.spoken)
     } else {
       added.size == 1 and said.is_written_as(added[0])
     }
-    (:challenge(challenge), :answer(answer)) => challenge.is_settled_as(answer, added)
+    (:challenge(challenge), :answer(answer)) => challenge.is_settled_as(answer, added, edition)
     else => added.size == 0
   }
 }
@@ -337,7 +343,7 @@ fn Tale.answer(edit self, challenge: Challenge, answer: Answer) -> Bool {
     // The slip stays on record, and is followed by the reading that the objector wanted.
     prove @has_on_record(challenge.spoken.sign(), challenge.objection.source.meaning)
     @village.record(final)
-    final = Reading { ..challenge.spoken, meaning: challenge.objection.source.meaning }
+    final = challenge.concession(@village.edition)
   }
 
   @send_off(challenge.visit, final, answer)

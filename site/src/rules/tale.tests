@@ -1,4 +1,5 @@
 import ./handbook
+import ./legacy
 import ./notes { Notes, lesson_in }
 import ./rehearsal
 import ./samples { sighting_of }
@@ -21,11 +22,30 @@ fn any_move(scene: Scene, edit rng: Rng, meanings: [Meaning] = meaning.suggestio
   }
 }
 
+// This one harps on the sign that has been read most, so that rulings on it pile up.
+fn harping_move(tale: Tale, edit rng: Rng, meanings: [Meaning]) -> Move {
+  var move = any_move(tale.scene, edit rng, meanings: meanings)
+  if tale.scene is :visit(current) and edit move is :pronounce(said) {
+    times_read = current.stain.marks.map(mark => {
+      tale.village.readings.count(past => past.sign() == mark.sign)
+    })
+
+    said.index = times_read.find_where(times => times == times_read.max()) else panic("no marks")
+  }
+
+  move
+}
+
 // Plays a week against an eavesdropper's notes, and returns the tale as it stood after each move.
-fn checked_week(seed: Int, meanings: [Meaning]) -> List<Tale> {
+fn checked_week(seed: Int, meanings: [Meaning], is_harping: Bool = false) -> List<Tale> {
   var tale = Tale(seed), rng = random.new(seed), overheard = Notes(), history = List<Tale>()
   while tale.scene is not :handbook {
-    move = any_move(tale.scene, edit rng, meanings: meanings)
+    move = if is_harping {
+      harping_move(tale, edit rng, meanings)
+    } else {
+      any_move(tale.scene, edit rng, meanings: meanings)
+    }
+
     overheard.follow(edit tale, move)
     overheard.check(tale)
     for belief in tale.beliefs() {
@@ -38,7 +58,22 @@ fn checked_week(seed: Int, meanings: [Meaning]) -> List<Tale> {
 
   expect tale.decisions.size == 21 and tale.decisions.count(made => made.was_alone) == 8
   expect not tale.play(:go_on)
+  check_school(history)
   history
+}
+
+// The school goes by the answers that were given, whatever each one put on record.
+fn check_school(history: [Tale]) {
+  answers =
+    history.filter_map(tale => if tale.scene is :aftermath(after) { after.answer } else { none })
+  ways_out: List<(legacy.School, Int)> = [
+    (:subtle, answers.count(answer => answer is :excuse(_))),
+    (:reformed, answers.count(answer => answer == :overrule)),
+    (:humble, answers.count(answer => answer == :concede)),
+  ]
+  (favorite, times) = ways_out.sorted_by(way => -way.1)[0]
+  school = legacy.of(history[history.size - 1]).school
+  expect if times == 0 { school is :plain | :whispered } else { school == favorite }
 }
 
 fn check_handbook(village: Lore, overheard: Notes) {
@@ -71,16 +106,19 @@ const forecasts: List<Meaning> = [
   Meaning { words: "snow", counsel: :wary },
 ]
 
-test "a week of the same words with different counsels keeps them too" (seed: u32) {
+test "a week of the same words with different counsels keeps them too" (
+  seed: u32,
+  is_harping: Bool,
+) {
   set_time_limit(120s)
-  _ = checked_week(seed, forecasts)
+  _ = checked_week(seed, forecasts, is_harping: is_harping)
 }
 
 test "the notes are tried on each kind of quarrel and each way of knowing" {
   set_time_limit(120s)
   var challenges = List<Challenge>(), beliefs = List<Belief>(), granted = List<Reading>()
   for seed in 0..8 {
-    for tale in checked_week(seed, forecasts) {
+    for tale in checked_week(seed, forecasts) + checked_week(seed, forecasts, is_harping: true) {
       beliefs += tale.beliefs()
       if tale.scene is :challenge(challenge) { challenges.push(challenge) }
       if tale.scene is :aftermath(after) and after.answer == :concede {

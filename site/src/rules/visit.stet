@@ -1,6 +1,7 @@
 // A villager's visit to the oracle, and the argument that it may turn into.
 import json { Json }
 import random { Rng }
+import ./edition { Edition }
 import ./lore { Belief, Lore }
 import ./meaning { Meaning }
 import ./point { Point }
@@ -159,16 +160,31 @@ pub fn Challenge.excuses(self) -> List<Condition> {
   conditions.filter(each => each.holds_for(now) and not each.holds_for(@objection.source.sighting))
 }
 
-// An answer changes only the reading's stance. After a concession, the objector's meaning follows.
-pub spec fn Challenge.is_settled_as(self, answer: Answer, added: [Reading]) -> Bool {
+// An answer changes only the reading's stance. After a concession, the objector's meaning follows,
+// with any condition that they cited.
+pub spec fn Challenge.is_settled_as(
+  self,
+  answer: Answer,
+  added: [Reading],
+  edition: Edition,
+) -> Bool {
   match answer {
     :overrule => identical(added, [Reading { ..@spoken, stance: :overruling }])
     :excuse(condition) => condition.holds_for(@spoken.sighting)
       and identical(added, [Reading { ..@spoken, stance: :exception(condition) }])
-    :concede => identical(added, [
-      Reading { ..@spoken, stance: :withdrawn },
-      Reading { ..@spoken, meaning: @objection.source.meaning },
-    ])
+    :concede => {
+      cited = @objection.source
+      stance = if edition != :first and cited.stance is :exception(_) {
+        cited.stance
+      } else {
+        :plain
+      }
+
+      stance.is_true_of(@spoken.sighting) and identical(added, [
+        Reading { ..@spoken, stance: :withdrawn },
+        Reading { ..@spoken, meaning: cited.meaning, stance },
+      ])
+    }
   }
 }
 
@@ -183,4 +199,14 @@ pub fn Challenge.settle(self, answer: Answer) -> Reading? {
     }
     :excuse(_) => none
   }
+}
+
+// The reading that the objector wanted, which follows one that's taken back.
+pub fn Challenge.concession(self, edition: Edition) -> Reading {
+  var granted = Reading { ..@spoken, meaning: @objection.source.meaning }
+  if edition != :first and @objection.source.stance is :exception(condition) {
+    granted.stance = :exception(condition)
+  }
+
+  granted
 }

@@ -13,7 +13,8 @@ test "the handbook lists each meaning of a sign, with when it was given and who 
   expect tab.texts(css("[aria-label='The Ring'] li")) == [
     "It means ‘a false friend’ so be wary Told to Hesper on Monday. Known to Marta, Tobias, Hesper and Aldous.",
     "But also ‘still water’ so be patient Told to Pip on Tuesday, but only when it lies in the stem. "
-      + "Told to Odo on Tuesday. Known to Odo, Wren, Tobias, Hesper and Pip.",
+      + "Told to Odo on Tuesday, but only when it lies in the stem. "
+      + "Known to Odo, Wren, Tobias, Hesper and Pip.",
     "And yet ‘a coming storm’ so be wary Told to Odo on Tuesday, and hastily taken back.",
     "Not to mention ‘a debt to repay’ so be generous Told to Marta on Tuesday, overruling what went before. "
       + "Known to Marta and Pip.",
