@@ -30,3 +30,31 @@ test "a neighbor dissents only after hearing something different" {
   village.record(reading_for(:pip, sighting_of(:fork), "sun"))
   expect dissent(belief, village)?.holder == :pip
 }
+
+// The fork is overruled to each of these meanings in turn, and the village talks itself out.
+fn after_overrulings(overrulings: [(Villager, Str)], seed: Int) -> Lore {
+  var village = Lore(), rng = random.new(seed)
+  for (client, words) in overrulings {
+    village.record(reading_for(client, sighting_of(:fork), words, stance: :overruling))
+  }
+
+  for _ in 0..10 {
+    for day in Day.all { spread(edit village, day, edit rng) }
+  }
+
+  village
+}
+
+test "an overruling that's repeated after another is told, once, to someone who knew both" {
+  village = after_overrulings([(:odo, "rain"), (:odo, "snow"), (:wren, "rain")], each(0..20))
+  expect village.tellings.filter(told => told.hearer == :odo).map(told => told.id) == [2]
+  for villager in Villager.all {
+    expect village.interpret(villager, sighting_of(:fork))?.source.meaning.words == "rain"
+  }
+}
+
+test "an overruling that's repeated with nothing between is old news, whichever was heard" {
+  village = after_overrulings([(:odo, "rain"), (:wren, "rain")], each(0..20))
+  expect not village.knows(:odo, 1) and not village.knows(:wren, 0)
+  expect village.tellings.size == 5
+}
