@@ -35,6 +35,19 @@ fn news_for(hearer: Villager, village: Lore, day: Day) -> List<Telling> {
     telling.day == day and village.readings.get(telling.id)?.stance != :withdrawn
   }
 
+  // Nobody is kept from a ruling that would change their mind, whatever they once knew.
+  claim if village.edition != :first {
+    every id in 0..village.readings.size {
+      every teller in Villager.all {
+        if village.would_sway(hearer, id)
+            and village.knows(teller, id)
+            and not village.tellings_on(day).any(told => told.teller == teller) {
+          result.has(Telling { day, teller, hearer, id })
+        }
+      }
+    }
+  }
+
   tonight = village.tellings_on(day)
   tellers = Villager.all.filter(teller => not tonight.any(told => told.teller == teller))
   known = village.known_by(hearer)

@@ -1,3 +1,5 @@
+import ./notes { is_news, lesson_in }
+import ./reading { Reading, Stance }
 import ./samples { reading_for, sighting_of }
 
 test "gossip carries a reading to everyone in time, unless it was taken back" {
@@ -57,4 +59,44 @@ test "an overruling that's repeated with nothing between is old news, whichever 
   village = after_overrulings([(:odo, "rain"), (:wren, "rain")], each(0..20))
   expect not village.knows(:odo, 1) and not village.knows(:wren, 0)
   expect village.tellings.size == 5
+}
+
+// Most are rulings on the fork, so that one often comes back after another.
+fn kinds_of_reading() -> List<Reading> {
+  fork = sighting_of(:fork, others: [:moon])
+  (in_cap, with_moon) = (Stance.exception(:lies_in(:cap)), Stance.exception(:shares_with(:moon)))
+  [
+    reading_for(:wren, fork, "rain", stance: :overruling),
+    reading_for(:wren, fork, "rain", stance: :overruling, counsel: :wary),
+    reading_for(:wren, fork, "snow", stance: :overruling),
+    reading_for(:wren, fork, "rain", stance: in_cap),
+    reading_for(:wren, fork, "rain", stance: with_moon),
+    reading_for(:wren, fork, "rain"),
+    reading_for(:wren, fork, "snow"),
+    reading_for(:wren, fork, "snow", stance: :withdrawn),
+    reading_for(:wren, sighting_of(:ring), "snow", stance: :overruling),
+  ]
+}
+
+test "whatever a villager knows, and however they learned it, they can be told just what's news" {
+  set_time_limit(120s)
+  kinds = kinds_of_reading()
+  var rng = random.new(1)
+  for _ in 0..2000 {
+    in_play = rng.sample(kinds, 3)
+    var village = Lore(), known = List<Int>()
+    for id in 0..6 {
+      companion = if rng.chance(0.3) { some(Villager.odo) } else { none }
+      village.record(Reading { ..in_play[rng.below(in_play.size)], companion })
+      if rng.chance(0.3) {
+        village.tell(Telling { day: :monday, teller: :wren, hearer: :odo, id })
+      }
+
+      if village.knows(:odo, id) { known.push(id) }
+    }
+
+    said = village.readings.map(lesson_in)
+    expect news_for(:odo, village, :tuesday).map(telling => telling.id)
+      == [0, 1, 2, 3, 4, 5].filter(id => is_news(said, id, known))
+  }
 }

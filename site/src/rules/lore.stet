@@ -210,6 +210,17 @@ pub spec fn Lore.knows_better(
   }
 }
 
+// Whether this is a ruling on some mark that a villager reads otherwise, by an earlier reading.
+pub spec fn Lore.would_sway(self, villager: Villager, id: Int) -> Bool {
+  require 0 <= id < @readings.size
+
+  @readings[id].stance is :exception(_) | :overruling and any sighting: Sighting {
+    @readings[id].applies_to(sighting) and any earlier in 0..id {
+      @trusts(villager, earlier, sighting) and @readings[earlier].meaning != @readings[id].meaning
+    }
+  }
+}
+
 // The rule that `weight` has to follow, in the README's terms.
 spec fn Lore.prefers(self, villager: Villager, id: Int, other: Int) -> Bool {
   require 0 <= id < @readings.size and 0 <= other < @readings.size

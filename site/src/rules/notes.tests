@@ -96,6 +96,7 @@ fn Notes.hear_gossip(edit self, tale: Tale) {
   tonight = tale.village.tellings_on(tale.day())
   for told in tonight {
     expect @remembers(told.teller, told.id) and not @remembers(told.hearer, told.id)
+    expect @would_be_news(told.hearer, told.id)
     expect tonight.count(other => other.hearer == told.hearer) == 1
     @memories.push(Memory {
       holder: told.hearer,
@@ -104,6 +105,27 @@ fn Notes.hear_gossip(edit self, tale: Tale) {
       teller: told.teller,
     })
   }
+}
+
+fn Notes.would_be_news(self, villager: Villager, number: Int) -> Bool {
+  known = @memories.filter(memory => memory.holder == villager).map(memory => memory.number)
+  is_news(@said, number, known)
+}
+
+// Whether a lesson can be told to someone who knows the lessons with these numbers.
+pub fn is_news(said: [Lesson], number: Int, known: [Int]) -> Bool {
+  lesson = said[number]
+  if lesson.stance == :withdrawn { return false }
+
+  on_sign = known.filter(each => said[each].sign == lesson.sign)
+  alike = on_sign.filter(
+    each => said[each].meaning == lesson.meaning and said[each].stance == lesson.stance
+  )
+  if lesson.stance == :plain { return alike.is_empty() }
+
+  different =
+    on_sign.filter(each => said[each].stance is :exception(_) | :overruling and not alike.has(each))
+  alike.all(same => different.any(other => same < other < number))
 }
 
 fn Notes.remembers(self, villager: Villager, number: Int) -> Bool {
