@@ -1,7 +1,9 @@
 // Tales as the page's first edition saved them. They're spelled out, so that they stay as they were
 // whatever becomes of the code, and what's expected of them is what that page showed.
+import json
 import test_tabs { css, wait }
-import ./player { open_stored }
+import ./player { open_saved, open_stored }
+import ./rules/script { Script }
 
 with test_tabs
 
@@ -46,4 +48,36 @@ test "an old tale in which giving way dropped a condition stands as it was, and 
     "Told to Aldous on Wednesday.",
     "Told to Aldous on Wednesday, and hastily taken back.",
   ]
+}
+
+// It's Wednesday evening, and a ruling has been repeated after another.
+const ruled_again = [
+  `{"seed":122,"moves":["go_on"`,
+  `{"pronounce":{"index":0,"circle":[],"meaning":{"words":"rain","counsel":"wary"}}},"go_on"`,
+  `{"pronounce":{"index":2,"circle":[],"meaning":{"words":"snow","counsel":"wary"}}},"go_on"`,
+  `{"pronounce":{"index":0,"circle":[],"meaning":{"words":"snow","counsel":"wary"}}},"go_on"`,
+  `"go_on"`,
+  `{"pronounce":{"index":1,"circle":[],"meaning":{"words":"rain","counsel":"wary"}}}`,
+  `{"answer":"overrule"},"go_on"`,
+  `{"pronounce":{"index":3,"circle":[],"meaning":{"words":"snow","counsel":"wary"}}}`,
+  `{"answer":{"excuse":{"lies_in":"stem"}}},"go_on"`,
+  `{"pronounce":{"index":1,"circle":[],"meaning":{"words":"snow","counsel":"wary"}}}`,
+  `{"answer":"overrule"},"go_on","go_on"`,
+  `{"pronounce":{"index":0,"circle":[],"meaning":{"words":"rain","counsel":"wary"}}}`,
+  `{"answer":"overrule"},"go_on","go_on"`,
+  `{"pronounce":{"index":1,"circle":[],"meaning":{"words":"rain","counsel":"wary"}}},"go_on"]}`,
+].join(",")
+
+test "an old tale keeps its gossip, though a repeated ruling would now be news" {
+  set_time_limit(2m)
+  tonight = open_stored(ruled_again).texts(css(".telling"))
+  expect tonight == [
+    "Halfway over the river, Tobias tells Wren that a ring means ‘snow’.",
+    "Through the hedge, Wren tells Marta that a ring means ‘snow’.",
+    "In strictest confidence, Aldous tells Pip that a ring means ‘snow’.",
+    "From up a tree, Pip tells Tobias that a ring means ‘rain’.",
+  ]
+
+  afresh = Script { ..json.decode<Script>(ruled_again), edition: :second }
+  expect open_saved(afresh, browser: "another").texts(css(".telling")) != tonight
 }

@@ -50,11 +50,26 @@ fn news_for(hearer: Villager, village: Lore, day: Day) -> List<Telling> {
 
   tonight = village.tellings_on(day)
   tellers = Villager.all.filter(teller => not tonight.any(told => told.teller == teller))
-  known = village.known_by(hearer)
   var news = List<Telling>()
   for id, past in village.readings {
-    if past.stance == :withdrawn or known.any(heard => heard.teaches_the_same_as(past)) { continue }
-    for teller in tellers {
+    invariant every done in 0..id {
+      every teller in tellers {
+        if village.edition != :first
+            and village.would_sway(hearer, done)
+            and village.knows(teller, done) {
+          news.has(Telling { day, teller, hearer, id: done })
+        }
+      }
+    }
+
+    if past.stance == :withdrawn or village.is_old_news(hearer, id) { continue }
+    spec before = news
+    for at, teller in tellers {
+      invariant every kept in before { news.has(kept) }
+      invariant every asked in tellers[..at] {
+        if village.knows(asked, id) { news.has(Telling { day, teller: asked, hearer, id }) }
+      }
+
       if village.knows(teller, id) { news.push(Telling { day, teller, hearer, id }) }
     }
   }

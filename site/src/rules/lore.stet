@@ -107,6 +107,41 @@ spec fn Lore.has_learned(self, villager: Villager, id: Int) -> Bool {
   @knows(villager, id) and @readings.get(id)?.stance != :withdrawn
 }
 
+// Whether a villager knows of a reading that says the same as this one. A ruling is news again if
+// they know that the oracle ruled otherwise in between.
+pub fn Lore.is_old_news(self, villager: Villager, id: Int) -> Bool {
+  require 0 <= id < @readings.size
+  claim if @edition != :first and @would_sway(villager, id) { not result }
+
+  news = @readings[id]
+  can_lapse = @edition != :first and news.is_ruling()
+  var is_old = false
+  for other, known in @readings {
+    invariant if is_old and can_lapse {
+      any same in 0..other {
+        @knows(villager, same)
+          and @readings[same].teaches_the_same_as(news)
+          and every later in same..min(other, id) {
+            if @knows(villager, later)
+                and @readings[later].sign() == news.sign()
+                and @readings[later].is_ruling() {
+              @readings[later].teaches_the_same_as(news)
+            }
+          }
+      }
+    }
+
+    if not @knows(villager, other) or known.sign() != news.sign() { continue }
+    if known.teaches_the_same_as(news) {
+      is_old = true
+    } else if can_lapse and known.is_ruling() and other < id {
+      is_old = false
+    }
+  }
+
+  is_old
+}
+
 pub fn Lore.tellings_on(self, day: Day) -> List<Telling> {
   @tellings.filter(telling => telling.day == day)
 }

@@ -56,6 +56,8 @@ pub fn Reading.teaches_the_same_as(self, other: Reading) -> Bool {
   @sign() == other.sign() and @meaning == other.meaning and @stance == other.stance
 }
 
+pub fn Reading.is_ruling(self) -> Bool { @stance is :exception(_) | :overruling }
+
 // Whether this reading is a precedent for a mark in another stain.
 pub fn Reading.applies_to(self, sighting: Sighting) -> Bool {
   claim result
