@@ -139,3 +139,30 @@ test "giving way to a plain reading declares it with no condition" {
   expect tab.texts(css(".declaration"))
     == ["You declare that a moon means ‘plenty to share’, and that Hesper must be generous."]
 }
+
+// Marta was told that a moon means `known`, and has passed it on. Hesper is told `typed`.
+fn tell_hesper(known: Str, typed: Str) -> BrowserTab {
+  tab = open_saved(rehearsal.before_hesper(moon: known).script)
+  slice(tab)
+  tab.click("moon")
+  tab.paste("It means", typed)
+  tab.type("Counsel", "be generous")
+  tab.click("Pronounce it")
+  tab
+}
+
+test "nobody objects to a full stop, or to other punctuation round their own meaning" {
+  set_time_limit(2m)
+  tab = tell_hesper("rain", each("Rain.", "“rain!”", "… rain ?"))
+  expect tab.texts(css(".objection, .declaration"))
+    == ["You declare that a moon means ‘rain’, and that Hesper must be generous."]
+  tab.click("Handbook")
+  expect tab.texts(css("[aria-label='The Moon'] h4")) == ["‘rain’ so be generous"]
+}
+
+test "punctuation still counts inside a phrase, and where it's all that there is" {
+  set_time_limit(2m)
+  (known, typed) = each(("well", "we’ll"), ("?", "!"))
+  expect tell_hesper(known, typed).texts(css(".objection"))
+    == ["Hesper objects “‘{typed}’? But that’s a moon! Marta told me that it means ‘{known}’.”"]
+}
