@@ -57,7 +57,7 @@ fn Gist.contradicts(self, other: Gist) -> Bool {
 // A reading of a fork for each counsel, with snow and with several spellings of rain.
 fn forecasts() -> List<Reading> {
   fork = sighting_of(:fork)
-  ["heavy rain", "Heavy Rain", "heavy \u{a0}rain", "snow"].flat_map(words => {
+  ["heavy rain", "Heavy Rain", "heavy \u{a0}rain", "“heavy rain.”", "snow"].flat_map(words => {
     Counsel.all.map(counsel => reading_for(:odo, fork, words, counsel: counsel))
   })
 }

@@ -46,3 +46,56 @@ test "words that look different stay different, and are kept as they were typed"
   )
   expect coin(typed, :bold, [Meaning { words: used, counsel: :bold }])?.words == typed
 }
+
+const unheard = [".", ",", ":", ";", "!", "?", "…", "'", "\"", "‘", "’", "“", "”"]
+
+// Whether typed words are taken for these, both as they're coined and as they're spoken of.
+fn is_taken_for(typed: Str, words: Str) -> Bool {
+  used = Meaning { words, counsel: :bold }
+  is_same = Meaning { words: typed, counsel: :wary }.differs_only_in_counsel(used)
+  expect coin(typed, :bold, [used])?.words == if is_same { words } else { typed }
+  is_same
+}
+
+fn run_of(picks: [u8]) -> Text {
+  pieces = unheard.list() + [" ", "\u{a0}", "\u{200b}"]
+  picks[..min(picks.size, 8)].map(pick => pieces[Int(pick) % pieces.size]).join("")
+}
+
+test "no run of stops, quotes and spaces at either end sets a meaning apart" (
+  before: List<u8>,
+  after: List<u8>,
+) {
+  words = each("rain", "we’ll see, then", "¿(é)", "🌧")
+  dressed = "{run_of(before)}{words}{run_of(after)}"
+  expect is_taken_for(dressed, words) and is_taken_for(words, dressed)
+}
+
+test "at either end, just the listed marks go unheard, of all punctuation and symbols" {
+  set_time_limit(2m)
+  for code in 0..0x10000 {
+    c = Char.of(code) else continue
+    if not unicode.is_punctuation_or_symbol(c) { continue }
+
+    // The Greek question mark is another way to type a semicolon.
+    is_listed = unheard.has(unicode.nfc("{c}"))
+    expect is_taken_for("{c}rain", "rain") == is_listed
+    expect is_taken_for("rain {c}", "rain") == is_listed
+  }
+}
+
+test "those marks count in the middle of a phrase, and in one that has nothing else" {
+  for mark in unheard {
+    expect not is_taken_for("rain{mark} snow", "rain snow")
+    expect not is_taken_for("{mark}{mark}", mark)
+    for other in unheard {
+      expect is_taken_for(mark, other) == (mark == other)
+      expect is_taken_for("{mark}  {other}", "{mark} {other}")
+    }
+  }
+}
+
+test "a new meaning keeps the punctuation that it was typed with" {
+  expect coin("“Snow!”", :bold, suggestions) == Meaning { words: "“Snow!”", counsel: :bold }
+  expect coin("A journey.", :wary, suggestions) == Meaning { words: "A journey.", counsel: :wary }
+}
