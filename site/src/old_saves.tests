@@ -1,8 +1,8 @@
 // Tales as the page's first edition saved them. They're spelled out, so that they stay as they were
 // whatever becomes of the code, and what's expected of them is what that page showed.
 import json
-import test_tabs { css, wait }
-import ./player { open_saved, open_stored }
+import test_tabs { BrowserTab, css, wait }
+import ./player { open_saved, open_stored, slice }
 import ./rules/script { Script }
 
 with test_tabs
@@ -80,4 +80,51 @@ test "an old tale keeps its gossip, though a repeated ruling would now be news" 
 
   afresh = Script { ..json.decode<Script>(ruled_again), edition: :second }
   expect open_saved(afresh, browser: "another").texts(css(".telling")) != tonight
+}
+
+// Odo was told ‘rain’ and Wren ‘rain.’, with different counsels. Marta was told ‘rain’ too, and
+// Hesper objected to ‘Rain.’ with the same counsel. It's Wednesday, and Odo is at home.
+const punctuated = [
+  `{"seed":11,"moves":["go_on"`,
+  `{"pronounce":{"index":0,"circle":[],"meaning":{"words":"rain","counsel":"wary"}}},"go_on"`,
+  `{"pronounce":{"index":0,"circle":[],"meaning":{"words":"rain","counsel":"generous"}}},"go_on"`,
+  `{"pronounce":{"index":3,"circle":[],"meaning":{"words":"rain.","counsel":"bold"}}},"go_on"`,
+  `"go_on"`,
+  `{"pronounce":{"index":0,"circle":[],"meaning":{"words":"pears","counsel":"patient"}}},"go_on"`,
+  `{"pronounce":{"index":0,"circle":[],"meaning":{"words":"Rain.","counsel":"generous"}}}`,
+  `{"answer":{"excuse":{"shares_with":"island"}}},"go_on"`,
+  `{"pronounce":{"index":0,"circle":[],"meaning":{"words":"a trip","counsel":"bold"}}},"go_on"`,
+  `"go_on"`,
+  `{"pronounce":{"index":1,"circle":[],"meaning":{"words":"Rain.","counsel":"generous"}}},"go_on"]}`,
+].join(",")
+
+fn open_after(saved: Str, moves: Size) -> BrowserTab {
+  script = json.decode<Script>(saved)
+  open_saved(Script { ..script, moves: script.moves[..moves] }, browser: "earlier")
+}
+
+test "an old tale in which a full stop set meanings apart keeps its gossip, dissent and handbook" {
+  set_time_limit(2m)
+  expect open_after(punctuated, 7).texts(css(".telling"))[2]
+    == "Through the hedge, Wren tells Odo that a fork means ‘rain.’."
+
+  tab = open_stored(punctuated)
+  tab.click("Watch through the window")
+  wait(5s)
+  expect tab.texts(css(".remark"))[1]
+    == "Wren: “No, no. On Monday the oracle told me that it means ‘rain.’!”"
+  tab.click("Handbook")
+  expect tab.texts(css("[aria-label='The Moon'] h4"))
+    == ["‘rain’ so be generous", "‘Rain.’ so be generous"]
+}
+
+test "in that tale, the oracle can still repeat either meaning, and Marta knows which is hers" {
+  set_time_limit(2m)
+  (words, objections) = each(("Rain.", 0), ("rain", 1))
+  tab = open_after(punctuated, 16)
+  slice(tab)
+  tab.click("moon")
+  tab.click(css("[aria-label='be generous'] button", text: words))
+  tab.click("Pronounce it")
+  expect tab.count(css(".objection")) == objections
 }

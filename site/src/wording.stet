@@ -1,4 +1,5 @@
 // The sentences in which readings are spoken of.
+import ./rules/edition { Edition, latest_edition }
 import ./rules/handbook
 import ./rules/lore { Belief, Lore, Telling }
 import ./rules/meaning { Meaning }
@@ -40,8 +41,9 @@ fn doctrine(reading: Reading) -> Text {
 fn moral(meaning: Meaning) -> Text { ", so one must {meaning.counsel.advice}" }
 
 // A meaning's counsel is left unsaid, unless it's all that sets it apart from one of these others.
-fn moral_if_needed(meaning: Meaning, others: [Meaning]) -> Text {
-  if others.any(other => other.differs_only_in_counsel(meaning)) { moral(meaning) } else { "" }
+fn moral_if_needed(meaning: Meaning, others: [Meaning], edition: Edition) -> Text {
+  is_needed = others.any(other => other.differs_only_in_counsel(meaning, edition: edition))
+  if is_needed { moral(meaning) } else { "" }
 }
 
 // A villager says how they know. `oracle` is "you" to the oracle's face.
@@ -96,8 +98,9 @@ table haunt(villager: Villager) -> Str {
 pub fn gossip(telling: Telling, village: Lore) -> Text {
   reading = village.readings[telling.id]
   known = village.known_by(telling.hearer).filter(heard => heard.sign() == reading.sign())
+  counsel = moral_if_needed(reading.meaning, handbook.meanings_in(known), village.edition)
   "{haunt(telling.teller)}, {telling.teller.called} tells {telling.hearer.called} that "
-    + "{doctrine(reading)}{moral_if_needed(reading.meaning, handbook.meanings_in(known))}."
+    + "{doctrine(reading)}{counsel}."
 }
 
 pub fn pronouncement(reading: Reading) -> Text {
@@ -123,8 +126,8 @@ pub fn resolution(belief: Belief) -> Text {
   "{remark(belief, oracle: "the oracle")} So I must {belief.source.meaning.counsel.advice}."
 }
 
-pub fn dissent(belief: Belief, from: Belief) -> Text {
-  counsel = moral_if_needed(belief.source.meaning, [from.source.meaning])
+pub fn dissent(belief: Belief, from: Belief, edition: Edition = latest_edition) -> Text {
+  counsel = moral_if_needed(belief.source.meaning, [from.source.meaning], edition)
   "No, no. {citation(belief, "the oracle")}{counsel}!"
 }
 

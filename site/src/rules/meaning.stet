@@ -2,6 +2,7 @@
 // villager does about them.
 import json { Json }
 import unicode
+import ./edition { Edition, latest_edition }
 
 pub table Counsel | advice: Str {
   bold            | "be bold"
@@ -15,13 +16,29 @@ pub Counsel is Json
 pub data Meaning { words: Text, counsel: Counsel }
 pub Meaning is Json
 
-// Whether someone who heard only the words would take two meanings for one.
-pub fn Meaning.differs_only_in_counsel(self, other: Meaning) -> Bool {
-  @counsel != other.counsel and sound_of(@words) == sound_of(other.words)
+// Whether someone who heard only the words would take two meanings for one. What was said in a tale
+// of the first edition has to come back as it was, and there all punctuation counted.
+pub fn Meaning.differs_only_in_counsel(
+  self,
+  other: Meaning,
+  edition: Edition = latest_edition,
+) -> Bool {
+  if @counsel == other.counsel { return false }
+  if edition == :first { return spelling_of(@words) == spelling_of(other.words) }
+  sound_of(@words) == sound_of(other.words)
 }
 
-// Nobody can hear capitals, invisible characters, or how much space there is between two words.
-fn sound_of(words: Str) -> Text { unicode.name_key(unicode.words(visible(words)).join(" ")) }
+const unheard_at_ends = ".,:;!?…'\"‘’“” "
+
+// Nobody can hear the stops and quotes round a phrase, unless they're all that it has.
+fn sound_of(words: Str) -> Text {
+  spelling = spelling_of(words)
+  heard = unicode.trim_where(spelling, c => unheard_at_ends.contains("{c}"))
+  if heard.is_empty() { spelling } else { heard }
+}
+
+// This leaves out capitals, invisible characters, and how much space there is between two words.
+fn spelling_of(words: Str) -> Text { unicode.name_key(unicode.words(visible(words)).join(" ")) }
 
 // An emoji keeps its joiners and tags, since they make it a different picture.
 fn visible(words: Str) -> Text {
@@ -73,7 +90,10 @@ pub fn coin(typed: Str, counsel: Counsel, in_use: [Meaning]) -> Meaning? {
   key = sound_of(words)
   if key.is_empty() or words.char_count() > longest_words { return none }
 
-  in_use.first_where(used => used.counsel == counsel and sound_of(used.words) == key)
+  // An old tale may have both ‘rain’ and ‘rain.’, and the oracle has to be able to repeat either.
+  alike = in_use.filter(used => used.counsel == counsel and sound_of(used.words) == key)
+  alike.first_where(used => spelling_of(used.words) == spelling_of(words))
+    else alike.first()
     else Meaning { words, counsel }
 }
 
