@@ -27,6 +27,13 @@ pub fn by_villager(belief: Belief) -> Annotation {
 }
 
 pub fn paint_all(pen: Pen, annotations: [Annotation]) {
+  // No pointer is given another's words.
+  claim before brush.tag(_, words, center, color) {
+    any each in annotations {
+      words == each.tag and identical(center, each.tag_center()) and color == each.hand.color
+    }
+  }
+
   for each in annotations {
     brush.apart(pen, () => {
       if each.hand == :villager { pen.set_line_dash([9.0, 10.0]) }
