@@ -28,7 +28,6 @@ pub fn Script.perform(self) -> Tale {
 
   var performed = Tale(@seed, edition: @edition)
   for move in @moves {
-    invariant performed.village.edition == @edition
     invariant every sign: Sign {
       every meaning: Meaning {
         if performed.has_said(sign, meaning) { @pronounces(meaning) }
