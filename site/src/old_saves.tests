@@ -1,5 +1,5 @@
-// Tales as the page's first edition saved them. They're spelled out, so that they stay as they were
-// whatever becomes of the code, and what's expected of them is what that page showed.
+// Tales as the page's earlier editions saved them. They're spelled out, so that they stay as they
+// were whatever becomes of the code, and what's expected of them is what that page showed.
 import json
 import test_tabs { BrowserTab, css, wait }
 import ./player { open_saved, open_stored, slice }
@@ -127,4 +127,63 @@ test "in that tale, the oracle can still repeat either meaning, and Marta knows 
   tab.click(css("[aria-label='be generous'] button", text: words))
   tab.click("Pronounce it")
   expect tab.count(css(".objection")) == objections
+}
+
+// The second edition had no hearings. Odo is at home on Wednesday, and Wren dissents.
+const before_hearings = [
+  `{"seed":11,"moves":["go_on"`,
+  `{"pronounce":{"index":0,"circle":[],"meaning":{"words":"a coming storm","counsel":"wary"}}}`,
+  `"go_on"`,
+  `{"pronounce":{"index":0,"circle":[],"meaning":{"words":"plenty to share","counsel":"generous"}}}`,
+  `"go_on"`,
+  `{"pronounce":{"index":3,"circle":[],"meaning":{"words":"an open door","counsel":"bold"}}}`,
+  `"go_on","go_on"`,
+  `{"pronounce":{"index":0,"circle":[],"meaning":{"words":"a slow ripening","counsel":"patient"}}}`,
+  `"go_on"`,
+  `{"pronounce":{"index":0,"circle":[],"meaning":{"words":"a slow ripening","counsel":"patient"}}}`,
+  `{"answer":{"excuse":{"shares_with":"island"}}},"go_on"`,
+  `{"pronounce":{"index":0,"circle":[],"meaning":{"words":"a journey","counsel":"bold"}}}`,
+  `"go_on","go_on"`,
+  `{"pronounce":{"index":1,"circle":[],"meaning":{"words":"a false friend","counsel":"wary"}}}`,
+  `{"answer":"concede"},"go_on"],"edition":"second"}`,
+].join(",")
+
+test "a tale from before hearings stands as it was, and plays to its end without them" {
+  set_time_limit(10m)
+  tab = open_stored(before_hearings)
+  tab.set_reduced_motion(true)
+  player.press_onward(tab)
+  expect tab.texts(css(".remark"))[1]
+    == "Wren: “No, no. On Monday the oracle told me that it means ‘an open door’!”"
+  player.press_onward(tab)
+  expect tab.texts(css(".opening h2")) == ["Tobias the ferryman"]
+  expect tab.has_text(css(".plea"), "river")
+
+  var dissents = 0
+  while tab.count(css("article")) == 0 {
+    dissents += tab.texts(css(".remark")).count(line => line.contains("No, no."))
+    if tab.count(css(".signs")) > 0 {
+      tab.click(css(".signs button:first-child"))
+      for label in ["still water", "Pronounce it"] { tab.click(label) }
+    } else if tab.count(css(".answers")) > 0 {
+      player.make_move(tab, :answer(:concede))
+    } else {
+      player.press_onward(tab)
+    }
+  }
+
+  expect dissents == 1
+  expect tab.texts(css("dl div"))
+    == ["Fortunes told 13", "Contradictions 6", "Decided without you 8", "Happy endings 7 of 21"]
+  expect tab.texts(css("article h3")) == [
+    "The Order of the Deliberate Mistake",
+    "The Fork",
+    "The Ring",
+    "The Island",
+    "The Cross",
+    "The Moon",
+    "The Spiral",
+  ]
+  expect tab.texts(css("[aria-label='The Moon'] .occasion"))
+    .has("Told to Aldous on Wednesday, but only when it comes with an island.")
 }

@@ -107,7 +107,7 @@ pub fn make_move(tab: BrowserTab, move: Move) {
 fn retort(tab: BrowserTab, words: Str) { tab.click(css(".answers button", showing: words)) }
 
 // Without the pause, the page would ignore it as a double press.
-fn press_onward(tab: BrowserTab) {
+pub fn press_onward(tab: BrowserTab) {
   wait(1s)
   tab.click(css(".onward"))
 }
