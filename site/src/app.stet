@@ -2,6 +2,7 @@ import widgets/dialog
 import ./game
 import ./views/book { Book }
 import ./views/evening { Evening }
+import ./views/hearing { Hearing }
 import ./views/home { Farewell, Home }
 import ./views/masthead { Masthead }
 import ./views/prologue { Prologue }
@@ -19,6 +20,9 @@ view Page() {
         :prologue => <Prologue/>
         :evening => <Evening day={game.current.day()} lore={game.current.village}/>
         :home(home) => <Home home={home}/>
+        :hearing(_) | :judged(_) => if scene.ongoing_hearing() is some(quarrel) {
+          <Hearing quarrel={quarrel} scene={scene}/>
+        }
         :farewell(belief) => <Farewell belief={belief}/>
         :handbook => <Book tale={game.current}/>
         else => if scene.ongoing_visit() is some(visit) { <Hut visit={visit} scene={scene}/> }

@@ -37,7 +37,7 @@ test "starting over asks first, and lasts through a reload" {
 
 test "every new tale has the latest rules, and an old one keeps its own until Start over" {
   set_time_limit(2m)
-  expect stored(open_the_door())?.edition == :second
+  expect stored(open_the_door())?.edition == :third
 
   tab = player.open_stored(`{"seed":11,"moves":["go_on"]}`, browser: "another")
   pronounce(tab, "fork", "a journey")
@@ -45,7 +45,7 @@ test "every new tale has the latest rules, and an old one keeps its own until St
   for label in ["Start over", "Leave"] { tab.click(label) }
   tab.reload()
   tab.click("Open the door")
-  expect stored(tab) is some(fresh) and fresh.moves == [:go_on] and fresh.edition == :second
+  expect stored(tab) is some(fresh) and fresh.moves == [:go_on] and fresh.edition == :third
 }
 
 test "a save that can't be read gives a new tale, and full storage doesn't stop it" {

@@ -3,6 +3,7 @@ import ./rules/edition { Edition, latest_edition }
 import ./rules/handbook
 import ./rules/lore { Belief, Lore, Telling }
 import ./rules/meaning { Meaning }
+import ./rules/quarrel { Judgment, Quarrel }
 import ./rules/reading { Condition, Reading }
 import ./rules/sign { Sign }
 import ./rules/tale { Aftermath }
@@ -129,6 +130,23 @@ pub fn resolution(belief: Belief) -> Text {
 pub fn dissent(belief: Belief, from: Belief, edition: Edition = latest_edition) -> Text {
   counsel = moral_if_needed(belief.source.meaning, [from.source.meaning], edition)
   "No, no. {citation(belief, "the oracle")}{counsel}!"
+}
+
+pub fn parties(quarrel: Quarrel) -> Text {
+  names([quarrel.reader.holder, quarrel.dissenter.holder])
+}
+
+// At a hearing, the reader speaks first, and each gives their counsel.
+pub fn testimony(belief: Belief) -> Text {
+  "That’s {belief.sighting.sign().with_article()}! {citation(belief, "you")}{moral(belief.source.meaning)}."
+}
+
+pub fn rebuttal(belief: Belief) -> Text {
+  "No, no. {citation(belief, "you")}{moral(belief.source.meaning)}!"
+}
+
+pub fn decree(judgment: Judgment) -> Text {
+  "You send {parties(judgment.quarrel)} away, no wiser than they came."
 }
 
 // The handbook's note of one time that a meaning was given.

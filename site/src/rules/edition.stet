@@ -2,7 +2,9 @@
 // README.md says how the editions differ.
 import json { Json }
 
-pub type Edition = first | second
+pub type Edition = first | second | third
 pub Edition is Json
 
-pub const latest_edition = Edition.second
+pub const latest_edition = Edition.third
+
+pub fn Edition.has_hearings(self) -> Bool { self is not (:first | :second) }

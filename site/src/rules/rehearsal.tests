@@ -75,3 +75,17 @@ pub fn marta_objects() -> Rehearsal {
   played.tell(:aldous, :moon, "a false friend", :wary)
   played
 }
+
+// The oracle gives way to her. Then Odo reads a fork at home, and Wren dissents.
+pub fn wren_dissents() -> Rehearsal {
+  var played = marta_objects()
+  played.play(:answer(:concede))
+  played.play(:go_on)
+  played
+}
+
+pub fn odo_against_wren() -> Rehearsal {
+  var played = wren_dissents()
+  played.play(:go_on)
+  played
+}

@@ -34,7 +34,8 @@ pub fn reading_for(
 }
 
 // The sample week, up to the start of a turn. Its oracle mostly reads the sign the audience points
-// at, and works through the suggested meanings and the ways out of a challenge in rotation.
+// at, and works through the suggested meanings and the ways out of a challenge in rotation. Every
+// quarrel is sent away.
 pub fn week_until(turn: Int) -> Script {
   var played = Tale(7), moves = List<Move>()
   while played.turn < turn {
@@ -57,6 +58,7 @@ fn next_move(played: Tale, challenges: Int) -> Move {
       excuse = challenge.excuses().first().map(each => Answer.excuse(each)) else Answer.overrule
       :answer([excuse, Answer.concede, Answer.overrule][challenges % 3])
     }
+    :hearing(_) => :judge(:send_away)
     else => :go_on
   }
 }

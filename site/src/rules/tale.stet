@@ -5,6 +5,7 @@ import ./edition { Edition, latest_edition }
 import ./gossip
 import ./lore { Belief, Lore, Telling }
 import ./meaning { Meaning }
+import ./quarrel { Judgment, Quarrel, Verdict }
 import ./reading { Day, Reading }
 import ./sign { Sign }
 import ./stain { Sighting }
@@ -26,6 +27,8 @@ pub type Scene =
   | challenge(Challenge)
   | aftermath(Aftermath)
   | home(HomeReading)
+  | hearing(Quarrel)
+  | judged(Judgment)
   | evening
   | farewell(Belief)
   | handbook
@@ -40,18 +43,28 @@ pub fn Scene.ongoing_visit(self) -> Visit? {
   }
 }
 
+// A hearing lasts until the two have left.
+pub fn Scene.ongoing_hearing(self) -> Quarrel? {
+  match self {
+    :hearing(current) => current
+    :judged(judgment) => judgment.quarrel
+    else => none
+  }
+}
+
 // Whether the scene's mushroom has ink in the shape of this sign.
 spec fn Scene.shows(self, sign: Sign) -> Bool {
   match self {
     :visit(current) => current.stain.has(sign)
     :challenge(challenge) => challenge.visit.stain.has(sign)
     :home(home) => home.belief.sighting.stain.has(sign)
+    :hearing(current) => current.sighting().stain.has(sign)
     :farewell(belief) => belief.sighting.stain.has(sign)
     else => false
   }
 }
 
-pub type Move = go_on | pronounce(Pronouncement) | answer(Answer)
+pub type Move = go_on | pronounce(Pronouncement) | answer(Answer) | judge(Verdict)
 pub Move is Json
 
 pub data Decision { outcome: Outcome, was_alone: Bool }
@@ -136,6 +149,7 @@ pub fn Tale.beliefs(self) -> List<Belief> {
     :visit(current) => current.remarks(@village)
     :challenge(challenge) => [challenge.objection]
     :home(home) => if home.dissent is some(other) { [home.belief, other] } else { [home.belief] }
+    :hearing(current) => [current.reader, current.dissenter]
     :farewell(belief) => [belief]
     else => []
   }
@@ -147,8 +161,9 @@ pub fn Tale.play(edit self, move: Move) -> Bool {
   claim if not result { identical(self, old self) }
   claim @village.edition == old @village.edition
 
-  // No turn of the week is skipped or played twice.
-  claim @turn == old @turn + if result and move is :go_on { 1 } else { 0 }
+  // No turn of the week is skipped or played twice, and a hearing takes none.
+  claim @turn
+    == old @turn + if result and move is :go_on and @scene is not :hearing(_) { 1 } else { 0 }
 
   // Nothing that's on record is ever changed or removed.
   claim every id, past in old @village.readings {
@@ -240,7 +255,12 @@ pub fn Tale.play(edit self, move: Move) -> Bool {
   match (copy @scene, move) {
     (:visit(current), :pronounce(said)) => @pronounce(current, said)
     (:challenge(challenge), :answer(answer)) => @answer(challenge, answer)
-    (:prologue | :aftermath(_) | :home(_) | :evening | :farewell(_), :go_on) => {
+    (:hearing(current), :judge(verdict)) => @judge(current, verdict)
+    (:home(home), :go_on) => {
+      @leave(home)
+      true
+    }
+    (:prologue | :aftermath(_) | :judged(_) | :evening | :farewell(_), :go_on) => {
       @go_on()
       true
     }
@@ -251,12 +271,13 @@ pub fn Tale.play(edit self, move: Move) -> Bool {
 // An exception has to be true of this stain, and false of the one that the objector remembers.
 spec fn Scene.allows(self, move: Move) -> Bool {
   match move {
-    :go_on => self is not (:visit(_) | :challenge(_) | :handbook)
+    :go_on => self is not (:visit(_) | :challenge(_) | :hearing(_) | :handbook)
     :pronounce(said) => self is :visit(current) and 0 <= said.index < current.stain.marks.size
     :answer(:excuse(condition)) => self is :challenge(challenge)
       and condition.holds_for(challenge.spoken.sighting)
       and not condition.holds_for(challenge.objection.source.sighting)
     :answer(_) => self is :challenge(_)
+    :judge(_) => self is :hearing(_)
   }
 }
 
@@ -357,6 +378,20 @@ fn Tale.send_off(edit self, current: Visit, reading: Reading, answer: Answer?) {
   @village.record(reading)
   @decisions.push(Decision { outcome, was_alone: false })
   @scene = :aftermath(Aftermath { visit: current, reading, answer, outcome })
+}
+
+// A hearing shares the turn of the reading at home, since each turn's number seeds what it draws.
+fn Tale.leave(edit self, home: HomeReading) {
+  if @village.edition.has_hearings() and home.dissent is some(dissenter) and @day() != :sunday {
+    @scene = :hearing(Quarrel { day: @day(), reader: home.belief, dissenter })
+  } else {
+    @go_on()
+  }
+}
+
+fn Tale.judge(edit self, current: Quarrel, verdict: Verdict) -> Bool {
+  @scene = :judged(Judgment { quarrel: current, verdict })
+  true
 }
 
 fn Tale.go_on(edit self) {

@@ -18,6 +18,7 @@ fn any_move(scene: Scene, edit rng: Rng, meanings: [Meaning] = meaning.suggestio
         challenge.excuses().map(each => Answer.excuse(each)) + [Answer.concede, Answer.overrule]
       :answer(answers[rng.below(answers.size)])
     }
+    :hearing(_) => :judge(:send_away)
     else => :go_on
   }
 }
@@ -197,4 +198,39 @@ test "a villager at home acts on the counsel that they remember" {
   }
 
   expect counsels.size > 1
+}
+
+// The scenes of a careless week in which every quarrel is sent away.
+fn unheeding_week(seed: Int, edition: Edition) -> List<Tale> {
+  var tale = Tale(seed, edition: edition), rng = random.new(seed), history = List<Tale>()
+  while tale.scene is not :handbook {
+    expect tale.play(
+      if tale.scene is :hearing(_) { :judge(:send_away) } else { any_move(tale.scene, edit rng) }
+    )
+    history.push(tale)
+  }
+
+  history
+}
+
+test "if every quarrel is sent away, the week goes as it did before there were hearings" {
+  set_time_limit(120s)
+  var now = List<Tale>(), before = List<Tale>()
+  for seed in 0..6 {
+    now += unheeding_week(seed, :third)
+    before += unheeding_week(seed, :second)
+  }
+
+  dissents = before.filter(tale => tale.scene is :home(home) and home.dissent is not none)
+  expect 0 < now.count(tale => tale.scene is :hearing(_)) < dissents.size
+  expect now.count(tale => tale.scene is :hearing(_))
+    == dissents.count(tale => tale.day() != :sunday)
+
+  rest = now.filter(tale => tale.scene.ongoing_hearing() is none)
+  expect rest.size == before.size
+  for i, tale in rest {
+    expect tale.scene == before[i].scene and tale.decisions == before[i].decisions
+    expect tale.village.readings == before[i].village.readings
+    expect tale.village.tellings == before[i].village.tellings
+  }
 }

@@ -52,6 +52,8 @@ test "a whole week can be played on a phone, and all that was said is in the han
       tab.paste("It means", words)
       tab.click("Pronounce it")
       said.push((sign, words))
+    } else if tab.count(css(".answers button", showing: "Send them away")) > 0 {
+      tab.click(css(".answers button", showing: "Send them away"))
     } else if tab.count(css(".answers")) > 0 {
       tab.click(css(".answers button:nth-last-child({said.size % 2 + 1})"))
     } else {

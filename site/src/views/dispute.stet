@@ -1,6 +1,6 @@
 // A villager has caught the oracle out, and wants an answer.
 import ../game
-import ../rules/visit { Answer, Challenge }
+import ../rules/visit { Challenge }
 import ../wording
 import ./speech { Speech }
 
@@ -11,25 +11,33 @@ pub view Dispute(challenge: Challenge) {
       <p>"“{wording.objection(challenge)}”"</p>
     </Speech>
   </div>
-  <div class="answers" role="group" aria-label="Your answer">
+  <Answers>
     for i, condition in challenge.excuses() key i {
       <Retort
-        answer={:excuse(condition)}
         tactic="Make an exception"
         words="Ah, but not {wording.when(condition)}."
+        on.press={game.play(:answer(:excuse(condition)))}
       />
     }
     <Retort
-      answer={:overrule}
       tactic="Overrule yourself"
       words="The sign has changed its meaning."
+      on.press={game.play(:answer(:overrule))}
     />
-    <Retort answer={:concede} tactic="Take it back" words="Well remembered. I was testing you."/>
-  </div>
+    <Retort
+      tactic="Take it back"
+      words="Well remembered. I was testing you."
+      on.press={game.play(:answer(:concede))}
+    />
+  </Answers>
 }
 
-view Retort(answer: Answer, tactic: Str, words: Str) {
-  <button class="choice" on.click={game.play(:answer(answer))}>
+pub view Answers(children: view()) {
+  <div class="answers" role="group" aria-label="Your answer">children()</div>
+}
+
+pub view Retort(tactic: Str, words: Str, on.press) {
+  <button class="choice" on.click={on.press()}>
     <span class="eyebrow">{tactic}</span>
     <span>"“{words}”"</span>
   </button>
