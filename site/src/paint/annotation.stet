@@ -3,15 +3,19 @@ import browser
 import ../rules/circling
 import ../rules/lore { Belief }
 import ../rules/point { Point }
+import ../rules/quarrel { Quarrel }
 import ../rules/stain { Mark, Spot, mark_radius }
 import ./brush { Pen }
 
 const line_width = 4.5
 
-// The oracle's tags and the villagers' go on opposite sides of a mark, so that both can fit.
-table Hand | color: Str | side: F64 {
-  oracle   | "#c8381b"  | 1.0
-  villager | "#1d6b45"  | -1.0
+// The oracle's tags and the villagers' go on opposite sides of a mark, so that both can fit. So do
+// the two at a hearing, which have the room to be large enough for the narrowest phone.
+table Hand  | color: Str | side: F64 | scale: F64 {
+  oracle    | "#c8381b"  | 1.0       | 1.0
+  villager  | "#1d6b45"  | -1.0      | 1.0
+  reader    | "#1d6b45"  | -1.0      | 1.5
+  dissenter | "#68407e"  | 1.0       | 1.5
 }
 
 pub type Annotation { hand: Hand, line: List<Point>, spot: Spot, tag: Text }
@@ -20,15 +24,28 @@ pub fn by_oracle(mark: Mark, line: [Point], tag: Str) -> Annotation {
   Annotation { hand: :oracle, line, spot: mark.spot, tag }
 }
 
-pub fn by_villager(belief: Belief) -> Annotation {
+pub fn by_villager(belief: Belief) -> Annotation { pointer(belief, :villager, mark_radius + 8.0) }
+
+pub fn by_both(quarrel: Quarrel) -> List<Annotation> {
+  [
+    pointer(quarrel.reader, :reader, mark_radius + 8.0),
+    pointer(quarrel.dissenter, :dissenter, mark_radius),
+  ]
+}
+
+fn pointer(belief: Belief, hand: Hand, radius: F64) -> Annotation {
   mark = belief.sighting.mark()
-  line = circling.loop_round(mark, mark_radius + 8.0)
-  Annotation { hand: :villager, line, spot: mark.spot, tag: belief.holder.called }
+  Annotation {
+    hand,
+    line: circling.loop_round(mark, radius),
+    spot: mark.spot,
+    tag: belief.holder.called,
+  }
 }
 
 pub fn paint_all(pen: Pen, annotations: [Annotation]) {
   // No pointer is given another's words.
-  claim before brush.tag(_, words, center, color) {
+  claim before brush.tag(_, words, center, color, _) {
     any each in annotations {
       words == each.tag and identical(center, each.tag_center()) and color == each.hand.color
     }
@@ -36,18 +53,25 @@ pub fn paint_all(pen: Pen, annotations: [Annotation]) {
 
   for each in annotations {
     brush.apart(pen, () => {
-      if each.hand == :villager { pen.set_line_dash([9.0, 10.0]) }
+      if each.hand != :oracle { pen.set_line_dash([9.0, 10.0]) }
       paint_line(pen, each.line, each.hand, line_width)
     })
   }
 
-  for each in annotations { brush.tag(pen, each.tag, each.tag_center(), each.hand.color) }
+  for each in annotations {
+    brush.tag(pen, each.tag, each.tag_center(), each.hand.color, scale: each.hand.scale)
+  }
 }
 
 // A tag keeps clear of the neighboring marks, which are beside it in the cap and above or below it
 // in the stem.
 fn Annotation.tag_center(self) -> Point {
-  offset = if @spot.part == :cap { Point(0.0, 99.0) } else { Point(128.0, 0.0) }
+  offset = if @spot.part == :cap {
+    Point(0.0, 84.0 + 15.0 * @hand.scale)
+  } else {
+    Point(80.0 + 48.0 * @hand.scale, 0.0)
+  }
+
   @spot.center() + offset * @hand.side
 }
 

@@ -99,12 +99,12 @@ pub fn ramp(value: F64, from: F64, to: F64) -> F64 {
 }
 
 // Pale words on a rounded label.
-pub fn tag(pen: Pen, words: Str, center: Point, color: Str) {
-  pen.font = "italic 22px Palatino, Georgia, 'Liberation Serif', serif"
+pub fn tag(pen: Pen, words: Str, center: Point, color: Str, scale: F64 = 1.0) {
+  pen.font = "italic {22.0 * scale}px Palatino, Georgia, 'Liberation Serif', serif"
   pen.text_align = :center
   pen.text_baseline = :middle
   width = pen.measure_text(words).width
-  stroke(pen, "M{center.x - width / 2.0} {center.y} h{width}", color, 30.0)
+  stroke(pen, "M{center.x - width / 2.0} {center.y} h{width}", color, 30.0 * scale)
   pen.fill_style = "#fffaf0"
   pen.fill_text(words, center.x, center.y)
 }

@@ -19,10 +19,17 @@ fn sign_painted_at(tab: BrowserTab, spot: Spot) -> Sign? {
   }))
 }
 
-// A villager's green tag is above a mark in the cap, and to the left of one in the stem.
+// A villager's green tag is above a mark in the cap, and to the left of one in the stem. The
+// reader's at a hearing is larger, and further out.
 fn is_pointed_at(tab: BrowserTab, spot: Spot) -> Bool {
-  offset = if spot.part == :cap { Point(0.0, -111.0) } else { Point(-128.0, -12.0) }
-  color = color_on_board(tab, spot.center() + offset)
+  is_hearing = tab.count(css(".parties")) > 0
+  (above, beside) = if is_hearing {
+    (Point(0.0, -124.0), Point(-152.0, -18.0))
+  } else {
+    (Point(0.0, -111.0), Point(-128.0, -12.0))
+  }
+
+  color = color_on_board(tab, spot.center() + if spot.part == :cap { above } else { beside })
   (color.r, color.g, color.b) == (0x1d, 0x6b, 0x45)
 }
 
@@ -56,13 +63,15 @@ fn expect_named_signs_painted(tab: BrowserTab) -> List<Text> {
 
 test "all week, each sign that a villager names is painted on the mushroom that's shown" {
   set_time_limit(15m)
-  var lines = List<Text>()
+  var lines = List<Text>(), hearings = 0
   player.play_through(samples.varied_week(), (tab, tale) => {
     checked = if tale.scene is :evening | :handbook { [] } else { expect_named_signs_painted(tab) }
     expect checked.size == tale.beliefs().size
     lines += checked
+    if tale.scene is :hearing(_) { hearings += 1 }
   })
 
+  expect hearings > 0
   expect lines.count(line => line.contains("So I must")) == 8
   expect lines.count(line => line.contains("So you must")) == 1
   for kind in ["objects", "No, no.", "when it lies in", "when it comes with"] {

@@ -15,7 +15,7 @@ pub view Hearing(quarrel: Quarrel, scene: Scene) {
       <Board
         stain={quarrel.sighting().stain}
         annotations={
-          if scene is :hearing(_) { [annotation.by_villager(quarrel.reader)] } else { [] }
+          if scene is :hearing(_) { annotation.by_both(quarrel) } else { [] }
         }
       />
     }

@@ -19,12 +19,12 @@ fn open_sharp(script: Script, browser: Str) -> BrowserTab {
 // Which points of a tag are pale.
 data Sample { words: Text, lettering: List<Bool> }
 
-fn lettering_at(tab: BrowserTab, canvas: Str, center: Point) -> List<Bool> {
+fn lettering_at(tab: BrowserTab, canvas: Str, center: Point, size: F64 = 1.0) -> List<Bool> {
   scale = tab.bounding_box(canvas).width / 720.0
   var pale = List<Bool>()
   for x in -24..24 {
     for y in -4..8 by 2 {
-      place = (center + Point(F64(x) + 0.25, F64(y) + 0.25)) * scale
+      place = (center + Point(F64(x) + 0.25, F64(y) + 0.25) * size) * scale
       pale.push(tab.color_at(canvas, place.x, place.y).g > 170)
     }
   }
@@ -108,4 +108,18 @@ test "each pointer is painted with the name of whoever points, and the oracle's 
   expect read(lettering_by(busy, "fork", -1.0), known) == "Aldous"
   expect read(lettering_by(busy, "moon", -1.0), known) == "Marta"
   expect read(lettering_by(busy, "fork", 1.0), known) == "a fork"
+}
+
+test "at a hearing, both names are at the mark, and are large enough to read in a window 320 wide" {
+  set_time_limit(10m)
+  known = samples()
+  tab = open_sharp(rehearsal.odo_against_wren().script, "tab")
+  tab.resize(each(1280, 320), 800, pixel_ratio: 2.0)
+  fork = spot_of(tab, "fork").center()
+
+  // Lettering of this size is over 13 pixels high on the narrowest board.
+  size = 1.5
+  expect 22.0 * size * tab.bounding_box(board()).width / 720.0 > 13.0
+  expect read(lettering_at(tab, board(), fork - Point(152.0, 0.0), size: size), known) == "Odo"
+  expect read(lettering_at(tab, board(), fork + Point(152.0, 0.0), size: size), known) == "Wren"
 }
