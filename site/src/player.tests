@@ -97,6 +97,7 @@ pub fn make_move(tab: BrowserTab, move: Move) {
       tab.type("Counsel", said.meaning.counsel.advice)
       tab.click("Pronounce it")
     }
+    :judge(:uphold(side)) => tab.click(css(".answers button:nth-child({Int(side) + 1})"))
     :judge(:send_away) => retort(tab, "Send them away")
     :answer(:concede) => retort(tab, "Take it back")
     :answer(:overrule) => retort(tab, "Overrule yourself")

@@ -3,7 +3,7 @@ import ./rules/edition { Edition, latest_edition }
 import ./rules/handbook
 import ./rules/lore { Belief, Lore, Telling }
 import ./rules/meaning { Meaning }
-import ./rules/quarrel { Judgment, Quarrel }
+import ./rules/quarrel { Judgment, Quarrel, Side }
 import ./rules/reading { Condition, Reading }
 import ./rules/sign { Sign }
 import ./rules/tale { Aftermath }
@@ -39,6 +39,9 @@ fn doctrine(reading: Reading) -> Text {
   "{reading.sign().with_article()} means {teaching(reading)}"
 }
 
+// As in "‘a journey’ when it lies in the stem, so one must be bold".
+pub fn in_full(reading: Reading) -> Text { "{teaching(reading)}{moral(reading.meaning)}" }
+
 fn moral(meaning: Meaning) -> Text { ", so one must {meaning.counsel.advice}" }
 
 // A meaning's counsel is left unsaid, unless it's all that sets it apart from one of these others.
@@ -52,7 +55,10 @@ fn citation(belief: Belief, oracle: Str) -> Text {
   source = belief.source
   lesson = "that it means {teaching(source)}"
   if belief.teller is some(teller) { return "{teller.called} told me {lesson}" }
-  if source.client == belief.holder { return "On {source.day.called} {oracle} told me {lesson}" }
+  if source.was_addressed_to(belief.holder) {
+    return "On {source.day.called} {oracle} told me {lesson}"
+  }
+
   "On {source.day.called} I heard {oracle} tell {source.client.called} {lesson}"
 }
 
@@ -146,12 +152,36 @@ pub fn rebuttal(belief: Belief) -> Text {
 }
 
 pub fn decree(judgment: Judgment) -> Text {
-  "You send {parties(judgment.quarrel)} away, no wiser than they came."
+  quarrel = judgment.quarrel
+  deed = match judgment.verdict {
+    :uphold(side) => "You uphold {quarrel.party(side).holder.called}"
+    :send_away => "You send {parties(quarrel)} away"
+  }
+
+  ruling = judgment.ruling() else return "{deed}, no wiser than they came."
+  "{deed}, and declare that {doctrine(ruling)}{moral(ruling.meaning)}."
+}
+
+// What one of the two says to the oracle's answer.
+pub fn reaction(judgment: Judgment, side: Side) -> Text {
+  ruling = judgment.ruling()
+    else return if side == :reader { "Well, I know what I heard." } else { "And so do I." }
+  if ruling.meaning == judgment.quarrel.party(side).source.meaning {
+    return "There! I said so all along."
+  }
+
+  "{quoted(ruling.meaning)}, then, and I must {ruling.meaning.counsel.advice}. But I don’t have to like it."
 }
 
 // The handbook's note of one time that a meaning was given.
 pub fn occasion(reading: Reading) -> Text {
-  told = "Told to {reading.client.called} on {reading.day.called}"
+  client = reading.client.called
+  told = if reading.is_from_hearing and reading.companion is some(dissenter) {
+    "Ruled between {client} and {dissenter.called} on {reading.day.called}"
+  } else {
+    "Told to {client} on {reading.day.called}"
+  }
+
   match reading.stance {
     :plain => "{told}."
     :exception(condition) => "{told}, but only {when(condition)}."

@@ -2,6 +2,7 @@ import random
 import ./rules/gossip as talk
 import ./rules/meaning { Counsel }
 import ./rules/reading { Day, Stance }
+import ./rules/rehearsal
 import ./rules/samples { reading_for, sighting_of }
 import ./rules/troubles
 import ./rules/visit { Visit }
@@ -33,6 +34,20 @@ test "a villager says how they came to know a reading" {
     "That’s a fork! Pip told me that it means ‘rain’.",
     "That’s a fork! On Monday I heard you tell Odo that it means ‘rain’.",
   ]
+}
+
+test "both cite a ruling between them as told to them, and nobody else knows of it" {
+  var played = rehearsal.odo_against_wren()
+  played.play(:judge(:uphold(:dissenter)))
+  village = played.tale.village
+  fork = sighting_of(:fork, part: each(:cap, :stem), others: each([], [Sign.island]))
+  for villager in [Villager.odo, Villager.wren] {
+    expect village.interpret(villager, fork).map(belief => remark(belief))
+      == "That’s a fork! On Wednesday you told me that it means ‘an open door’."
+  }
+
+  expect Villager.all.filter(villager => village.knows(villager, village.readings.size - 1))
+    == [:odo, :wren]
 }
 
 // What a listener gathers from a sentence about the weather.

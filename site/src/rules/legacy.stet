@@ -14,7 +14,7 @@ pub table School | title: Str                            | creed: Str {
 // The school is named for the oracle's favorite way out of a contradiction.
 fn school_of(readings: [Reading]) -> School {
   excused = excuses_in(readings)
-  overruled = readings.count(reading => reading.stance == :overruling)
+  overruled = readings.count(reading => reading.stance == :overruling or reading.is_from_hearing)
   withdrawn = readings.count(reading => reading.stance == :withdrawn)
   if excused + overruled + withdrawn == 0 {
     return if handbook.contradictions(handbook.compile(readings)) == 0 {
@@ -33,7 +33,9 @@ fn excuses_in(readings: [Reading]) -> Int {
   var excuses = 0
   for id, reading in readings {
     is_conceded = readings.get(id - 1)?.stance == :withdrawn
-    if reading.stance is :exception(_) and not is_conceded { excuses += 1 }
+    if reading.stance is :exception(_) and not is_conceded and not reading.is_from_hearing {
+      excuses += 1
+    }
   }
 
   excuses

@@ -2,6 +2,7 @@
 // and from what each scene shows, and must share no logic with the rules that they check.
 import ./lore { Belief }
 import ./meaning { Meaning }
+import ./quarrel { Verdict }
 import ./reading { Day, Reading, Stance }
 import ./sign { Sign }
 import ./stain { Stain }
@@ -10,7 +11,7 @@ import ./villager { Villager }
 import ./visit { Answer, Pronouncement, Visit }
 
 // One thing that the oracle said. The stance has its condition, if it's an exception.
-pub data Lesson { day: Day, room: List<Villager>, sign: Sign, meaning: Meaning, stance: Stance }
+pub data Lesson { day: Day, room: List<Villager>, sign: Sign, meaning: Meaning, stance: Stance, settles_quarrel: Bool = false }
 
 pub fn lesson_in(reading: Reading) -> Lesson {
   Lesson {
@@ -19,6 +20,7 @@ pub fn lesson_in(reading: Reading) -> Lesson {
     sign: reading.sign(),
     meaning: reading.meaning,
     stance: reading.stance,
+    settles_quarrel: reading.is_from_hearing,
   }
 }
 
@@ -40,15 +42,20 @@ data Memory { holder: Villager, number: Int, lesson: Lesson, teller: Villager? }
 // A lesson that awaits the oracle's answer, and the memory that was set against it.
 data Quarrel { lesson: Lesson, grounds: Memory }
 
-pub type Notes { pub readonly said: List<Lesson>, memories: List<Memory>, quarrel: Quarrel? }
+// What the reader and the dissenter went by at home, in that order.
+data Dissent { day: Day, sides: List<Memory>, stain: Stain, index: Int }
 
-pub fn Notes.new() -> Notes { Notes { said: [], memories: [], quarrel: none } }
+pub type Notes { pub readonly said: List<Lesson>, memories: List<Memory>, quarrel: Quarrel?, at_the_door: Dissent? }
+
+pub fn Notes.new() -> Notes { Notes { said: [], memories: [], quarrel: none, at_the_door: none } }
 
 // Makes a move, and notes down what's heard.
 pub fn Notes.follow(edit self, edit tale: Tale, move: Move) {
   match (tale.scene, move) {
     (:visit(current), :pronounce(said)) => @hear_reading(tale.day(), current, said)
     (_, :answer(answer)) => @hear_answer(answer)
+    (:home(home), :go_on) => @hear_dissent(tale.day(), home.belief)
+    (_, :judge(verdict)) => @hear_verdict(verdict)
     else => {}
   }
 
@@ -81,6 +88,31 @@ fn Notes.hear_answer(edit self, answer: Answer) {
       @teach(granted)
     }
   }
+}
+
+fn Notes.hear_dissent(edit self, day: Day, reader: Belief) {
+  (stain, index) = (reader.sighting.stain, reader.sighting.index)
+  own = @trusted_by(reader.holder, stain, index) else panic("the reader went by nothing")
+  trusted = Villager.all.filter_map(neighbor => @trusted_by(neighbor, stain, index))
+  other = trusted.first_where(memory => memory.lesson.meaning != own.lesson.meaning) else return
+  if day is :wednesday | :thursday | :friday | :saturday {
+    @at_the_door = Dissent { day, sides: [own, other], stain, index }
+  }
+}
+
+fn Notes.hear_verdict(edit self, verdict: Verdict) {
+  dissent = @at_the_door.take() else panic("nobody came with a quarrel")
+  (meaning, stance) = match verdict {
+    :uphold(side) => {
+      cited = dissent.sides[Int(side)].lesson
+      (copy cited.meaning, if cited.stance == :plain { Stance.overruling } else { cited.stance })
+    }
+    :send_away => return
+  }
+
+  room = dissent.sides.map(memory => memory.holder)
+  sign = dissent.stain.marks[dissent.index].sign
+  @teach(Lesson { day: dissent.day, room, sign, meaning, stance, settles_quarrel: true })
 }
 
 fn Notes.teach(edit self, lesson: Lesson) {
@@ -166,6 +198,12 @@ pub fn Notes.check(self, tale: Tale) {
   }
 
   expect objector == @quarrel?.grounds.holder
+
+  expect (tale.scene is :hearing(_)) == (@at_the_door is not none)
+  if tale.scene is :hearing(heard) and @at_the_door is some(dissent) {
+    expect [heard.reader.holder, heard.dissenter.holder] == dissent.sides.map(memory => memory.holder)
+    expect heard.sighting().stain == dissent.stain and heard.sighting().index == dissent.index
+  }
 
   if tale.scene is :home(home) {
     seen = home.belief.sighting

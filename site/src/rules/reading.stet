@@ -27,7 +27,8 @@ pub fn Condition.holds_for(self, sighting: Sighting) -> Bool {
   }
 }
 
-// A reading is plain unless it was challenged. The other cases are the oracle's ways out.
+// A reading is plain unless it was challenged or settled a quarrel. The other cases are the oracle's
+// ways out.
 pub type Stance = plain | exception(Condition) | overruling | withdrawn
 
 // Whoever repeats an exception has to be speaking of something that was in the stain.
@@ -44,9 +45,15 @@ pub data Reading {
   circle: List<Point>,
   meaning: Meaning,
   stance: Stance,
+  // At a hearing, the client is the reader and the companion the dissenter, and both are addressed.
+  is_from_hearing: Bool = false,
 } where stance.is_true_of(sighting)
 
 pub fn Reading.sign(self) -> Sign { @sighting.sign() }
+
+pub fn Reading.was_addressed_to(self, villager: Villager) -> Bool {
+  @client == villager or (@is_from_hearing and @companion == villager)
+}
 
 pub fn Reading.was_attended_by(self, villager: Villager) -> Bool {
   @client == villager or @companion == villager

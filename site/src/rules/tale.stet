@@ -390,7 +390,9 @@ fn Tale.leave(edit self, home: HomeReading) {
 }
 
 fn Tale.judge(edit self, current: Quarrel, verdict: Verdict) -> Bool {
-  @scene = :judged(Judgment { quarrel: current, verdict })
+  judgment = Judgment { quarrel: current, verdict }
+  if judgment.ruling() is some(ruling) { @village.record(ruling) }
+  @scene = :judged(judgment)
   true
 }
 

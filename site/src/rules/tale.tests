@@ -18,7 +18,10 @@ fn any_move(scene: Scene, edit rng: Rng, meanings: [Meaning] = meaning.suggestio
         challenge.excuses().map(each => Answer.excuse(each)) + [Answer.concede, Answer.overrule]
       :answer(answers[rng.below(answers.size)])
     }
-    :hearing(_) => :judge(:send_away)
+    :hearing(_) => {
+      verdicts = [Verdict.uphold(:reader), Verdict.uphold(:dissenter), Verdict.send_away]
+      :judge(verdicts[rng.below(verdicts.size)])
+    }
     else => :go_on
   }
 }
@@ -67,9 +70,19 @@ fn checked_week(seed: Int, meanings: [Meaning], is_harping: Bool = false) -> Lis
 fn check_school(history: [Tale]) {
   answers =
     history.filter_map(tale => if tale.scene is :aftermath(after) { after.answer } else { none })
+  verdicts = history.filter_map(tale => if tale.scene is :judged(judgment) {
+    some(judgment.verdict)
+  } else {
+    none
+  })
+
   ways_out: List<(legacy.School, Int)> = [
     (:subtle, answers.count(answer => answer is :excuse(_))),
-    (:reformed, answers.count(answer => answer == :overrule)),
+    (
+      :reformed,
+      answers.count(answer => answer == :overrule)
+        + verdicts.count(verdict => verdict is :uphold(_)),
+    ),
     (:humble, answers.count(answer => answer == :concede)),
   ]
   (favorite, times) = ways_out.sorted_by(way => -way.1)[0]

@@ -1,23 +1,19 @@
 // Two neighbors have brought their quarrel to the oracle's hut.
 import ../game
-import ../paint/annotation
-import ../rules/quarrel { Judgment, Quarrel, Verdict }
+import ../paint/annotation { Annotation }
+import ../paint/portrait { Mood }
+import ../rules/quarrel { Judgment, Quarrel, Side, Verdict }
 import ../rules/tale { Scene }
 import ../wording
 import ./board { Board }
 import ./dispute { Answers, Retort }
-import ./speech { Portrait, Remark }
+import ./speech { Portrait, Remark, Speech }
 import ./stage { Onward, Stage }
 
 pub view Hearing(quarrel: Quarrel, scene: Scene) {
   <Stage>
     view picture() {
-      <Board
-        stain={quarrel.sighting().stain}
-        annotations={
-          if scene is :hearing(_) { annotation.by_both(quarrel) } else { [] }
-        }
-      />
+      <Board stain={quarrel.sighting().stain} annotations={annotations_of(scene)}/>
     }
     view opening() {
       <div class="parties">
@@ -42,13 +38,21 @@ pub view Hearing(quarrel: Quarrel, scene: Scene) {
         mood={:stern}
         words={wording.rebuttal(quarrel.dissenter)}
       />
-      <Verdicts/>
+      <Verdicts quarrel={quarrel}/>
     }
   </Stage>
 }
 
-view Verdicts() {
+view Verdicts(quarrel: Quarrel) {
   <Answers>
+    for side in Side.all {
+      party = quarrel.party(side)
+      <Retort
+        tactic="Uphold {party.holder.called}"
+        words="It means {wording.in_full(party.source)}."
+        on.press={judge(:uphold(side))}
+      />
+    }
     <Retort
       tactic="Send them away"
       words="The oracle is not at home."
@@ -59,7 +63,35 @@ view Verdicts() {
 
 view Parting(judgment: Judgment) {
   <p class="declaration">{wording.decree(judgment)}</p>
+  for side in Side.all {
+    villager = judgment.quarrel.party(side).holder
+    <Speech villager={villager} mood={mood_after(judgment, side)}>
+      <p class="reaction">
+        <strong>"{villager.called}:"</strong> " “{wording.reaction(judgment, side)}”"
+      </p>
+    </Speech>
+  }
+  if judgment.verdict != :send_away {
+    <p class="aside">"Both will go by your ruling. The rest of the village has yet to hear."</p>
+  }
   <Onward label="Go on" on.press={game.play(:go_on)}/>
+}
+
+fn mood_after(judgment: Judgment, side: Side) -> Mood {
+  ruling = judgment.ruling() else return :stern
+  if ruling.meaning == judgment.quarrel.party(side).source.meaning { :glad } else { :glum }
+}
+
+// The two point at the mark until the oracle answers. A ruling has the oracle's own circle.
+fn annotations_of(scene: Scene) -> List<Annotation> {
+  match scene {
+    :hearing(quarrel) => annotation.by_both(quarrel)
+    :judged(judgment) => {
+      ruling = judgment.ruling() else return []
+      [annotation.by_oracle(ruling.sighting.mark(), ruling.circle, ruling.sign().with_article())]
+    }
+    else => []
+  }
 }
 
 fn judge(verdict: Verdict) { game.play(:judge(verdict)) }

@@ -30,7 +30,11 @@ test "going on from a dissent brings both to the hut with that mushroom, and a r
     "Odo: “That’s a fork! On Monday you told me that it means ‘a coming storm’, so one must be wary.”",
     "Wren: “No, no. On Monday you told me that it means ‘an open door’, so one must be bold!”",
   ]
-  expect tab.texts(css(".answers button")) == ["Send them away “The oracle is not at home.”"]
+  expect tab.texts(css(".answers button")) == [
+    "Uphold Odo “It means ‘a coming storm’, so one must be wary.”",
+    "Uphold Wren “It means ‘an open door’, so one must be bold.”",
+    "Send them away “The oracle is not at home.”",
+  ]
 }
 
 test "sending them away puts no reading on record, and the week goes on" {
@@ -38,9 +42,31 @@ test "sending them away puts no reading on record, and the week goes on" {
   tab = open_hearing()
   make_move(tab, :judge(:send_away))
   expect tab.texts(css(".declaration")) == ["You send Odo and Wren away, no wiser than they came."]
+  expect tab.texts(css(".reaction"))
+    == ["Odo: “Well, I know what I heard.”", "Wren: “And so do I.”"]
   tab.click("Handbook")
   expect tab.texts(css("[aria-label='The Fork'] .occasion"))
     == ["Told to Odo on Monday.", "Told to Wren on Monday."]
+  tab.click("Close")
+  expect_tobias_next(tab)
+}
+
+test "upholding Wren is declared, and noted under her meaning" {
+  set_time_limit(2m)
+  tab = open_hearing()
+  tab.click(css(".answers button", showing: "Uphold Wren"))
+  if each(false, true) { tab.reload() }
+  expect tab.texts(css(".declaration, .reaction")) == [
+    "You uphold Wren, and declare that a fork means ‘an open door’, so one must be bold.",
+    "Odo: “‘an open door’, then, and I must be bold. But I don’t have to like it.”",
+    "Wren: “There! I said so all along.”",
+  ]
+  tab.click("Handbook")
+  expect tab.texts(css("[aria-label='The Fork'] li:nth-child(2) :is(h4, .occasion)")) == [
+    "‘an open door’ so be bold",
+    "Told to Wren on Monday.",
+    "Ruled between Odo and Wren on Wednesday, overruling what went before.",
+  ]
   tab.click("Close")
   expect_tobias_next(tab)
 }
