@@ -3,7 +3,7 @@ import ./rules/edition { Edition, latest_edition }
 import ./rules/handbook
 import ./rules/lore { Belief, Lore, Telling }
 import ./rules/meaning { Meaning }
-import ./rules/quarrel { Judgment, Quarrel, Side }
+import ./rules/quarrel { Judgment, PastQuarrel, Quarrel, Side }
 import ./rules/reading { Condition, Reading }
 import ./rules/sign { Sign }
 import ./rules/tale { Aftermath }
@@ -187,5 +187,18 @@ pub fn occasion(reading: Reading) -> Text {
     :exception(condition) => "{told}, but only {when(condition)}."
     :overruling => "{told}, overruling what went before."
     :withdrawn => "{told}, and hastily taken back."
+  }
+}
+
+// The handbook's account of one side of a quarrel.
+pub fn contention(belief: Belief) -> Text {
+  "{belief.holder.called} held that it means {in_full(belief.source)}."
+}
+
+pub fn ending(past: PastQuarrel) -> Text {
+  match past.verdict {
+    some(:uphold(side)) => "The oracle upheld {past.quarrel.party(side).holder.called}."
+    some(:send_away) => "The oracle sent them away."
+    none => "It was never brought to the oracle."
   }
 }

@@ -11,7 +11,14 @@ import ./villager { Villager }
 import ./visit { Answer, Pronouncement, Visit }
 
 // One thing that the oracle said. The stance has its condition, if it's an exception.
-pub data Lesson { day: Day, room: List<Villager>, sign: Sign, meaning: Meaning, stance: Stance, settles_quarrel: Bool = false }
+pub data Lesson {
+  day: Day,
+  room: List<Villager>,
+  sign: Sign,
+  meaning: Meaning,
+  stance: Stance,
+  settles_quarrel: Bool = false,
+}
 
 pub fn lesson_in(reading: Reading) -> Lesson {
   Lesson {
@@ -45,9 +52,29 @@ data Quarrel { lesson: Lesson, grounds: Memory }
 // What the reader and the dissenter went by at home, in that order.
 data Dissent { day: Day, sides: List<Memory>, stain: Stain, index: Int }
 
-pub type Notes { pub readonly said: List<Lesson>, memories: List<Memory>, quarrel: Quarrel?, at_the_door: Dissent? }
+// How the handbook ought to list a quarrel.
+data Account { day: Day, names: List<Villager>, cited: List<Lesson>, verdict: Verdict? }
 
-pub fn Notes.new() -> Notes { Notes { said: [], memories: [], quarrel: none, at_the_door: none } }
+fn Dissent.ended(self, verdict: Verdict?) -> Account {
+  Account {
+    day: @day,
+    names: @sides.map(memory => memory.holder),
+    cited: @sides.map(memory => copy memory.lesson),
+    verdict,
+  }
+}
+
+pub type Notes {
+  pub readonly said: List<Lesson>,
+  memories: List<Memory>,
+  quarrel: Quarrel?,
+  at_the_door: Dissent?,
+  accounts: List<Account>,
+}
+
+pub fn Notes.new() -> Notes {
+  Notes { said: [], memories: [], quarrel: none, at_the_door: none, accounts: [] }
+}
 
 // Makes a move, and notes down what's heard.
 pub fn Notes.follow(edit self, edit tale: Tale, move: Move) {
@@ -95,13 +122,17 @@ fn Notes.hear_dissent(edit self, day: Day, reader: Belief) {
   own = @trusted_by(reader.holder, stain, index) else panic("the reader went by nothing")
   trusted = Villager.all.filter_map(neighbor => @trusted_by(neighbor, stain, index))
   other = trusted.first_where(memory => memory.lesson.meaning != own.lesson.meaning) else return
+  dissent = Dissent { day, sides: [own, other], stain, index }
   if day is :wednesday | :thursday | :friday | :saturday {
-    @at_the_door = Dissent { day, sides: [own, other], stain, index }
+    @at_the_door = dissent
+  } else {
+    @accounts.push(dissent.ended(none))
   }
 }
 
 fn Notes.hear_verdict(edit self, verdict: Verdict) {
   dissent = @at_the_door.take() else panic("nobody came with a quarrel")
+  @accounts.push(dissent.ended(verdict))
   (meaning, stance) = match verdict {
     :uphold(side) => {
       cited = dissent.sides[Int(side)].lesson
@@ -199,9 +230,20 @@ pub fn Notes.check(self, tale: Tale) {
 
   expect objector == @quarrel?.grounds.holder
 
+  expect @accounts == tale.quarrels.map(past => {
+    (reader, dissenter) = (past.quarrel.reader, past.quarrel.dissenter)
+    Account {
+      day: past.quarrel.day,
+      names: [reader.holder, dissenter.holder],
+      cited: [lesson_in(reader.source), lesson_in(dissenter.source)],
+      verdict: past.verdict,
+    }
+  })
+
   expect (tale.scene is :hearing(_)) == (@at_the_door is not none)
   if tale.scene is :hearing(heard) and @at_the_door is some(dissent) {
-    expect [heard.reader.holder, heard.dissenter.holder] == dissent.sides.map(memory => memory.holder)
+    expect [heard.reader.holder, heard.dissenter.holder]
+      == dissent.sides.map(memory => memory.holder)
     expect heard.sighting().stain == dissent.stain and heard.sighting().index == dissent.index
   }
 

@@ -14,7 +14,9 @@ pub fn Quarrel.sighting(self) -> read Sighting { @reader.sighting }
 pub type Side = reader | dissenter
 pub Side is Json
 
-pub fn Quarrel.party(self, side: Side) -> read Belief { if side == :reader { @reader } else { @dissenter } }
+pub fn Quarrel.party(self, side: Side) -> read Belief {
+  if side == :reader { @reader } else { @dissenter }
+}
 
 // The oracle's answer at a hearing.
 pub type Verdict = uphold(Side) | send_away
@@ -22,12 +24,18 @@ pub Verdict is Json
 
 pub data Judgment { quarrel: Quarrel, verdict: Verdict }
 
+// A quarrel that's over. It has no verdict if it was never brought to the oracle.
+pub data PastQuarrel { quarrel: Quarrel, verdict: Verdict? }
+
 // The reading that goes on record. It's none if the two are sent away.
 pub fn Judgment.ruling(self) -> Reading? {
   match @verdict {
     :uphold(side) => {
       cited = @quarrel.party(side).source
-      @quarrel.ruled(cited.meaning, if cited.stance is :exception(_) { cited.stance } else { :overruling })
+      @quarrel.ruled(
+        cited.meaning,
+        if cited.stance is :exception(_) { cited.stance } else { :overruling },
+      )
     }
     :send_away => none
   }

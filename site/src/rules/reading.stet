@@ -27,8 +27,8 @@ pub fn Condition.holds_for(self, sighting: Sighting) -> Bool {
   }
 }
 
-// A reading is plain unless it was challenged or settled a quarrel. The other cases are the oracle's
-// ways out.
+// A reading is plain unless it was challenged or settled a quarrel. The other cases are the
+// oracle's ways out.
 pub type Stance = plain | exception(Condition) | overruling | withdrawn
 
 // Whoever repeats an exception has to be speaking of something that was in the stain.

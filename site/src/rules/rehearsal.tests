@@ -89,3 +89,23 @@ pub fn odo_against_wren() -> Rehearsal {
   played.play(:go_on)
   played
 }
+
+// From there, the oracle sends every quarrel away and takes back whatever meets an objection. The
+// first sign is always ‘still water’, except that on Friday Tobias hears that a ring is ‘a
+// journey’.
+pub fn unheeding_until(is_done: fn(Tale) -> Bool) -> Rehearsal {
+  var played = odo_against_wren()
+  while not is_done(played.tale) {
+    match copy played.tale.scene {
+      :visit(current) if current.day == :friday and current.trouble.villager == :tobias =>
+        played.tell(:tobias, :ring, "a journey", :bold)
+      :visit(current) =>
+        played.tell(current.trouble.villager, current.stain.marks[0].sign, "still water", :patient)
+      :challenge(_) => played.play(:answer(:concede))
+      :hearing(_) => played.play(:judge(:send_away))
+      else => played.play(:go_on)
+    }
+  }
+
+  played
+}

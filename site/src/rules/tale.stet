@@ -5,7 +5,7 @@ import ./edition { Edition, latest_edition }
 import ./gossip
 import ./lore { Belief, Lore, Telling }
 import ./meaning { Meaning }
-import ./quarrel { Judgment, Quarrel, Verdict }
+import ./quarrel { Judgment, PastQuarrel, Quarrel, Verdict }
 import ./reading { Day, Reading }
 import ./sign { Sign }
 import ./stain { Sighting }
@@ -75,6 +75,7 @@ pub type Tale {
   pub readonly scene: Scene,
   pub readonly village: Lore,
   pub readonly decisions: List<Decision>,
+  pub readonly quarrels: List<PastQuarrel>,
 }
   claim 0 <= @turn < week.turns.size
   // Whatever a villager makes of a sign, they have it from a reading that they know of.
@@ -130,7 +131,14 @@ pub type Tale {
 
 // The same seed, edition and moves always give the same tale.
 pub fn Tale.new(seed: Int, edition: Edition = latest_edition) -> Tale {
-  Tale { seed, turn: 0, scene: :prologue, village: Lore(edition: edition), decisions: [] }
+  Tale {
+    seed,
+    turn: 0,
+    scene: :prologue,
+    village: Lore(edition: edition),
+    decisions: [],
+    quarrels: [],
+  }
 }
 
 pub fn Tale.day(self) -> Day { week.turns[@turn].day }
@@ -382,16 +390,21 @@ fn Tale.send_off(edit self, current: Visit, reading: Reading, answer: Answer?) {
 
 // A hearing shares the turn of the reading at home, since each turn's number seeds what it draws.
 fn Tale.leave(edit self, home: HomeReading) {
-  if @village.edition.has_hearings() and home.dissent is some(dissenter) and @day() != :sunday {
-    @scene = :hearing(Quarrel { day: @day(), reader: home.belief, dissenter })
-  } else {
+  if not @village.edition.has_hearings() { return @go_on() }
+  dissenter = home.dissent else return @go_on()
+  current = Quarrel { day: @day(), reader: home.belief, dissenter }
+  if current.day == :sunday {
+    @quarrels.push(PastQuarrel { quarrel: current, verdict: none })
     @go_on()
+  } else {
+    @scene = :hearing(current)
   }
 }
 
 fn Tale.judge(edit self, current: Quarrel, verdict: Verdict) -> Bool {
   judgment = Judgment { quarrel: current, verdict }
   if judgment.ruling() is some(ruling) { @village.record(ruling) }
+  @quarrels.push(PastQuarrel { quarrel: current, verdict })
   @scene = :judged(judgment)
   true
 }

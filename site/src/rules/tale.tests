@@ -239,6 +239,8 @@ test "if every quarrel is sent away, the week goes as it did before there were h
   expect now.count(tale => tale.scene is :hearing(_))
     == dissents.count(tale => tale.day() != :sunday)
 
+  expect before.all(tale => tale.quarrels.is_empty())
+
   rest = now.filter(tale => tale.scene.ongoing_hearing() is none)
   expect rest.size == before.size
   for i, tale in rest {

@@ -4,12 +4,14 @@ import ../rules/tale { Tale }
 import ../rules/villager { Villager }
 import ./chapters { Chapters }
 import ./masthead
+import ./quarrels { GreatQuarrels }
 import ./speech { Portrait }
 
 pub view Book(tale: Tale) {
   <article class="paper">
     <TitlePage summary={legacy.of(tale)} troubles={tale.decisions.size}/>
     <Chapters lore={tale.village}/>
+    <GreatQuarrels quarrels={tale.quarrels}/>
     <footer>
       <p class="aside">
         "Where this book appears to contradict itself, the fault is the reader’s."

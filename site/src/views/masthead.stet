@@ -3,6 +3,7 @@ import widgets/dialog
 import ../game
 import ../rules/reading { Day }
 import ./chapters { Chapters }
+import ./quarrels { GreatQuarrels }
 
 pub action ask_to_start_over() {
   skip if running
@@ -52,5 +53,6 @@ view HandbookSoFar(on.close) {
       <button class="choice" on.click={on.close()}>"Close"</button>
     </div>
     <Chapters key={game.turn_key} lore={game.current.village}/>
+    <GreatQuarrels quarrels={game.current.quarrels}/>
   </dialog.Dialog>
 }

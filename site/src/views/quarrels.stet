@@ -1,0 +1,28 @@
+// The handbook's last chapter, which lists the quarrels that are over.
+import ../rules/quarrel { PastQuarrel, Side }
+import ../wording
+
+pub view GreatQuarrels(quarrels: List<PastQuarrel>) {
+  if not quarrels.is_empty() {
+    <section class="quarrels" aria-label="The Great Quarrels">
+      <div class="heading">
+        <h3>"The Great Quarrels"</h3>
+        <p class="aside">"Set down so that they may never be forgotten, or forgiven."</p>
+      </div>
+      <ol>
+        for i, past in quarrels key i { <Account past={past}/> }
+      </ol>
+    </section>
+  }
+}
+
+view Account(past: PastQuarrel) {
+  quarrel = past.quarrel
+
+  <li>
+    <p class="eyebrow">{quarrel.day.called}</p>
+    <h4>"{wording.parties(quarrel)}, over {quarrel.sighting().sign().with_article()}"</h4>
+    for side in Side.all { <p>{wording.contention(quarrel.party(side))}</p> }
+    <p class="ending">{wording.ending(past)}</p>
+  </li>
+}
