@@ -6,6 +6,7 @@ import ./rules/point { Point }
 import ./rules/script { Script }
 import ./rules/stain { Spot }
 import ./rules/tale { Move, Tale }
+import ./wording
 
 pub fn board() -> Text { css("#board") }
 
@@ -98,6 +99,15 @@ pub fn make_move(tab: BrowserTab, move: Move) {
       tab.click("Pronounce it")
     }
     :judge(:uphold(side)) => tab.click(css(".answers button:nth-child({Int(side) + 1})"))
+    :judge(:distinguish(side, condition)) => {
+      name = tab.texts(css(".remark strong"))[Int(side)].cut(':').0
+      offers = tab.texts(css(".answers button"))
+      at = offers.find_where(
+        offer => offer.contains("distinction for {name}")
+          and offer.contains(wording.when(condition))
+      ) else panic("that distinction isn't offered")
+      tab.click(css(".answers button:nth-child({at + 1})"))
+    }
     :judge(:send_away) => retort(tab, "Send them away")
     :answer(:concede) => retort(tab, "Take it back")
     :answer(:overrule) => retort(tab, "Overrule yourself")

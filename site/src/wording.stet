@@ -155,6 +155,7 @@ pub fn decree(judgment: Judgment) -> Text {
   quarrel = judgment.quarrel
   deed = match judgment.verdict {
     :uphold(side) => "You uphold {quarrel.party(side).holder.called}"
+    :distinguish(side, _) => "You draw a distinction for {quarrel.party(side).holder.called}"
     :send_away => "You send {parties(quarrel)} away"
   }
 
@@ -162,15 +163,22 @@ pub fn decree(judgment: Judgment) -> Text {
   "{deed}, and declare that {doctrine(ruling)}{moral(ruling.meaning)}."
 }
 
-// What one of the two says to the oracle's answer.
-pub fn reaction(judgment: Judgment, side: Side) -> Text {
-  ruling = judgment.ruling()
-    else return if side == :reader { "Well, I know what I heard." } else { "And so do I." }
-  if ruling.meaning == judgment.quarrel.party(side).source.meaning {
-    return "There! I said so all along."
-  }
+// How one of the two comes out of a hearing.
+pub type Standing = vindicated | excepted | refuted | unheard
 
-  "{quoted(ruling.meaning)}, then, and I must {ruling.meaning.counsel.advice}. But I don’t have to like it."
+pub fn standing(judgment: Judgment, side: Side) -> Standing {
+  ruling = judgment.ruling() else return :unheard
+  if ruling.meaning == judgment.quarrel.party(side).source.meaning { return :vindicated }
+  if judgment.verdict is :distinguish(_, _) { :excepted } else { :refuted }
+}
+
+pub table reaction(standing: Standing, side: Side) -> Str {
+  :vindicated | _          => "There! I said so all along."
+  :excepted   | _          => "So I wasn’t wrong. It was only the wrong mushroom."
+  :refuted    | :reader    => "Now you tell me."
+  :refuted    | :dissenter => "I’ll go by it, but I don’t have to like it."
+  :unheard    | :reader    => "Well, I know what I heard."
+  :unheard    | :dissenter => "And so do I."
 }
 
 // The handbook's note of one time that a meaning was given.
@@ -198,6 +206,7 @@ pub fn contention(belief: Belief) -> Text {
 pub fn ending(past: PastQuarrel) -> Text {
   match past.verdict {
     some(:uphold(side)) => "The oracle upheld {past.quarrel.party(side).holder.called}."
+    some(:distinguish(side, condition)) => "The oracle drew a distinction for {past.quarrel.party(side).holder.called}: only {when(condition)}."
     some(:send_away) => "The oracle sent them away."
     none => "It was never brought to the oracle."
   }

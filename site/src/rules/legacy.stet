@@ -1,5 +1,6 @@
 // What the week adds up to.
 import ./handbook
+import ./quarrel { Verdict }
 import ./reading { Reading }
 import ./tale { Tale }
 
@@ -12,10 +13,13 @@ pub table School | title: Str                            | creed: Str {
 }
 
 // The school is named for the oracle's favorite way out of a contradiction.
-fn school_of(readings: [Reading]) -> School {
-  excused = excuses_in(readings)
-  overruled = readings.count(reading => reading.stance == :overruling or reading.is_from_hearing)
-  withdrawn = readings.count(reading => reading.stance == :withdrawn)
+fn school_of(readings: [Reading], verdicts: [Verdict]) -> School {
+  // A hearing counts by its answer, since upholding an exception makes no new one.
+  at_visits = readings.filter(reading => not reading.is_from_hearing)
+  excused = excuses_in(at_visits) + verdicts.count(verdict => verdict is :distinguish(_, _))
+  overruled = at_visits.count(reading => reading.stance == :overruling)
+    + verdicts.count(verdict => verdict is :uphold(_))
+  withdrawn = at_visits.count(reading => reading.stance == :withdrawn)
   if excused + overruled + withdrawn == 0 {
     return if handbook.contradictions(handbook.compile(readings)) == 0 {
       :plain
@@ -33,9 +37,7 @@ fn excuses_in(readings: [Reading]) -> Int {
   var excuses = 0
   for id, reading in readings {
     is_conceded = readings.get(id - 1)?.stance == :withdrawn
-    if reading.stance is :exception(_) and not is_conceded and not reading.is_from_hearing {
-      excuses += 1
-    }
+    if reading.stance is :exception(_) and not is_conceded { excuses += 1 }
   }
 
   excuses
@@ -51,7 +53,7 @@ pub data Legacy {
 
 pub fn of(tale: Tale) -> Legacy {
   Legacy {
-    school: school_of(tale.village.readings),
+    school: school_of(tale.village.readings, tale.quarrels.filter_map(past => copy past.verdict)),
     fortunes_told: tale.decisions.count(decision => not decision.was_alone),
     contradictions: handbook.contradictions(handbook.compile(tale.village.readings)),
     decided_alone: tale.decisions.count(decision => decision.was_alone),

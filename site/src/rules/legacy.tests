@@ -5,7 +5,7 @@ import ./samples { reading_for, sighting_of }
 fn school_after(words: Str, stances: [Stance]) -> School {
   fork = sighting_of(:fork)
   later = stances.map(stance => reading_for(:pip, fork, words, stance: stance))
-  school_of([reading_for(:odo, fork, "rain")] + later)
+  school_of([reading_for(:odo, fork, "rain")] + later, [])
 }
 
 test "the school follows from how contradictions were handled" {
@@ -21,4 +21,28 @@ test "giving way to an exception counts only as a taking back" {
   (first, second) = each((excuse, Stance.plain), (Stance.plain, excuse), (excuse, excuse))
   expect school_after("sun", [excuse, :withdrawn, first, :withdrawn, second]) == :humble
   expect school_after("sun", [excuse, :withdrawn, first, :withdrawn, second, excuse]) == :subtle
+}
+
+// The week has one exception that was made at a visit, and no other answer to an objection.
+test "a distinction counts as an exception, and an upholding as an overruling even with a condition" {
+  stem = Verdict.distinguish(:dissenter, :lies_in(:stem))
+  (verdicts, school) = each(
+    ([Verdict.uphold(:reader), Verdict.uphold(:dissenter)], School.reformed),
+    ([stem, Verdict.uphold(:dissenter)], School.subtle),
+    ([Verdict.uphold(:reader), stem], School.subtle),
+  )
+  fork = sighting_of(:fork, part: :stem)
+  excepted = reading_for(:pip, fork, "sun", stance: :exception(:lies_in(:stem)))
+  readings = [reading_for(:odo, fork, "rain"), excepted] + verdicts.map(verdict => {
+    stance = if verdict == :uphold(:reader) { Stance.overruling } else { excepted.stance }
+    Reading { ..excepted, stance, is_from_hearing: true }
+  })
+
+  expect school_of(readings, verdicts) == school
+}
+
+test "sending a quarrel away counts as nothing" {
+  fork = sighting_of(:fork)
+  readings = [reading_for(:odo, fork, "rain"), reading_for(:wren, fork, "sun")]
+  expect school_of(readings, [:send_away, :send_away]) == :whispered
 }

@@ -138,6 +138,8 @@ fn Notes.hear_verdict(edit self, verdict: Verdict) {
       cited = dissent.sides[Int(side)].lesson
       (copy cited.meaning, if cited.stance == :plain { Stance.overruling } else { cited.stance })
     }
+    :distinguish(side, condition) =>
+      (copy dissent.sides[Int(side)].lesson.meaning, Stance.exception(condition))
     :send_away => return
   }
 

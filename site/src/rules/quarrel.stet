@@ -3,7 +3,7 @@ import json { Json }
 import ./circling
 import ./lore { Belief }
 import ./meaning { Meaning }
-import ./reading { Day, Reading, Stance }
+import ./reading { Condition, Day, Reading, Stance }
 import ./stain { Sighting }
 
 // Two villagers who read one mark in two ways.
@@ -18,9 +18,19 @@ pub fn Quarrel.party(self, side: Side) -> read Belief {
   if side == :reader { @reader } else { @dissenter }
 }
 
+// The conditions under which this side could be right, without the other's reading being wrong.
+pub fn Quarrel.distinctions(self, side: Side) -> List<Condition> {
+  other = if side == :reader { @dissenter } else { @reader }
+  reading.differences(@sighting(), other.source.sighting)
+}
+
 // The oracle's answer at a hearing.
-pub type Verdict = uphold(Side) | send_away
+pub type Verdict = uphold(Side) | distinguish(side: Side, condition: Condition) | send_away
 pub Verdict is Json
+
+pub fn Quarrel.admits(self, verdict: Verdict) -> Bool {
+  if verdict is :distinguish(side, condition) { @distinctions(side).has(condition) } else { true }
+}
 
 pub data Judgment { quarrel: Quarrel, verdict: Verdict }
 
@@ -37,6 +47,8 @@ pub fn Judgment.ruling(self) -> Reading? {
         if cited.stance is :exception(_) { cited.stance } else { :overruling },
       )
     }
+    :distinguish(side, condition) =>
+      @quarrel.ruled(@quarrel.party(side).source.meaning, :exception(condition))
     :send_away => none
   }
 }

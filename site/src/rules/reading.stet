@@ -27,6 +27,13 @@ pub fn Condition.holds_for(self, sighting: Sighting) -> Bool {
   }
 }
 
+// The ways in which a mark really does differ from one that was read before.
+pub fn differences(now: Sighting, before: Sighting) -> List<Condition> {
+  var conditions = now.stain.marks.map(mark => Condition.shares_with(mark.sign))
+  conditions.insert(0, :lies_in(now.part()))
+  conditions.filter(each => each.holds_for(now) and not each.holds_for(before))
+}
+
 // A reading is plain unless it was challenged or settled a quarrel. The other cases are the
 // oracle's ways out.
 pub type Stance = plain | exception(Condition) | overruling | withdrawn

@@ -109,3 +109,7 @@ pub fn unheeding_until(is_done: fn(Tale) -> Bool) -> Rehearsal {
 
   played
 }
+
+pub fn wren_against_marta() -> Rehearsal {
+  unheeding_until(tale => tale.day() == :friday and tale.scene is :hearing(_))
+}

@@ -277,6 +277,7 @@ pub fn Tale.play(edit self, move: Move) -> Bool {
 }
 
 // An exception has to be true of this stain, and false of the one that the objector remembers.
+// So has a distinction, where it's the other side who remembers.
 spec fn Scene.allows(self, move: Move) -> Bool {
   match move {
     :go_on => self is not (:visit(_) | :challenge(_) | :hearing(_) | :handbook)
@@ -285,6 +286,15 @@ spec fn Scene.allows(self, move: Move) -> Bool {
       and condition.holds_for(challenge.spoken.sighting)
       and not condition.holds_for(challenge.objection.source.sighting)
     :answer(_) => self is :challenge(_)
+    :judge(:distinguish(side, condition)) => self is :hearing(current)
+      and condition.holds_for(current.reader.sighting)
+      and not condition.holds_for(
+        if side == :reader {
+          current.dissenter.source.sighting
+        } else {
+          current.reader.source.sighting
+        }
+      )
     :judge(_) => self is :hearing(_)
   }
 }
@@ -402,6 +412,7 @@ fn Tale.leave(edit self, home: HomeReading) {
 }
 
 fn Tale.judge(edit self, current: Quarrel, verdict: Verdict) -> Bool {
+  if not current.admits(verdict) { return false }
   judgment = Judgment { quarrel: current, verdict }
   if judgment.ruling() is some(ruling) { @village.record(ruling) }
   @quarrels.push(PastQuarrel { quarrel: current, verdict })

@@ -18,8 +18,12 @@ fn any_move(scene: Scene, edit rng: Rng, meanings: [Meaning] = meaning.suggestio
         challenge.excuses().map(each => Answer.excuse(each)) + [Answer.concede, Answer.overrule]
       :answer(answers[rng.below(answers.size)])
     }
-    :hearing(_) => {
-      verdicts = [Verdict.uphold(:reader), Verdict.uphold(:dissenter), Verdict.send_away]
+    :hearing(heard) => {
+      verdicts = quarrel.Side.all.flat_map(side => {
+        heard.distinctions(side).map(each => Verdict.distinguish(side, each))
+          + [Verdict.uphold(side)]
+      }) + [Verdict.send_away]
+
       :judge(verdicts[rng.below(verdicts.size)])
     }
     else => :go_on
@@ -77,7 +81,11 @@ fn check_school(history: [Tale]) {
   })
 
   ways_out: List<(legacy.School, Int)> = [
-    (:subtle, answers.count(answer => answer is :excuse(_))),
+    (
+      :subtle,
+      answers.count(answer => answer is :excuse(_))
+        + verdicts.count(verdict => verdict is :distinguish(_, _)),
+    ),
     (
       :reformed,
       answers.count(answer => answer == :overrule)
@@ -195,6 +203,53 @@ test "a move that doesn't fit the scene is refused" {
   expect not tale.play(:go_on)
   said = Pronouncement { index: each(-1, 3), circle: [], meaning: meaning.suggestions[0] }
   expect not tale.play(:pronounce(said))
+}
+
+test "a hearing has to be answered, once, and only with a distinction that's on offer" {
+  var tale = rehearsal.odo_against_wren().tale
+  for move in [
+    Move.go_on,
+    Move.answer(:concede),
+    Move.judge(:distinguish(:reader, :lies_in(:stem))),
+    Move.judge(:distinguish(:dissenter, :shares_with(:island))),
+    Move.judge(:distinguish(:dissenter, :shares_with(:spiral))),
+  ] {
+    expect not tale.play(move)
+  }
+
+  expect tale.quarrels.is_empty() and tale.play(:judge(:send_away))
+  expect not tale.play(:judge(:uphold(:reader)))
+}
+
+// What a villager takes a mark to mean, and the day of the reading that they have it from.
+fn Tale.reads(self, villager: Villager, sighting: Sighting) -> Text? {
+  @village.interpret(villager, sighting)
+    .map(belief => "{belief.source.meaning.words}, {belief.source.day.called}")
+}
+
+test "after a distinction both go by it where it holds, and elsewhere each by their own reading" {
+  var tale = rehearsal.odo_against_wren().tale
+  expect tale.play(:judge(:distinguish(:reader, :shares_with(:island))))
+  (with_island, alone) = (sighting_of(:fork, others: [:island]), sighting_of(:fork))
+  expect tale.reads(:odo, with_island) == "a coming storm, Wednesday"
+  expect tale.reads(:wren, with_island) == "a coming storm, Wednesday"
+  expect tale.reads(:odo, alone) == "a coming storm, Monday"
+  expect tale.reads(:wren, alone) == "an open door, Monday"
+}
+
+test "upholding an exception keeps its condition, and a distinction replaces it" {
+  var tale = rehearsal.wren_against_marta().tale
+  (verdict, with_island, in_stem) = each(
+    (Verdict.uphold(:dissenter), "a slow ripening, Friday", "plenty to share, Monday"),
+    (
+      Verdict.distinguish(:dissenter, :lies_in(:stem)),
+      "plenty to share, Monday",
+      "a slow ripening, Friday",
+    ),
+  )
+  expect tale.play(:judge(verdict))
+  expect tale.reads(:wren, sighting_of(:moon, others: [:island])) == with_island
+  expect tale.reads(:wren, sighting_of(:moon, part: :stem)) == in_stem
 }
 
 test "a villager at home acts on the counsel that they remember" {

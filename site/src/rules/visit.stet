@@ -154,10 +154,7 @@ pub fn Challenge.excuses(self) -> List<Condition> {
     }
   }
 
-  now = @spoken.sighting
-  var conditions = now.stain.marks.map(mark => Condition.shares_with(mark.sign))
-  conditions.insert(0, :lies_in(now.part()))
-  conditions.filter(each => each.holds_for(now) and not each.holds_for(@objection.source.sighting))
+  reading.differences(@spoken.sighting, @objection.source.sighting)
 }
 
 // An answer changes only the reading's stance. After a concession, the objector's meaning follows,

@@ -4,7 +4,7 @@ import ../paint/annotation { Annotation }
 import ../paint/portrait { Mood }
 import ../rules/quarrel { Judgment, Quarrel, Side, Verdict }
 import ../rules/tale { Scene }
-import ../wording
+import ../wording { Standing }
 import ./board { Board }
 import ./dispute { Answers, Retort }
 import ./speech { Portrait, Remark, Speech }
@@ -53,6 +53,16 @@ view Verdicts(quarrel: Quarrel) {
         on.press={judge(:uphold(side))}
       />
     }
+    for side in Side.all {
+      party = quarrel.party(side)
+      for i, condition in quarrel.distinctions(side) key i {
+        <Retort
+          tactic="Draw a distinction for {party.holder.called}"
+          words="It means {wording.quoted(party.source.meaning)} {wording.when(condition)}."
+          on.press={judge(:distinguish(side, condition))}
+        />
+      }
+    }
     <Retort
       tactic="Send them away"
       words="The oracle is not at home."
@@ -65,9 +75,10 @@ view Parting(judgment: Judgment) {
   <p class="declaration">{wording.decree(judgment)}</p>
   for side in Side.all {
     villager = judgment.quarrel.party(side).holder
-    <Speech villager={villager} mood={mood_after(judgment, side)}>
+    standing = wording.standing(judgment, side)
+    <Speech villager={villager} mood={mood_of(standing)}>
       <p class="reaction">
-        <strong>"{villager.called}:"</strong> " “{wording.reaction(judgment, side)}”"
+        <strong>"{villager.called}:"</strong> " “{wording.reaction(standing, side)}”"
       </p>
     </Speech>
   }
@@ -77,9 +88,11 @@ view Parting(judgment: Judgment) {
   <Onward label="Go on" on.press={game.play(:go_on)}/>
 }
 
-fn mood_after(judgment: Judgment, side: Side) -> Mood {
-  ruling = judgment.ruling() else return :stern
-  if ruling.meaning == judgment.quarrel.party(side).source.meaning { :glad } else { :glum }
+table mood_of(standing: Standing) -> Mood {
+  :vindicated => :glad
+  :excepted   => :puzzled
+  :refuted    => :glum
+  :unheard    => :stern
 }
 
 // The two point at the mark until the oracle answers. A ruling has the oracle's own circle.

@@ -33,6 +33,9 @@ test "going on from a dissent brings both to the hut with that mushroom, and a r
   expect tab.texts(css(".answers button")) == [
     "Uphold Odo “It means ‘a coming storm’, so one must be wary.”",
     "Uphold Wren “It means ‘an open door’, so one must be bold.”",
+    "Draw a distinction for Odo “It means ‘a coming storm’ when it comes with an island.”",
+    "Draw a distinction for Wren “It means ‘an open door’ when it lies in the stem.”",
+    "Draw a distinction for Wren “It means ‘an open door’ when it comes with a moon.”",
     "Send them away “The oracle is not at home.”",
   ]
 }
@@ -58,7 +61,7 @@ test "upholding Wren is declared, and noted under her meaning" {
   if each(false, true) { tab.reload() }
   expect tab.texts(css(".declaration, .reaction")) == [
     "You uphold Wren, and declare that a fork means ‘an open door’, so one must be bold.",
-    "Odo: “‘an open door’, then, and I must be bold. But I don’t have to like it.”",
+    "Odo: “Now you tell me.”",
     "Wren: “There! I said so all along.”",
   ]
   tab.click("Handbook")
@@ -69,4 +72,41 @@ test "upholding Wren is declared, and noted under her meaning" {
   ]
   tab.click("Close")
   expect_tobias_next(tab)
+}
+
+test "a distinction for Odo is declared, and noted under his meaning with its condition" {
+  set_time_limit(2m)
+  tab = open_hearing()
+  tab.click(css(".answers button", showing: "distinction for Odo"))
+  expect tab.texts(css(".declaration, .reaction")) == [
+    "You draw a distinction for Odo, and declare that a fork means ‘a coming storm’ when it comes with an island, so one must be wary.",
+    "Odo: “There! I said so all along.”",
+    "Wren: “So I wasn’t wrong. It was only the wrong mushroom.”",
+  ]
+  tab.click("Handbook")
+  expect tab.texts(css("[aria-label='The Fork'] li:nth-child(1) :is(h4, .occasion)")) == [
+    "‘a coming storm’ so be wary",
+    "Told to Odo on Monday.",
+    "Ruled between Odo and Wren on Wednesday, but only when it comes with an island.",
+  ]
+}
+
+test "hearsay and an exception are cited as such, and upholding the exception keeps its condition" {
+  set_time_limit(2m)
+  tab = open_saved(rehearsal.wren_against_marta().script)
+  expect tab.texts(css(".remark")) == [
+    "Wren: “That’s a moon! Pip told me that it means ‘plenty to share’, so one must be generous.”",
+    "Marta: “No, no. On Wednesday I heard you tell Aldous that it means ‘a slow ripening’ when it comes with an island, so one must be patient!”",
+  ]
+  expect tab.texts(css(".answers button", showing: "distinction")) == [
+    "Draw a distinction for Wren “It means ‘plenty to share’ when it lies in the stem.”",
+    "Draw a distinction for Wren “It means ‘plenty to share’ when it comes with a cross.”",
+    "Draw a distinction for Marta “It means ‘a slow ripening’ when it lies in the stem.”",
+    "Draw a distinction for Marta “It means ‘a slow ripening’ when it comes with a cross.”",
+    "Draw a distinction for Marta “It means ‘a slow ripening’ when it comes with an island.”",
+  ]
+  tab.click(css(".answers button", showing: "Uphold Marta"))
+  tab.click("Handbook")
+  expect tab.texts(css("[aria-label='The Moon'] li:nth-child(2) .occasion")).last()
+    == "Ruled between Wren and Marta on Friday, but only when it comes with an island."
 }

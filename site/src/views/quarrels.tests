@@ -25,6 +25,7 @@ test "a quarrel is listed once it's answered, with how it ended" {
   (answer, ending) = each(
     ("Uphold Odo", "The oracle upheld Odo."),
     ("Uphold Wren", "The oracle upheld Wren."),
+    ("with a moon", "The oracle drew a distinction for Wren: only when it comes with a moon."),
     ("Send them away", "The oracle sent them away."),
   )
   tab = open_saved(rehearsal.odo_against_wren().script)
