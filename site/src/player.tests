@@ -2,6 +2,7 @@
 import json
 import test_tabs { BrowserTab, TestColor, css, open_blank_tab, open_tab, wait }
 import ./rules/samples
+import ./rules/meaning { Meaning }
 import ./rules/point { Point }
 import ./rules/script { Script }
 import ./rules/stain { Spot }
@@ -94,9 +95,7 @@ pub fn make_move(tab: BrowserTab, move: Move) {
     :go_on => press_onward(tab)
     :pronounce(said) => {
       tab.click(css(".signs button:nth-child({said.index + 1})"))
-      tab.paste("It means", said.meaning.words)
-      tab.type("Counsel", said.meaning.counsel.advice)
-      tab.click("Pronounce it")
+      give(tab, said.meaning)
     }
     :judge(:uphold(side)) => tab.click(css(".answers button:nth-child({Int(side) + 1})"))
     :judge(:distinguish(side, condition)) => {
@@ -108,12 +107,22 @@ pub fn make_move(tab: BrowserTab, move: Move) {
       ) else panic("that distinction isn't offered")
       tab.click(css(".answers button:nth-child({at + 1})"))
     }
+    :judge(:pronounce(meaning)) => {
+      retort(tab, "Give your own meaning")
+      give(tab, meaning)
+    }
     :judge(:send_away) => retort(tab, "Send them away")
     :answer(:concede) => retort(tab, "Take it back")
     :answer(:overrule) => retort(tab, "Overrule yourself")
     :answer(:excuse(:lies_in(part))) => retort(tab, part.name)
     :answer(:excuse(:shares_with(other))) => retort(tab, other.with_article())
   }
+}
+
+fn give(tab: BrowserTab, meaning: Meaning) {
+  tab.paste("It means", meaning.words)
+  tab.type("Counsel", meaning.counsel.advice)
+  tab.click("Pronounce it")
 }
 
 fn retort(tab: BrowserTab, words: Str) { tab.click(css(".answers button", showing: words)) }

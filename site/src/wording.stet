@@ -156,6 +156,7 @@ pub fn decree(judgment: Judgment) -> Text {
   deed = match judgment.verdict {
     :uphold(side) => "You uphold {quarrel.party(side).holder.called}"
     :distinguish(side, _) => "You draw a distinction for {quarrel.party(side).holder.called}"
+    :pronounce(_) => "You read the mark for yourself"
     :send_away => "You send {parties(quarrel)} away"
   }
 
@@ -207,6 +208,8 @@ pub fn ending(past: PastQuarrel) -> Text {
   match past.verdict {
     some(:uphold(side)) => "The oracle upheld {past.quarrel.party(side).holder.called}."
     some(:distinguish(side, condition)) => "The oracle drew a distinction for {past.quarrel.party(side).holder.called}: only {when(condition)}."
+    some(:pronounce(meaning)) =>
+      "The oracle gave a meaning of their own: {quoted(meaning)}{moral(meaning)}."
     some(:send_away) => "The oracle sent them away."
     none => "It was never brought to the oracle."
   }

@@ -18,7 +18,7 @@ fn school_of(readings: [Reading], verdicts: [Verdict]) -> School {
   at_visits = readings.filter(reading => not reading.is_from_hearing)
   excused = excuses_in(at_visits) + verdicts.count(verdict => verdict is :distinguish(_, _))
   overruled = at_visits.count(reading => reading.stance == :overruling)
-    + verdicts.count(verdict => verdict is :uphold(_))
+    + verdicts.count(verdict => verdict is :uphold(_) | :pronounce(_))
   withdrawn = at_visits.count(reading => reading.stance == :withdrawn)
   if excused + overruled + withdrawn == 0 {
     return if handbook.contradictions(handbook.compile(readings)) == 0 {

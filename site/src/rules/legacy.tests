@@ -41,8 +41,11 @@ test "a distinction counts as an exception, and an upholding as an overruling ev
   expect school_of(readings, verdicts) == school
 }
 
-test "sending a quarrel away counts as nothing" {
+test "the oracle's own meaning counts as an overruling, and sending them away as nothing" {
   fork = sighting_of(:fork)
   readings = [reading_for(:odo, fork, "rain"), reading_for(:wren, fork, "sun")]
   expect school_of(readings, [:send_away, :send_away]) == :whispered
+
+  own = Reading { ..readings[1], stance: :overruling, is_from_hearing: true }
+  expect school_of(readings + [own], [:send_away, :pronounce(own.meaning)]) == :reformed
 }

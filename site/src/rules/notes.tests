@@ -140,6 +140,7 @@ fn Notes.hear_verdict(edit self, verdict: Verdict) {
     }
     :distinguish(side, condition) =>
       (copy dissent.sides[Int(side)].lesson.meaning, Stance.exception(condition))
+    :pronounce(own) => (copy own, Stance.overruling)
     :send_away => return
   }
 

@@ -25,7 +25,12 @@ pub fn Quarrel.distinctions(self, side: Side) -> List<Condition> {
 }
 
 // The oracle's answer at a hearing.
-pub type Verdict = uphold(Side) | distinguish(side: Side, condition: Condition) | send_away
+pub type Verdict =
+  | uphold(Side)
+  | distinguish(side: Side, condition: Condition)
+  | pronounce(Meaning)
+  | send_away
+
 pub Verdict is Json
 
 pub fn Quarrel.admits(self, verdict: Verdict) -> Bool {
@@ -49,6 +54,7 @@ pub fn Judgment.ruling(self) -> Reading? {
     }
     :distinguish(side, condition) =>
       @quarrel.ruled(@quarrel.party(side).source.meaning, :exception(condition))
+    :pronounce(meaning) => @quarrel.ruled(meaning, :overruling)
     :send_away => none
   }
 }

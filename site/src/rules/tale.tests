@@ -22,7 +22,7 @@ fn any_move(scene: Scene, edit rng: Rng, meanings: [Meaning] = meaning.suggestio
       verdicts = quarrel.Side.all.flat_map(side => {
         heard.distinctions(side).map(each => Verdict.distinguish(side, each))
           + [Verdict.uphold(side)]
-      }) + [Verdict.send_away]
+      }) + [Verdict.pronounce(meanings[rng.below(meanings.size)]), Verdict.send_away]
 
       :judge(verdicts[rng.below(verdicts.size)])
     }
@@ -89,7 +89,7 @@ fn check_school(history: [Tale]) {
     (
       :reformed,
       answers.count(answer => answer == :overrule)
-        + verdicts.count(verdict => verdict is :uphold(_)),
+        + verdicts.count(verdict => verdict is :uphold(_) | :pronounce(_)),
     ),
     (:humble, answers.count(answer => answer == :concede)),
   ]
@@ -139,9 +139,11 @@ test "a week of the same words with different counsels keeps them too" (
 test "the notes are tried on each kind of quarrel and each way of knowing" {
   set_time_limit(120s)
   var challenges = List<Challenge>(), beliefs = List<Belief>(), granted = List<Reading>()
+  var judgments = List<Judgment>()
   for seed in 0..8 {
     for tale in checked_week(seed, forecasts) + checked_week(seed, forecasts, is_harping: true) {
       beliefs += tale.beliefs()
+      if tale.scene is :judged(judgment) { judgments.push(judgment) }
       if tale.scene is :challenge(challenge) { challenges.push(challenge) }
       if tale.scene is :aftermath(after) and after.answer == :concede {
         granted.push(after.reading)
@@ -158,11 +160,19 @@ test "the notes are tried on each kind of quarrel and each way of knowing" {
   expect granted.any(reading => reading.stance == :plain)
   expect granted.any(reading => reading.stance is :exception(_))
 
+  expect judgments.any(each => each.verdict is :uphold(_) and each.ruling()?.stance == :overruling)
+  expect judgments.any(each => each.verdict is :uphold(_) and each.ruling()?.stance != :overruling)
+  expect judgments.any(each => each.verdict is :distinguish(_, _))
+  expect judgments.any(each => each.verdict is :pronounce(_))
+  expect judgments.any(each => each.verdict is :send_away)
+  expect challenges.any(each => each.objection.source.is_from_hearing)
+
   hearsay = beliefs.filter(belief => belief.teller is not none)
   expect 0 < hearsay.size < beliefs.size
   expect hearsay.any(belief => belief.source.stance is :exception(:lies_in(_)))
   expect hearsay.any(belief => belief.source.stance is :exception(:shares_with(_)))
   expect hearsay.any(belief => belief.source.stance is :overruling)
+  expect hearsay.any(belief => belief.source.is_from_hearing)
 }
 
 test "a client acts on the counsel of the meaning that they're given" {

@@ -7,6 +7,7 @@ import ../rules/tale { Scene }
 import ../wording { Standing }
 import ./board { Board }
 import ./dispute { Answers, Retort }
+import ./meaning_form { MeaningForm }
 import ./speech { Portrait, Remark, Speech }
 import ./stage { Onward, Stage }
 
@@ -38,12 +39,29 @@ pub view Hearing(quarrel: Quarrel, scene: Scene) {
         mood={:stern}
         words={wording.rebuttal(quarrel.dissenter)}
       />
-      <Verdicts quarrel={quarrel}/>
+      <Deliberation quarrel={quarrel}/>
     }
   </Stage>
 }
 
-view Verdicts(quarrel: Quarrel) {
+view Deliberation(quarrel: Quarrel) {
+  var is_giving_own = false
+
+  if @is_giving_own {
+    <div class="own" role="group" aria-label="Your own meaning" tabindex="-1" autofocus>
+      <MeaningForm
+        sign={quarrel.sighting().sign()}
+        past={game.current.village.readings}
+        on.pronounce={judge(:pronounce(value))}
+      />
+      <button class="choice" on.click={@is_giving_own = false}>"Choose another answer"</button>
+    </div>
+  } else {
+    <Verdicts quarrel={quarrel} on.give_own={@is_giving_own = true}/>
+  }
+}
+
+view Verdicts(quarrel: Quarrel, on.give_own) {
   <Answers>
     for side in Side.all {
       party = quarrel.party(side)
@@ -63,6 +81,11 @@ view Verdicts(quarrel: Quarrel) {
         />
       }
     }
+    <Retort
+      tactic="Give your own meaning"
+      words="Let me see that mushroom."
+      on.press={on.give_own()}
+    />
     <Retort
       tactic="Send them away"
       words="The oracle is not at home."

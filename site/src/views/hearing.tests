@@ -1,6 +1,9 @@
 import test_tabs { BrowserTab, css }
-import ../player { board, make_move, open_saved, press_onward }
+import ../player { board, is_deep_blue, is_pencil_red, make_move, open_saved, press_onward }
+import ../rules/meaning { Meaning }
+import ../rules/point { Point }
 import ../rules/rehearsal
+import ../rules/stain { Spot }
 
 with test_tabs
 
@@ -36,6 +39,7 @@ test "going on from a dissent brings both to the hut with that mushroom, and a r
     "Draw a distinction for Odo “It means ‘a coming storm’ when it comes with an island.”",
     "Draw a distinction for Wren “It means ‘an open door’ when it lies in the stem.”",
     "Draw a distinction for Wren “It means ‘an open door’ when it comes with a moon.”",
+    "Give your own meaning “Let me see that mushroom.”",
     "Send them away “The oracle is not at home.”",
   ]
 }
@@ -109,4 +113,71 @@ test "hearsay and an exception are cited as such, and upholding the exception ke
   tab.click("Handbook")
   expect tab.texts(css("[aria-label='The Moon'] li:nth-child(2) .occasion")).last()
     == "Ruled between Wren and Marta on Friday, but only when it comes with an island."
+}
+
+test "the oracle's own meaning meets no objection, and is pictured with that mushroom and a circle" {
+  set_time_limit(2m)
+  tab = open_hearing()
+  make_move(tab, :judge(:pronounce(Meaning { words: "a goat", counsel: :bold })))
+  expect tab.texts(css(".objection, .declaration, .reaction")) == [
+    "You read the mark for yourself, and declare that a fork means ‘a goat’, so one must be bold.",
+    "Odo: “Now you tell me.”",
+    "Wren: “I’ll go by it, but I don’t have to like it.”",
+  ]
+  tab.click("Handbook")
+  third = "[aria-label='The Fork'] li:nth-child(3)"
+  expect tab.texts(css(third)) == [
+    "And yet ‘a goat’ so be bold Ruled between Odo and Wren on Wednesday, overruling what went before. Known to Odo and Wren.",
+  ]
+  expect tab.texts(css(".ending"))
+    == ["The oracle gave a meaning of their own: ‘a goat’, so one must be bold."]
+
+  // This mushroom's island is on the right of the cap, and its fork is high in the stem.
+  picture = css("{third} .specimen")
+  expect tab.name_of(picture) == "Odo’s mushroom, with the oracle’s circle"
+  scale = tab.bounding_box(picture).width / 720.0
+  (island, edge) = (Spot.right.center() * scale, (Spot.neck.center() + Point(83.0, 0.0)) * scale)
+  expect is_deep_blue(tab.color_at(picture, island.x, island.y))
+  expect is_pencil_red(tab.color_at(picture, edge.x, edge.y))
+}
+
+test "an own meaning that's one of theirs is noted under it, but the quarrel ends as the oracle's own" {
+  set_time_limit(2m)
+  tab = open_hearing()
+  make_move(tab, :judge(:pronounce(Meaning { words: "An open door.", counsel: :bold })))
+  tab.click("Handbook")
+  expect tab.texts(css("[aria-label='The Fork'] :is(h4, .occasion)")) == [
+    "‘a coming storm’ so be wary",
+    "Told to Odo on Monday.",
+    "‘an open door’ so be bold",
+    "Told to Wren on Monday.",
+    "Ruled between Odo and Wren on Wednesday, overruling what went before.",
+  ]
+  expect tab.texts(css(".ending"))
+    == ["The oracle gave a meaning of their own: ‘an open door’, so one must be bold."]
+}
+
+test "a hearing can be held on a narrow phone, with the keyboard alone" {
+  set_time_limit(2m)
+  tab = open_saved(rehearsal.wren_dissents().script)
+  tab.resize(320, 568)
+  tab.set_reduced_motion(true)
+  for _ in 0..2 { press_keys(tab, tabs: 1) }
+  expect tab.is_focused(css(".opening")) and not tab.overflows_horizontally(css("html"))
+
+  // The oracle opens the form, thinks better of it, and then opens it again.
+  press_keys(tab, tabs: 6)
+  expect tab.is_focused(css(".own")) and not tab.overflows_horizontally(css("html"))
+  tab.press_in("Choose another answer", "enter")
+  press_keys(tab, tabs: 6)
+  press_keys(tab, tabs: 1)
+  press_keys(tab, tabs: 10)
+  expect tab.has_text(css(".declaration"), "a fork means ‘a journey’")
+  press_keys(tab, tabs: 1)
+  expect tab.texts(css(".opening h2")) == ["Tobias the ferryman"]
+}
+
+fn press_keys(tab: BrowserTab, tabs: Int) {
+  for _ in 0..tabs { tab.press("tab") }
+  tab.press("enter")
 }
