@@ -3,6 +3,7 @@
 import json
 import test_tabs { BrowserTab, css, wait }
 import ./player { open_saved, open_stored, slice }
+import ./rules/edition { Edition }
 import ./rules/script { Script }
 
 with test_tabs
@@ -186,4 +187,19 @@ test "a tale from before hearings stands as it was, and plays to its end without
   ]
   expect tab.texts(css("[aria-label='The Moon'] .occasion"))
     .has("Told to Aldous on Wednesday, but only when it comes with an island.")
+}
+
+test "in that tale, giving way still keeps a condition, and after Start over there are hearings" {
+  set_time_limit(2m)
+  tab = open_after(before_hearings, 17)
+  player.make_move(tab, :answer(:concede))
+  expect tab.has_text(css(".declaration"), "‘a slow ripening’ when it comes with an island")
+  expect edition_of(tab) == :second
+
+  for label in ["Start over", "Leave", "Open the door"] { tab.click(label) }
+  expect edition_of(tab)?.has_hearings() == true
+}
+
+fn edition_of(tab: BrowserTab) -> Edition? {
+  json.decode<Script>(try tab.stored(:local, "mushroom-oracle")).edition
 }

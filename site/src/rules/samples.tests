@@ -2,6 +2,7 @@
 import random
 import ./circling
 import ./meaning { Counsel, Meaning }
+import ./quarrel { Quarrel, Verdict }
 import ./reading { Reading, Stance }
 import ./sign { Sign }
 import ./stain { Part, Sighting }
@@ -75,6 +76,30 @@ pub fn varied_week() -> Script {
   }
 
   Script { ..Script(seed), moves }
+}
+
+// A whole week whose oracle rules on every quarrel, in each way in rotation.
+pub fn litigious_week() -> Script {
+  var played = Tale(7), moves = List<Move>()
+  while played.scene is not :handbook {
+    move = if played.scene is :hearing(heard) {
+      Move.judge(next_verdict(heard, played.quarrels.size))
+    } else {
+      next_move(played, moves.count(made => made is :answer(_)))
+    }
+
+    expect played.play(move)
+    moves.push(move)
+  }
+
+  Script { ..Script(7), moves }
+}
+
+fn next_verdict(heard: Quarrel, earlier: Int) -> Verdict {
+  own = Verdict.pronounce(Meaning { words: "a goat", counsel: :bold })
+  distinction =
+    heard.distinctions(:reader).first().map(each => Verdict.distinguish(:reader, each)) else own
+  [own, distinction, Verdict.uphold(:dissenter)][earlier % 3]
 }
 
 fn read_new_sign(played: Tale) -> Move? {

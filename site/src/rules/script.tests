@@ -1,5 +1,6 @@
 import json
 import ./handbook
+import ./quarrel { Verdict }
 
 // This is spelled out, so that it stays as it was saved whatever becomes of the code.
 const saved_on_wednesday = [
@@ -42,6 +43,22 @@ test "a tale that was saved by the first version comes back as the same tale" {
     "moon: pears, patient",
     "spiral: a trip, bold",
   ]
+}
+
+test "each answer at a hearing is saved in these words" {
+  (saved, verdict) = each(
+    (`{"judge":{"uphold":"dissenter"}}`, Verdict.uphold(:dissenter)),
+    (
+      `{"judge":{"distinguish":["reader",{"lies_in":"stem"}]}}`,
+      Verdict.distinguish(:reader, :lies_in(:stem)),
+    ),
+    (
+      `{"judge":{"pronounce":{"words":"a goat","counsel":"bold"}}}`,
+      Verdict.pronounce(Meaning { words: "a goat", counsel: :bold }),
+    ),
+    (`{"judge":"send_away"}`, Verdict.send_away),
+  )
+  expect json.decode<Move>(saved) == :judge(verdict) and json.encode(Move.judge(verdict)) == saved
 }
 
 test "a script continues only its own beginnings" {

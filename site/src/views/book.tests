@@ -42,7 +42,7 @@ test "a whole week can be played on a phone, and all that was said is in the han
   tab = open_the_door()
   tab.resize(360, 740)
   tab.set_reduced_motion(true)
-  var said = List<(Text, Text)>()
+  var said = List<(Text, Text)>(), hearings = 0
   while tab.count(css("article")) == 0 {
     expect not tab.overflows_horizontally(css("html"))
     if tab.count(css(".signs")) > 0 {
@@ -53,7 +53,8 @@ test "a whole week can be played on a phone, and all that was said is in the han
       tab.click("Pronounce it")
       said.push((sign, words))
     } else if tab.count(css(".answers button", showing: "Send them away")) > 0 {
-      tab.click(css(".answers button", showing: "Send them away"))
+      hearings += 1
+      tab.click(css(".answers button:nth-child({hearings % 2 + 1})"))
     } else if tab.count(css(".answers")) > 0 {
       tab.click(css(".answers button:nth-last-child({said.size % 2 + 1})"))
     } else {
@@ -61,6 +62,8 @@ test "a whole week can be played on a phone, and all that was said is in the han
     }
   }
 
+  expect hearings > 0
+    and tab.texts(css(".ending")).count(line => line.contains("upheld")) == hearings
   expect said.size == 13 and tab.count(css(".chapter h4")) == 13
   for (sign, words) in said {
     expect tab.texts(css("[aria-label='The {sign}' i] h4")).has("‘{words}’ so be bold")

@@ -88,7 +88,7 @@ view Verdicts(quarrel: Quarrel, on.give_own) {
     />
     <Retort
       tactic="Send them away"
-      words="The oracle is not at home."
+      words="Settle it between yourselves."
       on.press={judge(:send_away)}
     />
   </Answers>

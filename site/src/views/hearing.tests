@@ -1,4 +1,5 @@
-import test_tabs { BrowserTab, css }
+import json
+import test_tabs { BrowserTab, css, wait }
 import ../player { board, is_deep_blue, is_pencil_red, make_move, open_saved, press_onward }
 import ../rules/meaning { Meaning }
 import ../rules/point { Point }
@@ -22,7 +23,10 @@ test "going on from a dissent brings both to the hut with that mushroom, and a r
   press_onward(tab)
   expect tab.has_text(css(".consequence"), "It goes badly")
   at_home = tab.name_of(board())
-  press_onward(tab)
+
+  // The second press mustn't land on an answer.
+  wait(1s)
+  tab.double_click("Go on")
 
   if each(false, true) { tab.reload() }
   expect tab.texts(css("[aria-current=true], .opening h2")) == ["Wednesday", "Odo and Wren"]
@@ -40,7 +44,7 @@ test "going on from a dissent brings both to the hut with that mushroom, and a r
     "Draw a distinction for Wren “It means ‘an open door’ when it lies in the stem.”",
     "Draw a distinction for Wren “It means ‘an open door’ when it comes with a moon.”",
     "Give your own meaning “Let me see that mushroom.”",
-    "Send them away “The oracle is not at home.”",
+    "Send them away “Settle it between yourselves.”",
   ]
 }
 
@@ -180,4 +184,21 @@ test "a hearing can be held on a narrow phone, with the keyboard alone" {
 fn press_keys(tab: BrowserTab, tabs: Int) {
   for _ in 0..tabs { tab.press("tab") }
   tab.press("enter")
+}
+
+test "a second tab follows a hearing, and one that slept through the answer can't give another" {
+  set_time_limit(2m)
+  var played = rehearsal.odo_against_wren()
+  tab = open_saved(played.script)
+  tab.click(css(".answers button", showing: "Give your own meaning"))
+  played.play(:judge(:uphold(:dissenter)))
+  is_heard = each(true, false)
+  tab.store(:local, "mushroom-oracle", json.encode(played.script), is_heard: is_heard)
+  if not is_heard {
+    for label in ["a journey", "Pronounce it"] { tab.click(label) }
+  }
+
+  expect tab.has_text(css(".declaration"), "You uphold Wren")
+  tab.click("Handbook")
+  expect tab.texts(css(".ending")) == ["The oracle upheld Wren."]
 }

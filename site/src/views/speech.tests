@@ -35,6 +35,18 @@ fn Notebook.note_reading(edit self, tab: BrowserTab) {
   }
 }
 
+fn Notebook.note_ruling(edit self, tab: BrowserTab) {
+  line = tab.texts(css(".declaration"))[0]
+  if line.starts_with("You send") { return }
+
+  sign = between(line, "declare that ", " means ")
+  day = tab.texts(css("[aria-current=true]"))[0]
+  words = "On {day} you told me that it means {between(line, " means ", ", so one must")}"
+  for villager in tab.texts(css(".opening h2"))[0].split_text(" and ") {
+    @citations.push(Citation { villager, sign, words })
+  }
+}
+
 fn Notebook.note_gossip(edit self, line: Str) {
   lesson = between(line, " means ", ".").cut_text(", so one must").0
   @citations.push(Citation {
@@ -62,10 +74,11 @@ fn Notebook.check_remarks(edit self, tab: BrowserTab) {
 
 test "all week, villagers cite only what the page showed them hearing" {
   set_time_limit(10m)
-  var notebook = Notebook {}, tellings_shown = 0, beliefs = 0
-  week = if each(true, false) { samples.varied_week() } else { samples.week_until(29) }
+  var notebook = Notebook {}, tellings_shown = 0, beliefs = 0, has_cited_hearing = false
+  week = each(samples.varied_week(), samples.week_until(29), samples.litigious_week())
   player.play_through(week, (tab, tale) => {
     if tale.scene is :aftermath(_) { notebook.note_reading(tab) }
+    if tale.scene is :judged(_) { notebook.note_ruling(tab) }
     for line in tab.texts(css(".telling")) {
       notebook.note_gossip(line)
       tellings_shown += 1
@@ -73,8 +86,10 @@ test "all week, villagers cite only what the page showed them hearing" {
 
     notebook.check_remarks(tab)
     beliefs += tale.beliefs().size
+    if tale.beliefs().any(belief => belief.source.is_from_hearing) { has_cited_hearing = true }
     expect tellings_shown == tale.village.tellings.size and notebook.checked == beliefs
   })
 
   expect notebook.checked > 20 and tellings_shown > 20
+  expect has_cited_hearing == (week == samples.litigious_week())
 }
