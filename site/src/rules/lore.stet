@@ -227,7 +227,7 @@ pub spec fn Lore.could_go_by(self, villager: Villager, id: Int, sighting: Sighti
 }
 
 // Whether this is the reading that a villager goes by, of all those that they could.
-spec fn Lore.trusts(self, villager: Villager, id: Int, sighting: Sighting) -> Bool {
+pub spec fn Lore.trusts(self, villager: Villager, id: Int, sighting: Sighting) -> Bool {
   @could_go_by(villager, id, sighting) and every other in 0..@readings.size {
     if other != id and @could_go_by(villager, other, sighting) { @prefers(villager, id, other) }
   }

@@ -41,5 +41,8 @@ pub fn Script.perform(self) -> Tale {
 }
 
 spec fn Script.pronounces(self, meaning: Meaning) -> Bool {
-  any move in @moves { move is :pronounce(said) and said.meaning == meaning }
+  any move in @moves {
+    (move is :pronounce(said) and said.meaning == meaning)
+      or (move is :judge(:pronounce(own)) and own == meaning)
+  }
 }

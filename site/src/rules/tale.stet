@@ -83,6 +83,7 @@ pub type Tale {
     :challenge(challenge) => @village.supports(challenge.objection)
     :home(home) => @village.supports(home.belief)
       and if home.dissent is some(other) { @village.supports(other) }
+    :hearing(current) => @village.supports(current.reader) and @village.supports(current.dissenter)
     :farewell(belief) => @village.supports(belief)
     else => true
   }
@@ -118,6 +119,27 @@ pub type Tale {
   }
   claim if @scene is :home(home) and home.dissent is some(other) {
     other.source.meaning != home.belief.source.meaning
+  }
+  // A hearing is of today's quarrel, between two villagers who differ over one mark.
+  claim if @scene is :hearing(current) {
+    current.day == week.turns[@turn].day
+      and identical(current.dissenter.sighting, current.reader.sighting)
+      and current.dissenter.source.meaning != current.reader.source.meaning
+      and current.dissenter.holder != current.reader.holder
+  }
+  // Once the oracle has ruled, both read that mark as was ruled, and nobody else knows of it.
+  claim if @scene is :judged(judgment) and judgment.verdict is not :send_away {
+    @village.readings.size > 0 and every villager: Villager {
+      if judgment.quarrel.is_between(villager) {
+        @village.trusts(villager, @village.readings.size - 1, judgment.quarrel.reader.sighting)
+      } else {
+        not @village.knows(villager, @village.readings.size - 1)
+      }
+    }
+  }
+  // A tale from before there were hearings has none, and lists no quarrel.
+  claim if @village.edition is :first | :second {
+    @scene is not (:hearing(_) | :judged(_)) and @quarrels.is_empty()
   }
   // It's evening just when the week's plan says so.
   claim (@scene is :evening) == (week.turns[@turn].happening is :evening)
@@ -212,7 +234,7 @@ pub fn Tale.play(edit self, move: Move) -> Bool {
 
   // A new reading is of the mushroom on the table, and its audience is who was in the room.
   claim every id in earlier..@village.readings.size {
-    (old @scene).ongoing_visit() is some(current) and current.is_occasion_of(@village.readings[id])
+    (old @scene).is_occasion_of(@village.readings[id])
   }
 
   // No words are put in the oracle's mouth: a sign gains a meaning only by being circled and given
@@ -234,10 +256,35 @@ pub fn Tale.play(edit self, move: Move) -> Bool {
     }
   }
 
-  // Nobody comes or goes in the middle of a visit, and the mushroom stays the same.
+  // Nobody comes or goes in the middle of a visit or a hearing, and the mushroom stays the same.
   claim if move is not :go_on {
     identical(@scene.ongoing_visit(), (old @scene).ongoing_visit())
+      and identical(@scene.ongoing_hearing(), (old @scene).ongoing_hearing())
   }
+
+  // Before Sunday, going on from a quarrel at home brings it to the hut. Nothing else does.
+  claim if result {
+    if (old self).quarrel_at_home() is some(current) and current.day != :sunday {
+      identical(@scene, Scene.hearing(current))
+    } else {
+      @scene is not :hearing(_)
+    }
+  }
+
+  // A quarrel is listed as it's answered, or as it's left behind on Sunday. Nothing else is listed.
+  claim if result {
+    if old @scene is :hearing(current) and move is :judge(verdict) {
+      identical(@scene, Scene.judged(Judgment { quarrel: current, verdict }))
+        and identical(@quarrels, old @quarrels + [PastQuarrel { quarrel: current, verdict }])
+    } else if (old self).quarrel_at_home() is some(current) and current.day == :sunday {
+      identical(@quarrels, old @quarrels + [PastQuarrel { quarrel: current, verdict: none }])
+    } else {
+      identical(@quarrels, old @quarrels)
+    }
+  }
+
+  // What happened at home stands, and a hearing decides nothing more.
+  claim if @scene is :hearing(_) | :judged(_) { identical(@decisions, old @decisions) }
 
   // Villagers are told things only as an evening begins, and then just what that evening shows.
   claim if result {
@@ -254,7 +301,7 @@ pub fn Tale.play(edit self, move: Move) -> Bool {
               telling.hearer == villager and telling.id == id
             }
           } else {
-            @scene.ongoing_visit() is some(current) and current.audience().has(villager)
+            @scene.is_heard_by(villager)
           }
       }
     }
@@ -277,7 +324,6 @@ pub fn Tale.play(edit self, move: Move) -> Bool {
 }
 
 // An exception has to be true of this stain, and false of the one that the objector remembers.
-// So has a distinction, where it's the other side who remembers.
 spec fn Scene.allows(self, move: Move) -> Bool {
   match move {
     :go_on => self is not (:visit(_) | :challenge(_) | :hearing(_) | :handbook)
@@ -286,15 +332,8 @@ spec fn Scene.allows(self, move: Move) -> Bool {
       and condition.holds_for(challenge.spoken.sighting)
       and not condition.holds_for(challenge.objection.source.sighting)
     :answer(_) => self is :challenge(_)
-    :judge(:distinguish(side, condition)) => self is :hearing(current)
-      and condition.holds_for(current.reader.sighting)
-      and not condition.holds_for(
-        if side == :reader {
-          current.dissenter.source.sighting
-        } else {
-          current.reader.source.sighting
-        }
-      )
+    :judge(:distinguish(side, condition)) =>
+      self is :hearing(current) and current.is_distinction(side, condition)
     :judge(_) => self is :hearing(_)
   }
 }
@@ -314,8 +353,26 @@ spec fn Scene.puts_on_record(
       added.size == 1 and said.is_written_as(added[0])
     }
     (:challenge(challenge), :answer(answer)) => challenge.is_settled_as(answer, added, edition)
+    (:hearing(current), :judge(verdict)) => current.is_settled_as(verdict, added)
     else => added.size == 0
   }
+}
+
+spec fn Scene.is_occasion_of(self, reading: Reading) -> Bool {
+  (@ongoing_visit() is some(current) and current.is_occasion_of(reading))
+    or (self is :hearing(heard) and heard.is_occasion_of(reading))
+}
+
+spec fn Scene.is_heard_by(self, villager: Villager) -> Bool {
+  (@ongoing_visit() is some(current) and current.audience().has(villager))
+    or (@ongoing_hearing() is some(heard) and heard.is_between(villager))
+}
+
+// In the first two editions, a dissent is no quarrel.
+spec fn Tale.quarrel_at_home(self) -> Quarrel? {
+  if @village.edition is :first | :second { return none }
+  :home(home) = @scene else return none
+  Quarrel { day: week.turns[@turn].day, reader: home.belief, dissenter: try home.dissent }
 }
 
 // The evening's view lists `tellings_on` its day, and no other scene has any gossip.
@@ -325,10 +382,13 @@ spec fn Tale.gossip_on_show(self) -> [Telling] {
 
 // Whether the move circles this sign on the scene's mushroom, and gives it this meaning.
 spec fn Scene.hears(self, move: Move, sign: Sign, meaning: Meaning) -> Bool {
-  self is :visit(current)
-    and move is :pronounce(said)
-    and current.stain.marks.get(said.index)?.sign == sign
-    and said.meaning == meaning
+  match (self, move) {
+    (:visit(current), :pronounce(said)) =>
+      current.stain.marks.get(said.index)?.sign == sign and said.meaning == meaning
+    (:hearing(current), :judge(:pronounce(own))) =>
+      current.reader.sighting.sign() == sign and own == meaning
+    else => false
+  }
 }
 
 // Whether the oracle gives a sign this meaning with no condition, by this move or before it.
@@ -400,6 +460,8 @@ fn Tale.send_off(edit self, current: Visit, reading: Reading, answer: Answer?) {
 
 // A hearing shares the turn of the reading at home, since each turn's number seeds what it draws.
 fn Tale.leave(edit self, home: HomeReading) {
+  proved require identical(@scene, Scene.home(home))
+
   if not @village.edition.has_hearings() { return @go_on() }
   dissenter = home.dissent else return @go_on()
   current = Quarrel { day: @day(), reader: home.belief, dissenter }
@@ -412,6 +474,8 @@ fn Tale.leave(edit self, home: HomeReading) {
 }
 
 fn Tale.judge(edit self, current: Quarrel, verdict: Verdict) -> Bool {
+  proved require identical(@scene, Scene.hearing(current))
+
   if not current.admits(verdict) { return false }
   judgment = Judgment { quarrel: current, verdict }
   if judgment.ruling() is some(ruling) { @village.record(ruling) }

@@ -52,6 +52,7 @@ pub spec fn Visit.is_occasion_of(self, reading: Reading) -> Bool {
     and reading.client == @trouble.villager
     and reading.companion == @companion
     and identical(reading.sighting.stain, @stain)
+    and not reading.is_from_hearing
 }
 
 // What the audience blurts out on seeing the stain. Each names a different sign, if they know one.
