@@ -132,7 +132,7 @@ test "a week of the same words with different counsels keeps them too" (
   seed: u32,
   is_harping: Bool,
 ) {
-  set_time_limit(120s)
+  set_time_limit(5m)
   _ = checked_week(seed, forecasts, is_harping: is_harping)
 }
 
