@@ -28,6 +28,17 @@ pub fn Meaning.differs_only_in_counsel(
   sound_of(@words) == sound_of(other.words)
 }
 
+// Whether respelling this meaning would have it taken for another. An old tale may have both ‘rain’
+// and ‘rain.’, and those stay apart for as long as their punctuation does.
+pub fn Meaning.would_pass_for(self, other: Meaning, respelled: Meaning) -> Bool {
+  if other == self or other.counsel != @counsel { return false }
+  if sound_of(@words) == sound_of(other.words) {
+    return spelling_of(respelled.words) == spelling_of(other.words)
+  }
+
+  sound_of(respelled.words) == sound_of(other.words)
+}
+
 const unheard_at_ends = ".,:;!?…'\"‘’“” "
 
 // Nobody can hear the stops and quotes round a phrase, unless they're all that it has.
@@ -96,6 +107,8 @@ pub fn coin(typed: Str, counsel: Counsel, in_use: [Meaning]) -> Meaning? {
     else alike.first()
     else Meaning { words, counsel }
 }
+
+pub fn is_blank(typed: Str) -> Bool { sound_of(tidied(typed)).is_empty() }
 
 fn tidied(typed: Str) -> Text { unicode.trim(typed).words().list().join(" ") }
 

@@ -5,6 +5,7 @@ import ./edition { Edition, latest_edition }
 import ./meaning { Meaning }
 import ./sign { Sign }
 import ./tale { Move, Tale }
+import ./visit { Pronouncement }
 
 // The first edition's saves don't name it, so begin a new tale with `Script(seed)`.
 pub data Script { seed: Int, moves: List<Move> = [], edition: Edition = :first }
@@ -18,6 +19,29 @@ pub fn Script.continues(self, earlier: Script) -> Bool {
     and @edition == earlier.edition
     and earlier.moves.size <= @moves.size
     and @moves[..earlier.moves.size] == earlier.moves
+}
+
+// The script as it would be if the oracle had always said `mended` in place of `slip`.
+pub fn Script.respelled(self, slip: Meaning, mended: Meaning) -> Script {
+  moves =
+    @moves.map(move => if meaning_in(move) == slip { saying(move, mended) } else { copy move })
+  Script { ..self, moves }
+}
+
+fn meaning_in(move: Move) -> Meaning? {
+  match move {
+    :pronounce(said) => said.meaning
+    :judge(:pronounce(own)) => own
+    else => none
+  }
+}
+
+fn saying(move: Move, meaning: Meaning) -> Move {
+  match move {
+    :pronounce(said) => :pronounce(Pronouncement { ..said, meaning })
+    :judge(:pronounce(_)) => :judge(:pronounce(meaning))
+    else => move
+  }
 }
 
 // A move that doesn't fit is skipped.

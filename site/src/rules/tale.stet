@@ -165,6 +165,12 @@ pub fn Tale.new(seed: Int, edition: Edition = latest_edition) -> Tale {
 
 pub fn Tale.day(self) -> Day { week.turns[@turn].day }
 
+// All that the oracle has said, including what waits for an answer to a challenge.
+pub fn Tale.spoken(self) -> List<Reading> {
+  if @scene is :challenge(challenge) { return @village.readings + [challenge.spoken] }
+  @village.readings
+}
+
 // Every sign that a villager names in this scene, and what they make of it.
 pub fn Tale.beliefs(self) -> List<Belief> {
   claim every belief in result { @village.supports(belief) }

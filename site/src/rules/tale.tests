@@ -1,8 +1,10 @@
+import ./correction
 import ./handbook
 import ./legacy
 import ./notes { Notes, lesson_in }
 import ./rehearsal
 import ./samples { sighting_of }
+import ./script { Script }
 import ./sign { recognize }
 
 // A careless oracle, who says anything about any sign.
@@ -313,4 +315,60 @@ test "if every quarrel is sent away, the week goes as it did before there were h
     expect tale.village.readings == before[i].village.readings
     expect tale.village.tellings == before[i].village.tellings
   }
+}
+
+// Whether a tale is another's twin, but for the spelling of one meaning.
+fn Tale.is_respelling_of(self, original: Tale, slip: Meaning, mended: Meaning) -> Bool {
+  (@turn, @decisions, @village.tellings, legacy.of(self))
+      == (original.turn, original.decisions, original.village.tellings, legacy.of(original))
+    and @spoken() == original.spoken().map(reading => respelled(reading, slip, mended))
+    and @sides().map(side => (side.holder, side.teller, copy side.sighting, copy side.source))
+      == original.sides().map(side => {
+        (side.holder, side.teller, copy side.sighting, respelled(side.source, slip, mended))
+      })
+}
+
+fn Tale.sides(self) -> List<Belief> {
+  @beliefs() + @quarrels.flat_map(past => [past.quarrel.reader, past.quarrel.dissenter])
+}
+
+fn respelled(reading: Reading, slip: Meaning, mended: Meaning) -> Reading {
+  Reading { ..reading, meaning: if reading.meaning == slip { mended } else { reading.meaning } }
+}
+
+test "no villager notices a correction, and one is refused only if it would hide a contradiction" {
+  set_time_limit(5m)
+  edition = each(Edition.first, Edition.second, Edition.third)
+  pool = forecasts + ["hail", "fog", "sleet"].map(words => Meaning { words, counsel: :wary })
+  var refused = 0, joined = 0, renamed = 0
+  for seed in 0..12 {
+    var rng = random.new(seed), tale = Tale(seed, edition: edition)
+    var script = Script { seed, edition }
+    for _ in 0..(6 + 5 * seed) {
+      if tale.scene is :handbook { break }
+      move = any_move(tale.scene, edit rng, meanings: pool)
+      expect tale.play(move)
+      script.moves.push(move)
+    }
+
+    spoken = tale.spoken()
+    slip = (rng.choice(tale.village.readings) else panic("Monday has begun")).meaning
+    for words in ["rain", "snow", "hail", "thaw"] {
+      wanted = Meaning { words, counsel: slip.counsel }
+      mended = correction.mend(slip, words, spoken) catch _ {
+        merged = spoken.map(reading => respelled(reading, slip, wanted))
+        expect handbook.contradictions(handbook.compile(merged))
+          < handbook.contradictions(handbook.compile(spoken))
+        refused += 1
+        continue
+      }
+
+      expect mended == wanted
+      expect script.respelled(slip, mended).perform().is_respelling_of(tale, slip, mended)
+      if mended == slip { continue }
+      if spoken.any(reading => reading.meaning == mended) { joined += 1 } else { renamed += 1 }
+    }
+  }
+
+  expect refused > 0 and joined > 0 and renamed > 0
 }

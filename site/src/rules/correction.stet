@@ -1,0 +1,34 @@
+// What the oracle may put in place of a slip of the pen.
+import ./meaning { Meaning }
+import ./reading { Reading }
+
+pub type Refusal =
+  | blank
+  | too_long
+  // This reading gave one of the slip's signs the very meaning that the slip would become.
+  | already_given(Reading)
+  // The slip would become this meaning, but with a second spelling.
+  | spelled_otherwise(Meaning)
+
+// Villagers only ever compare meanings of one sign. So as long as those stay apart, the week goes
+// just as it did. `spoken` is all that the oracle has said.
+pub fn mend(slip: Meaning, typed: Str, spoken: [Reading]) -> Meaning {
+  mended = meaning.coin(typed, slip.counsel, [])
+    else fail if meaning.is_blank(typed) { Refusal.blank } else { Refusal.too_long }
+  if mended == slip { return mended }
+
+  for other in spoken {
+    shares_a_sign = spoken.any(own => own.meaning == slip and own.sign() == other.sign())
+    if shares_a_sign and slip.would_pass_for(other.meaning, mended) {
+      fail Refusal.already_given(other)
+    }
+  }
+
+  in_use = meaning.suggestions + spoken.map(reading => copy reading.meaning)
+  if not in_use.has(mended)
+      and in_use.first_where(used => slip.would_pass_for(used, mended)) is some(used) {
+    fail Refusal.spelled_otherwise(used)
+  }
+
+  mended
+}
