@@ -1,5 +1,7 @@
 // The tale that's being played, which is saved after each move.
 import storage
+import ./rules/correction
+import ./rules/meaning { Meaning }
 import ./rules/script { Script }
 import ./rules/tale { Move }
 
@@ -24,6 +26,15 @@ pub fn play(move: Move) {
   if not @current.play(move) { return }
   before = copy @so_far
   @so_far.moves.push(move)
+  save(replacing: before)
+}
+
+// The tale is played again as if it had always been spelled so, which leads to the same scene.
+pub fn correct(slip: Meaning, typed: Str) {
+  mended = correction.mend(slip, typed, @current.spoken())
+  before = copy @so_far
+  @so_far = before.respelled(slip, mended)
+  @current = @so_far.perform()
   save(replacing: before)
 }
 

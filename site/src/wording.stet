@@ -1,8 +1,9 @@
 // The sentences in which readings are spoken of.
+import ./rules/correction { Refusal }
 import ./rules/edition { Edition, latest_edition }
 import ./rules/handbook
 import ./rules/lore { Belief, Lore, Telling }
-import ./rules/meaning { Meaning }
+import ./rules/meaning { Meaning, longest_words }
 import ./rules/quarrel { Judgment, PastQuarrel, Quarrel, Side }
 import ./rules/reading { Condition, Reading }
 import ./rules/sign { Sign }
@@ -212,5 +213,17 @@ pub fn ending(past: PastQuarrel) -> Text {
       "The oracle gave a meaning of their own: {quoted(meaning)}{moral(meaning)}."
     some(:send_away) => "The oracle sent them away."
     none => "It was never brought to the oracle."
+  }
+}
+
+// Why a spelling can't be corrected.
+pub fn refusal(reason: Refusal) -> Text {
+  match reason {
+    :blank => "A meaning needs words."
+    :too_long => "A meaning can have at most {longest_words} characters."
+    :already_given(rival) => "You have also said that {rival.sign().with_article()} means "
+      + "{quoted(rival.meaning)}{moral(rival.meaning)}. Two meanings of one sign have to differ."
+    :spelled_otherwise(used) =>
+      "There is already a meaning {quoted(used)}. Spell it just so, or choose other words."
   }
 }

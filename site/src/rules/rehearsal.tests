@@ -49,11 +49,13 @@ pub fn rainy_tuesday() -> Rehearsal {
   played
 }
 
+const storm = "a coming storm"
+
 // A week up to Hesper's visit. She has heard from Marta that a moon has this meaning, with the
-// counsel to be generous.
-pub fn before_hesper(moon: Str = "plenty to share") -> Rehearsal {
+// counsel to be generous. `fork` is what Odo was told, here and below.
+pub fn before_hesper(moon: Str = "plenty to share", fork: Str = storm) -> Rehearsal {
   var played = Rehearsal()
-  played.tell(:odo, :fork, "a coming storm", :wary)
+  played.tell(:odo, :fork, fork, :wary)
   played.tell(:marta, :moon, moon, :generous)
   played.tell(:wren, :fork, "an open door", :bold)
   played.tell(:tobias, :island, "a slow ripening", :patient)
@@ -61,15 +63,15 @@ pub fn before_hesper(moon: Str = "plenty to share") -> Rehearsal {
   played
 }
 
-pub fn hesper_objects() -> Rehearsal {
-  var played = before_hesper()
+pub fn hesper_objects(fork: Str = storm) -> Rehearsal {
+  var played = before_hesper(fork: fork)
   played.tell(:hesper, :moon, "a slow ripening", :patient)
   played
 }
 
 // Hesper gets an exception, which Marta quotes at Aldous's visit.
-pub fn marta_objects() -> Rehearsal {
-  var played = hesper_objects()
+pub fn marta_objects(fork: Str = storm) -> Rehearsal {
+  var played = hesper_objects(fork: fork)
   played.play(:answer(:excuse(:shares_with(:island))))
   played.tell(:pip, :spiral, "a journey", :bold)
   played.tell(:aldous, :moon, "a false friend", :wary)
@@ -77,15 +79,15 @@ pub fn marta_objects() -> Rehearsal {
 }
 
 // The oracle gives way to her. Then Odo reads a fork at home, and Wren dissents.
-pub fn wren_dissents() -> Rehearsal {
-  var played = marta_objects()
+pub fn wren_dissents(fork: Str = storm) -> Rehearsal {
+  var played = marta_objects(fork: fork)
   played.play(:answer(:concede))
   played.play(:go_on)
   played
 }
 
-pub fn odo_against_wren() -> Rehearsal {
-  var played = wren_dissents()
+pub fn odo_against_wren(fork: Str = storm) -> Rehearsal {
+  var played = wren_dissents(fork: fork)
   played.play(:go_on)
   played
 }
@@ -93,8 +95,8 @@ pub fn odo_against_wren() -> Rehearsal {
 // From there, the oracle sends every quarrel away and takes back whatever meets an objection. The
 // first sign is always ‘still water’, except that on Friday Tobias hears that a ring is ‘a
 // journey’.
-pub fn unheeding_until(is_done: fn(Tale) -> Bool) -> Rehearsal {
-  var played = odo_against_wren()
+pub fn unheeding_until(is_done: fn(Tale) -> Bool, fork: Str = storm) -> Rehearsal {
+  var played = odo_against_wren(fork: fork)
   while not is_done(played.tale) {
     match copy played.tale.scene {
       :visit(current) if current.day == :friday and current.trouble.villager == :tobias =>

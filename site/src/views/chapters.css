@@ -33,7 +33,7 @@ h3 { font-size: 1.9rem; font-weight: 400 }
 }
 
 ol { display: grid; gap: 1rem; margin: 0; padding: 0; list-style: none }
-li { display: grid; grid-template-columns: 8.5rem 1fr; align-items: center; gap: 1.2rem }
+li { display: grid; grid-template-columns: 8.5rem 1fr; align-items: center; gap: 0 1.2rem }
 .specimen { width: 100% }
 h4 { color: var(--blue); font-size: 1.65rem; font-style: italic; font-weight: 400; line-height: 1.2 }
 h4 small { color: var(--ink); font-size: 1.1rem }
@@ -41,5 +41,5 @@ h4 small { color: var(--ink); font-size: 1.1rem }
 
 @media screen and (max-width: 44rem) {
   .chapter { grid-template-columns: 1fr }
-  li { grid-template-columns: 6rem 1fr; gap: 0.8rem }
+  li { grid-template-columns: 6rem 1fr; column-gap: 0.8rem }
 }

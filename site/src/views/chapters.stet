@@ -4,8 +4,10 @@ import ../paint/brush
 import ../paint/plate
 import ../rules/handbook { Chapter, Entry }
 import ../rules/lore { Lore }
+import ../rules/meaning
 import ../rules/villager { Villager }
 import ../wording
+import ./spelling { Spelling }
 
 pub view Chapters(lore: Lore) {
   if lore.readings.is_empty() {
@@ -52,7 +54,8 @@ table lead_in(number: Int) -> Str {
 }
 
 view Definition(entry: Entry, number: Int, learners: List<Villager>) {
-  <li>
+  // A slip that's corrected to a suggested meaning loses its button, and the focus comes here.
+  <li tabindex="-1">
     <canvas
       class="specimen"
       role="img"
@@ -67,5 +70,6 @@ view Definition(entry: Entry, number: Int, learners: List<Villager>) {
         <p class="aside learners">"Known to {wording.names(learners)}."</p>
       }
     </div>
+    if not meaning.suggestions.has(entry.meaning) { <Spelling meaning={entry.meaning}/> }
   </li>
 }

@@ -131,7 +131,7 @@ test "the oracle's own meaning meets no objection, and is pictured with that mus
   tab.click("Handbook")
   third = "[aria-label='The Fork'] li:nth-child(3)"
   expect tab.texts(css(third)) == [
-    "And yet ‘a goat’ so be bold Ruled between Odo and Wren on Wednesday, overruling what went before. Known to Odo and Wren.",
+    "And yet ‘a goat’ so be bold Ruled between Odo and Wren on Wednesday, overruling what went before. Known to Odo and Wren. Correct the spelling",
   ]
   expect tab.texts(css(".ending"))
     == ["The oracle gave a meaning of their own: ‘a goat’, so one must be bold."]

@@ -1,0 +1,220 @@
+import test_tabs { BrowserTab, css, wait }
+import ../player { make_move, open_saved, press_onward }
+import ../rules/rehearsal { Rehearsal }
+import ../rules/script { Script }
+
+with test_tabs
+
+const flod = "a rising flod"
+const flood = "a rising flood"
+
+// Odo has just been told that the fork means ‘a rising flod’.
+fn slip_made() -> Rehearsal {
+  var played = Rehearsal()
+  played.tell(:odo, :fork, flod, :wary)
+  played
+}
+
+fn open_handbook(script: Script) -> BrowserTab {
+  tab = open_saved(script)
+  tab.set_reduced_motion(true)
+  tab.click("Handbook")
+  tab
+}
+
+// The pauses keep the page from ignoring a double press.
+fn open_field(tab: BrowserTab, chapter: Str = "The Fork") {
+  wait(1s)
+  tab.click(css("[aria-label='{chapter}'] li:first-child button", text: "Correct the spelling"))
+  wait(1s)
+}
+
+fn correct(tab: BrowserTab, words: Str = flood, chapter: Str = "The Fork") {
+  open_field(tab, chapter: chapter)
+  tab.type("Spelling", words)
+  tab.click("Save")
+}
+
+fn meanings(tab: BrowserTab) -> List<Text> { tab.texts(css(".chapter h4")) }
+
+fn saved(tab: BrowserTab) -> Text? { tab.stored(:local, "mushroom-oracle") }
+
+test "a corrected meaning is in the handbook, the scene, the reminder and the form, also after a reload" {
+  set_time_limit(2m)
+  tab = open_handbook(slip_made().script)
+  open_field(tab)
+  expect tab.value("Spelling") == flod and tab.is_focused("Spelling")
+  tab.type("Spelling", flood)
+  tab.click("Save")
+  if each(false, true) {
+    tab.reload()
+    tab.click("Handbook")
+  }
+
+  expect tab.texts(css(".chapter li")) == [
+    "It means ‘a rising flood’ so be wary Told to Odo on Monday. Known to Odo. Correct the spelling",
+  ]
+  tab.click("Close")
+  expect tab.texts(css(".declaration"))
+    == ["You declare that a fork means ‘a rising flood’, and that Odo must be wary."]
+  expect tab.has_text(css(".consequence"), "It goes badly")
+
+  for _ in 0..2 { press_onward(tab) }
+  tab.click("fork")
+  expect tab.texts(css(".precedent"))
+    == ["So far you have said that a fork means ‘a rising flood’."]
+  expect tab.texts(css("[aria-label='be wary'] button"))
+    == ["a coming storm", "a false friend", flood]
+}
+
+test "a hearing still waits after a correction, and has the new spelling" {
+  set_time_limit(2m)
+  tab = open_handbook(rehearsal.odo_against_wren(fork: flod).script)
+  expect tab.texts(css("li:has(.spelling) h4")) == ["‘a rising flod’ so be wary"]
+  expect meanings(tab).size == 7
+  correct(tab)
+  tab.click("Close")
+  expect tab.texts(css(".remark"))[0]
+    == "Odo: “That’s a fork! On Monday you told me that it means ‘a rising flood’, so one must be wary.”"
+  expect tab.texts(css(".answers button", showing: "Odo")) == [
+    "Uphold Odo “It means ‘a rising flood’, so one must be wary.”",
+    "Draw a distinction for Odo “It means ‘a rising flood’ when it comes with an island.”",
+  ]
+}
+
+test "a slip can be corrected in the finished handbook, which prints no button or field" {
+  set_time_limit(2m)
+  tab = open_saved(rehearsal.unheeding_until(tale => tale.scene is :handbook, fork: flod).script)
+  before = tab.screen()
+  expect before.contains("flod")
+  correct(tab)
+  expect tab.screen() == before.replace("flod", "flood")
+  expect tab.texts(css("li:has(.spelling) .learners"))
+    == ["Known to Marta, Odo, Tobias, Hesper, Aldous and Pip."]
+  expect tab.count(css(".quarrels li")) == 3
+  expect tab.texts(css(".quarrels li:first-child p"))[1]
+    == "Odo held that it means ‘a rising flood’, so one must be wary."
+  expect tab.texts(css("dl div"))
+    == ["Fortunes told 13", "Contradictions 6", "Decided without you 8", "Happy endings 7 of 21"]
+
+  is_open = each(false, true)
+  if is_open { open_field(tab) }
+  controls: List<Text> = if is_open {
+    ["Spelling", "Save", "Cancel"]
+  } else {
+    ["Correct the spelling"]
+  }
+
+  expect controls.all(label => tab.is_visible(label))
+  tab.set_printing(true)
+  expect not controls.any(label => tab.is_visible(label))
+  expect meanings(tab)[0] == "‘a rising flood’ so be wary"
+}
+
+test "a correction reaches every sign with that meaning, but not the same words with other counsel" {
+  set_time_limit(2m)
+  var played = slip_made()
+  played.tell(:marta, :moon, flod, :wary)
+  played.tell(:wren, :spiral, flod, :bold)
+  tab = open_handbook(played.script)
+  correct(tab)
+  expect tab.texts(css(".chapter :is(h3, h4)")) == [
+    "The Fork",
+    "‘a rising flood’ so be wary",
+    "The Moon",
+    "‘a rising flood’ so be wary",
+    "The Spiral",
+    "‘a rising flod’ so be bold",
+  ]
+}
+
+test "a meaning can be corrected again, is shown as it was typed, and is then the one that's repeated" {
+  set_time_limit(2m)
+  tab = open_handbook(slip_made().script)
+  correct(tab)
+  correct(tab, words: "A Rising Flood!")
+  expect meanings(tab) == ["‘A Rising Flood!’ so be wary"]
+  tab.click("Close")
+  for _ in 0..2 { press_onward(tab) }
+  tab.click("fork")
+  tab.type("It means", flood)
+  tab.type("Counsel", "be wary")
+  for label in ["Pronounce it", "Handbook"] { tab.click(label) }
+  expect tab.texts(css(".chapter :is(h4, .occasion)"))
+    == ["‘A Rising Flood!’ so be wary", "Told to Odo on Monday.", "Told to Marta on Monday."]
+}
+
+test "a correction that's refused says why, and neither that nor a canceled one changes anything" {
+  set_time_limit(5m)
+  var played = slip_made()
+  played.tell(:marta, :fork, flood, :wary)
+  tab = open_handbook(played.script)
+  tab.resize(320, 568)
+  (screen, save) = (tab.screen(), saved(tab))
+  open_field(tab)
+  for (words, why) in [
+    ("   ", "A meaning needs words."),
+    ("w".repeat(41)[..], "A meaning can have at most 40 characters."),
+    (
+      "A rising flood.",
+      "You have also said that a fork means ‘a rising flood’, so one must be wary. Two meanings of one sign have to differ.",
+    ),
+    (
+      "A coming storm",
+      "There is already a meaning ‘a coming storm’. Spell it just so, or choose other words.",
+    ),
+  ] {
+    tab.type("Spelling", words)
+    tab.click("Save")
+    expect tab.texts(css(".spelling [role=alert]")) == [why]
+    expect is_in_sight(tab, css(".spelling [role=alert]"))
+    expect tab.value("Spelling") == words and saved(tab) == save
+  }
+
+  tab.type("Spelling", "a goat")
+  if each(false, true) { tab.click("Cancel") } else { tab.press("escape") }
+  expect tab.screen() == screen and saved(tab) == save
+  open_field(tab)
+  expect tab.value("Spelling") == flod
+  tab.reload()
+  tab.click("Handbook")
+  expect tab.screen() == screen
+}
+
+fn is_in_sight(tab: BrowserTab, target: Str) -> Bool {
+  (box, page) = (tab.bounding_box(target), tab.bounding_box(css("dialog")))
+  page.y <= box.y and box.y + box.height <= page.y + page.height
+}
+
+test "a slip can be corrected on a narrow phone, with the keyboard alone" {
+  set_time_limit(2m)
+  words = each("a rising flood that drowns every turnip.", "W".repeat(40)[..])
+  tab = open_saved(slip_made().script)
+  tab.resize(320, 568)
+  tab.press_in("Handbook", "enter")
+  for key in ["tab", "enter"] { tab.press(key) }
+  expect tab.is_focused("Spelling")
+  tab.type("Spelling", words)
+  for part in ["html", "dialog", "textarea"] { expect not tab.overflows_horizontally(css(part)) }
+  expect is_in_sight(tab, css(".spelling form"))
+  if each(false, true) { tab.press("tab") }
+  tab.press("enter")
+  expect meanings(tab) == ["‘{words}’ so be wary"] and tab.is_focused("Correct the spelling")
+  for part in ["html", "dialog", "h4"] { expect not tab.overflows_horizontally(css(part)) }
+}
+
+test "a tale of an earlier edition can be corrected, and keeps to its own rules" {
+  set_time_limit(2m)
+  script = Script { ..rehearsal.wren_dissents(fork: flod).script, edition: each(:first, :second) }
+  tab = open_saved(script)
+  tab.set_reduced_motion(true)
+  press_onward(tab)
+  tab.click("Handbook")
+  correct(tab)
+  tab.click("Close")
+  expect tab.texts(css(".remark"))[0]
+    == "Odo: “That’s a fork! On Monday the oracle told me that it means ‘a rising flood’. So I must be wary.”"
+  make_move(tab, :go_on)
+  expect tab.texts(css(".opening h2")) == ["Tobias the ferryman"]
+  expect tab.has_text(css(".plea"), "river")
+}
