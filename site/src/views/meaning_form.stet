@@ -8,10 +8,26 @@ import ../wording
 pub view MeaningForm(sign: Sign, past: List<Reading>, on.pronounce: Meaning) {
   var words = ""
   var counsel = Counsel.bold
+  var last_seen = List<Meaning>()
 
   live in_use = meaning.suggestions
     + handbook.meanings_in(past).filter(used => not meaning.suggestions.has(used))
   live draft = meaning.coin(@words, @counsel, @in_use)
+  live on_record = past.map(reading => copy reading.meaning)
+
+  // If the meaning in the field is corrected, pronouncing it mustn't bring the slip back.
+  task follow_corrections {
+    restart on @on_record
+
+    if meaning.coin(@words, @counsel, @last_seen) is some(held)
+        and @last_seen.find(held) is some(id)
+        and @on_record.get(id) is some(now)
+        and now != held {
+      @words = now.words
+    }
+
+    @last_seen = @on_record
+  }
 
   fn pick(choice: Meaning) {
     @words = choice.words

@@ -218,3 +218,61 @@ test "a tale of an earlier edition can be corrected, and keeps to its own rules"
   expect tab.texts(css(".opening h2")) == ["Tobias the ferryman"]
   expect tab.has_text(css(".plea"), "river")
 }
+
+test "a meaning that's waiting in the form takes its new spelling, and other words there are kept" {
+  set_time_limit(2m)
+  (typed, counsel, kept) = each(
+    (flod, "be wary", flood),
+    ("A rising flod.", "be wary", flood),
+    (flod, "be bold", flod),
+    ("a rising fl", "be wary", "a rising fl"),
+  )
+  var played = slip_made()
+  played.receive(:marta)
+  tab = open_saved(played.script)
+  player.slice(tab)
+  tab.click("fork")
+  tab.type("It means", typed)
+  tab.type("Counsel", counsel)
+  tab.click("Handbook")
+  correct(tab)
+  tab.click("Close")
+  expect tab.value("It means") == kept
+  tab.click("Pronounce it")
+  expect tab.texts(css(".declaration"))
+    == ["You declare that a fork means ‘{kept}’, and that Marta must {counsel}."]
+}
+
+test "so does a meaning that's waiting to be given at a hearing, and then the ruling can be corrected" {
+  set_time_limit(2m)
+  tab = open_saved(rehearsal.odo_against_wren(fork: flod).script)
+  tab.click(css(".answers button", showing: "Give your own meaning"))
+  wait(1s)
+  for label in [flod, "Handbook"] { tab.click(label) }
+  correct(tab)
+  for label in ["Close", "Pronounce it", "Handbook"] { tab.click(label) }
+  expect tab.texts(css(".ending"))
+    == ["The oracle gave a meaning of their own: ‘a rising flood’, so one must be wary."]
+  correct(tab, words: "a high tide")
+  expect tab.texts(css(".ending"))
+    == ["The oracle gave a meaning of their own: ‘a high tide’, so one must be wary."]
+}
+
+test "a field that's open under another sign takes the new spelling too" {
+  set_time_limit(2m)
+  var played = slip_made()
+  played.tell(:marta, :moon, flod, :wary)
+  tab = open_handbook(played.script)
+  for chapter in ["The Moon", "The Fork"] { open_field(tab, chapter: chapter) }
+  tab.type(css("[aria-label='The Fork'] textarea"), flood)
+  tab.press("enter")
+  expect tab.value("Spelling") == flood and tab.is_focused("Correct the spelling")
+}
+
+test "a slip that becomes a suggested meaning is that meaning, and has no button" {
+  set_time_limit(2m)
+  tab = open_handbook(slip_made().script)
+  correct(tab, words: "a coming storm")
+  expect meanings(tab) == ["‘a coming storm’ so be wary"] and tab.count(css(".spelling")) == 0
+  expect tab.is_focused(css(".chapter li"))
+}
