@@ -1,6 +1,6 @@
 // The tale that's being played, which is saved after each move.
 import storage
-import ./rules/correction
+import ./rules/correction { Refusal }
 import ./rules/meaning { Meaning }
 import ./rules/script { Script }
 import ./rules/tale { Move }
@@ -14,7 +14,7 @@ var so_far = @saved.found else fresh_script()
 pub var current = @so_far.perform()
 
 // How often the tale has been swapped for a different one, which may be on the same turn.
-var swaps = 0
+pub var swaps = 0
 
 // It changes whenever there's a new mushroom or a new evening to show.
 pub live turn_key = (@swaps, @current.turn)
@@ -33,9 +33,10 @@ pub fn play(move: Move) {
 pub fn correct(slip: Meaning, typed: Str) {
   mended = correction.mend(slip, typed, @current.spoken())
   before = copy @so_far
-  @so_far = before.respelled(slip, mended)
-  @current = @so_far.perform()
+  corrected = before.respelled(slip, mended)
+  take_up(corrected)
   save(replacing: before)
+  if @so_far != corrected { fail Refusal.fallen_behind }
 }
 
 pub fn start_over() {
@@ -72,8 +73,12 @@ fn catch_up() {
   if @saved.found is some(found) { take_up(found) }
 }
 
+// A correction doesn't make it a different tale, so a half-made reading outlasts one.
 fn take_up(script: Script) {
-  if not script.continues(@so_far) { @swaps += 1 }
+  tale = script.perform()
+  is_same_tale = script.wordless().continues(@so_far.wordless())
+    and correction.agree_alike(tale.spoken(), @current.spoken())
+  if not is_same_tale { @swaps += 1 }
   @so_far = script
-  @current = script.perform()
+  @current = tale
 }

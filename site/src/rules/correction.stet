@@ -9,6 +9,8 @@ pub type Refusal =
   | already_given(Reading)
   // The slip would become this meaning, but with a second spelling.
   | spelled_otherwise(Meaning)
+  // Another tab has saved something that this one hadn't seen.
+  | fallen_behind
 
 // Villagers only ever compare meanings of one sign. So as long as those stay apart, the week goes
 // just as it did. `spoken` is all that the oracle has said.
@@ -31,4 +33,18 @@ pub fn mend(slip: Meaning, typed: Str, spoken: [Reading]) -> Meaning {
   }
 
   mended
+}
+
+// Whether two tales have the same repetitions and contradictions, as far as both go. If not, their
+// words differ by more than a correction, and their weeks may part ways.
+pub fn agree_alike(ours: [Reading], theirs: [Reading]) -> Bool {
+  for later in 0..min(ours.size, theirs.size) {
+    for earlier in 0..later {
+      if ours[later].sign() != ours[earlier].sign() { continue }
+      is_repeated = ours[later].meaning == ours[earlier].meaning
+      if is_repeated != (theirs[later].meaning == theirs[earlier].meaning) { return false }
+    }
+  }
+
+  true
 }

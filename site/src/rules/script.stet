@@ -28,6 +28,16 @@ pub fn Script.respelled(self, slip: Meaning, mended: Meaning) -> Script {
   Script { ..self, moves }
 }
 
+// All of the script that no correction changes.
+pub fn Script.wordless(self) -> Script {
+  moves = @moves.map(move => {
+    said = meaning_in(move) else return copy move
+    saying(move, Meaning { ..said, words: "" })
+  })
+
+  Script { ..self, moves }
+}
+
 fn meaning_in(move: Move) -> Meaning? {
   match move {
     :pronounce(said) => said.meaning

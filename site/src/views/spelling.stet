@@ -32,7 +32,7 @@ view SpellingForm(meaning: Meaning, on.close) {
   var refusal: Text? = none
   var form: HTMLFormElement? = none
 
-  // The same meaning may be corrected under another sign while this is open.
+  // The same meaning may be corrected under another sign, or in another tab, while this is open.
   task follow_corrections {
     restart on meaning
 

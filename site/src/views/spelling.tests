@@ -1,7 +1,9 @@
-import test_tabs { BrowserTab, css, wait }
+import json
+import test_tabs { BrowserTab, css, open_tab, wait }
 import ../player { make_move, open_saved, press_onward }
 import ../rules/rehearsal { Rehearsal }
 import ../rules/script { Script }
+import ../rules/sign { Sign }
 
 with test_tabs
 
@@ -275,4 +277,84 @@ test "a slip that becomes a suggested meaning is that meaning, and has no button
   correct(tab, words: "a coming storm")
   expect meanings(tab) == ["‘a coming storm’ so be wary"] and tab.count(css(".spelling")) == 0
   expect tab.is_focused(css(".chapter li"))
+}
+
+test "another tab takes up a correction, and keeps its half-made reading" {
+  set_time_limit(2m)
+  var played = slip_made()
+  played.receive(:marta)
+  tab = open_saved(played.script)
+  player.slice(tab)
+  for label in ["fork", flod] { tab.click(label) }
+  other = open_tab("/")
+  other.click("Handbook")
+  correct(other)
+  expect tab.texts(css(".precedent"))
+    == ["So far you have said that a fork means ‘a rising flood’."]
+  tab.click("Pronounce it")
+  expect other.texts(css(".chapter :is(h4, .occasion)"))
+    == ["‘a rising flood’ so be wary", "Told to Odo on Monday.", "Told to Marta on Monday."]
+}
+
+fn save_unheard(tab: BrowserTab, script: Script) {
+  tab.store(:local, "mushroom-oracle", json.encode(script), is_heard: false)
+}
+
+test "a tab that slept through a correction doesn't bring the slip back" {
+  set_time_limit(2m)
+  tab = open_saved(slip_made().script)
+  var elsewhere = Rehearsal()
+  elsewhere.tell(:odo, :fork, flood, :wary)
+  save_unheard(tab, elsewhere.script)
+  press_onward(tab)
+  expect saved(tab) == json.encode(elsewhere.script)
+  expect tab.has_text(css(".declaration"), "‘a rising flood’")
+}
+
+test "a tab that has fallen behind says so, and then corrects the tale as it now stands" {
+  set_time_limit(2m)
+  var played = slip_made()
+  tab = open_handbook(played.script)
+  played.tell(:marta, :moon, flod, :wary)
+  save_unheard(tab, played.script)
+  correct(tab)
+  expect tab.texts(css(".spelling [role=alert]"))
+    == ["The tale had moved on in another tab. Look it over, and save again."]
+  expect saved(tab) == json.encode(played.script)
+  expect meanings(tab) == ["‘a rising flod’ so be wary", "‘a rising flod’ so be wary"]
+
+  tab.click("Save")
+  expect saved(tab) == json.encode(played.script).replace("flod", "flood")
+}
+
+test "a correction that can't be saved is shown, and the page says that it's unsaved" {
+  set_time_limit(2m)
+  tab = open_handbook(slip_made().script)
+  tab.set_storage_full(true)
+  correct(tab)
+  expect meanings(tab) == ["‘a rising flood’ so be wary"]
+  expect tab.is_visible("Your changes couldn't be saved on this device.")
+
+  tab.set_storage_full(false)
+  tab.click("Close")
+  press_onward(tab)
+  tab.reload()
+  tab.click("Handbook")
+  expect meanings(tab) == ["‘a rising flood’ so be wary"]
+}
+
+test "a tale whose words differ by more than a correction is another tale, with a fresh mushroom" {
+  set_time_limit(2m)
+  (sign, is_correction) = each((Sign.moon, true), (Sign.fork, false))
+  scripts = [flood, flod].map(words => {
+    var played = slip_made()
+    played.tell(:marta, sign, words, :wary)
+    played.receive(:wren)
+    played.script
+  })
+
+  tab = open_saved(scripts[0])
+  player.slice(tab)
+  tab.store(:local, "mushroom-oracle", json.encode(scripts[1]))
+  expect tab.is_visible("Slice the mushroom") == not is_correction
 }
