@@ -1,5 +1,7 @@
 import widgets/dialog
 import ./game
+import ./rules/correction
+import ./rules/script { Script }
 import ./views/book { Book }
 import ./views/evening { Evening }
 import ./views/hearing { Hearing }
@@ -10,6 +12,9 @@ import ./views/hut { Hut }
 
 // Start over always asks first.
 claim before game.start_over() { dialog.confirm returned true }
+
+// A tale is never respelled with words that were refused.
+claim before Script.respelled(_, slip, mended) { correction.mend(slip: slip) returned mended }
 
 view Page() {
   <div class="page light">

@@ -39,6 +39,10 @@ pub fn Meaning.would_pass_for(self, other: Meaning, respelled: Meaning) -> Bool 
   sound_of(respelled.words) == sound_of(other.words)
 }
 
+pub spec fn Meaning.sounds_like(self, other: Meaning) -> Bool {
+  @counsel == other.counsel and sound_of(@words) == sound_of(other.words)
+}
+
 const unheard_at_ends = ".,:;!?…'\"‘’“” "
 
 // Nobody can hear the stops and quotes round a phrase, unless they're all that it has.
@@ -110,7 +114,7 @@ pub fn coin(typed: Str, counsel: Counsel, in_use: [Meaning]) -> Meaning? {
 
 pub fn is_blank(typed: Str) -> Bool { sound_of(tidied(typed)).is_empty() }
 
-fn tidied(typed: Str) -> Text { unicode.trim(typed).words().list().join(" ") }
+pub fn tidied(typed: Str) -> Text { unicode.trim(typed).words().list().join(" ") }
 
 expect coin(" too  many geese ", :wary, []) == Meaning { words: "too many geese", counsel: :wary }
 expect coin("A Journey", :bold, suggestions) == Meaning { words: "a journey", counsel: :bold }

@@ -23,9 +23,30 @@ pub fn Script.continues(self, earlier: Script) -> Bool {
 
 // The script as it would be if the oracle had always said `mended` in place of `slip`.
 pub fn Script.respelled(self, slip: Meaning, mended: Meaning) -> Script {
+  claim result.seed == @seed and result.edition == @edition and result.moves.size == @moves.size
+  claim if mended != slip { not result.pronounces(slip) }
+
+  // Nothing else changes.
+  claim every i, move in @moves {
+    match move {
+      :pronounce(said) if said.meaning == slip =>
+        identical(result.moves[i], Move.pronounce(Pronouncement { ..said, meaning: mended }))
+      :judge(:pronounce(own)) if own == slip => result.moves[i] == :judge(:pronounce(mended))
+      else => identical(result.moves[i], move)
+    }
+  }
+
   moves =
     @moves.map(move => if meaning_in(move) == slip { saying(move, mended) } else { copy move })
   Script { ..self, moves }
+}
+
+// Villagers and the handbook have all their words from the record, and the slip is gone from that.
+pub proof fn slip_is_gone(script: Script, slip: Meaning, mended: Meaning) {
+  require mended != slip
+  claim if script.respelled(slip, mended).perform() returns corrected {
+    every reading in corrected.village.readings { reading.meaning != slip }
+  }
 }
 
 // All of the script that no correction changes.

@@ -167,6 +167,13 @@ pub fn Tale.day(self) -> Day { week.turns[@turn].day }
 
 // All that the oracle has said, including what waits for an answer to a challenge.
 pub fn Tale.spoken(self) -> List<Reading> {
+  claim every sign: Sign {
+    every meaning: Meaning {
+      @has_said(sign, meaning)
+        == any said in result { said.sign() == sign and said.meaning == meaning }
+    }
+  }
+
   if @scene is :challenge(challenge) { return @village.readings + [challenge.spoken] }
   @village.readings
 }
