@@ -130,6 +130,20 @@ test "in that tale, the oracle can still repeat either meaning, and Marta knows 
   expect tab.count(css(".objection")) == objections
 }
 
+test "in that tale, either can be corrected by itself, but not into the other" {
+  set_time_limit(2m)
+  (typed, shown) = each(("RAIN.", "RAIN."), ("rain", "Rain."))
+  tab = open_stored(punctuated)
+  tab.click("Handbook")
+  tab.click(css("[aria-label='The Moon'] li:nth-child(2) button"))
+  tab.type("Spelling", typed)
+  tab.press("enter")
+  expect tab.count(css(".spelling [role=alert]")) == if typed == shown { 0 } else { 1 }
+  expect tab.texts(css("[aria-label='The Moon'] h4"))
+    == ["‘rain’ so be generous", "‘{shown}’ so be generous"]
+  expect edition_of(tab) == :first
+}
+
 // The second edition had no hearings. Odo is at home on Wednesday, and Wren dissents.
 const before_hearings = [
   `{"seed":11,"moves":["go_on"`,

@@ -358,3 +358,24 @@ test "a tale whose words differ by more than a correction is another tale, with 
   tab.store(:local, "mushroom-oracle", json.encode(scripts[1]))
   expect tab.is_visible("Slice the mushroom") == not is_correction
 }
+
+test "the evening's gossip and an objection change in nothing but the spelling" {
+  set_time_limit(2m)
+  var played = slip_made()
+  played.tell(:marta, :moon, "bunns", :generous)
+  played.tell(:wren, :fork, "an open door", :bold)
+  played.play(:go_on)
+  is_evening = each(true, false)
+  if not is_evening {
+    played.tell(:tobias, :island, "a slow ripening", :patient)
+    played.tell(:hesper, :moon, "pears", :generous)
+  }
+
+  tab = open_saved(played.script)
+  before = tab.texts(css("main"))[0]
+  expect tab.texts(css(".telling, .objection")).any(line => line.contains("‘bunns’"))
+  tab.click("Handbook")
+  correct(tab, words: "buns", chapter: "The Moon")
+  tab.click("Close")
+  expect tab.texts(css("main")) == [before.replace("bunns", "buns")]
+}
