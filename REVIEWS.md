@@ -1,5 +1,59 @@
 # Reviews
 
+## 2027-01-08, a second look
+
+**Two bugs found.** Both were seen on the built page in headless Chromium, with touch emulated, and not on a real
+phone. Both begin from the save `{"seed":11,"moves":[],"edition":"third"}`.
+
+### Bugs
+
+1. **On a touch screen, a double tap on “Go on” can answer a hearing that you haven't seen, for good.**
+   - **Input:** a touch screen of 390 by 844, at a pixel ratio of 3. Tell Odo that the fork means ‘a coming storm’,
+     Marta that the moon means ‘plenty to share’, and Wren that the fork means ‘an open door’. Play on as in the
+     ticket's case 2, from Tobias to Aldous, and watch Odo's reading at home on Wednesday. Scroll just far enough to
+     show “Go on”, and tap it twice, 0.18 s apart. In a script, send the second tap without waiting for the page.
+   - **Right answer:** the hearing opens, and waits. That's what a double click with a mouse gives, however slow the
+     machine. README.md says that going on brings the two to your hut, and that only an answer ends the hearing.
+   - **What it did:** “You uphold Odo, and declare that a fork means ‘a coming storm’, so one must be wary.” Both taps
+     were made before the hearing was drawn. The ruling is saved, and only Start over gets rid of it.
+   - **How often:** 8 tries of 8, two at full speed and six with the CPU slowed 2 or 4 times. On a touch screen of
+     1280 by 800 at a ratio of 1, it sent them away in all six slowed tries, and was right at full speed.
+2. **If the browser's graphics restart, the mushroom vanishes, and villagers name signs on an empty board.**
+   - **Input:** make the same three readings on Monday, and sleep on it. With Tobias at the door, restart the graphics
+     with the DevTools command `Browser.crashGpuProcess`, which stands in for a driver's reset. The page stays
+     open, and the browser restores its canvases. Then slice the mushroom.
+   - **Right answer:** the mushroom is shown, with its fork. SPEC.md says “Every feature a villager names is really
+     present in the drawn stain.”
+   - **What it did:** Wren says “That’s a fork!”, and her pointer circles nothing. There's no mushroom or board, and
+     Tobias has no face. The page still asks you to circle “one of the dark shapes”, and takes a reading. It stays so
+     until the next scene or a reload, and nothing says to reload.
+   - **In a finished handbook,** the same restart left all 24 pictures blank, and it printed without them.
+
+### What else was tried
+
+- **Saves that older pages really made.** Ten random weeks were played on builds of b7d582a, 035fb05 and 650d9ad,
+  and each move's save was opened in today's page. With the last two, every scene read the same. With the first,
+  9 scenes of 183 didn't. The 8 that I read were objections and a dissent that a later ticket had reworded.
+- **Circling:** 240 taps and loops, by finger and mouse, at five sizes and after turning the screen. Some went round
+  twice, backward, or not quite all the way. Each picked the right sign.
+- **A whole week by touch,** and double taps on “Pronounce it”, on the answers and on the other ways onward.
+- **The browser's settings:** a whole week with storage blocked, which warns that it can't save, and single scenes
+  with large type and with high contrast.
+- **Quitting the browser,** which lost nothing, and **printing the handbook so far,** which has all of its chapters.
+
+### For the owner to decide
+
+The four questions below are still open, and there's one more.
+
+- **A crash of the browser can lose the latest moves,** though README.md says that it saves after each one. Eight
+  moves were made over 25 seconds, and then `Browser.crash` was sent. All eight were gone when it was opened again.
+  Stet's guide puts the loss at up to a minute. Should the tale outlast that, or README.md mention it?
+
+### Too small to call bugs
+
+- The handbook so far prints its Close button. If it's open over the finished handbook, it's printed in its place,
+  with a blank last page.
+
 ## 2027-01-08, after "Let me correct my spelling"
 
 **No bug found.**
