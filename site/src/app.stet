@@ -1,3 +1,4 @@
+import browser
 import widgets/dialog
 import ./game
 import ./rules/correction
@@ -7,6 +8,7 @@ import ./views/evening { Evening }
 import ./views/hearing { Hearing }
 import ./views/home { Farewell, Home }
 import ./views/masthead { Masthead }
+import ./views/presses
 import ./views/prologue { Prologue }
 import ./views/hut { Hut }
 
@@ -17,9 +19,9 @@ claim before game.start_over() { dialog.confirm returned true }
 claim before Script.respelled(_, slip, mended) { correction.mend(slip: slip) returned mended }
 
 view Page() {
-  <div class="page light">
+  <div class="page light" on.mount={presses.drop_unseen(element)}>
     <Masthead/>
-    <main key={game.turn_key}>
+    <main key={game.turn_key} on.mount={presses.wait_until_shown()}>
       scene = game.current.scene
       match scene {
         :prologue => <Prologue/>

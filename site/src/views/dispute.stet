@@ -2,6 +2,7 @@
 import ../game
 import ../rules/visit { Challenge }
 import ../wording
+import ./presses
 import ./speech { Speech }
 
 pub view Dispute(challenge: Challenge) {
@@ -33,7 +34,9 @@ pub view Dispute(challenge: Challenge) {
 }
 
 pub view Answers(children: view()) {
-  <div class="answers" role="group" aria-label="Your answer">children()</div>
+  <div class="answers" role="group" aria-label="Your answer" on.mount={presses.wait_until_shown()}>
+    children()
+  </div>
 }
 
 pub view Retort(tactic: Str, words: Str, on.press) {

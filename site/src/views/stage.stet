@@ -1,3 +1,5 @@
+import ./presses
+
 // The layout of a scene. On a phone, the picture comes between the opening and the rest.
 pub view Stage(picture: view(), opening: view(), children: view()) {
   <div class="stage">
@@ -11,5 +13,7 @@ pub view Stage(picture: view(), opening: view(), children: view()) {
 
 // The button that carries a scene forward.
 pub view Onward(label: Str, on.press) {
-  <button class="primary onward" on.click={on.press()}>{label}</button>
+  <button class="primary onward" on.mount={presses.wait_until_shown()} on.click={on.press()}>
+    {label}
+  </button>
 }
