@@ -61,7 +61,7 @@ export async function test(title, body) {
     const { targetId } = await send("Target.createTarget", { url: "about:blank" })
     const { sessionId } = await send("Target.attachToTarget", { targetId, flatten: true })
     const address = `http://127.0.0.1:${server.address().port}`
-    await body(new Tab(address, (method, params) => send(method, params, sessionId)))
+    await body(new Tab(address, send, sessionId))
     console.log(`passed: ${title}`)
   } catch (error) {
     console.log(`FAILED: ${title}\n${error.stack}`)
@@ -75,10 +75,11 @@ export async function test(title, body) {
 }
 
 class Tab {
-  constructor(address, send) {
-    this.address = address
-    this.send = send
+  constructor(address, sendToBrowser, session) {
+    Object.assign(this, { address, sendToBrowser, session })
   }
+
+  send(method, params) { return this.sendToBrowser(method, params, this.session) }
 
   // Calls a function in the page.
   async run(code, ...args) {
@@ -168,5 +169,30 @@ class Tab {
   async press(label) {
     await this.click(await this.find(label))
     await this.settle()
+  }
+
+  // This goes to the browser itself, so it doesn't wait for a busy page.
+  crashGraphics() { return this.sendToBrowser("Browser.crashGpuProcess") }
+
+  // Returns once the browser has given every canvas back, wiped as it is after a driver's reset.
+  async restartGraphics() {
+    await this.run(() => {
+      window.unrestored = new Set(document.querySelectorAll("canvas"))
+      document.addEventListener("contextrestored", event => unrestored.delete(event.target), true)
+    })
+    await this.crashGraphics()
+    await this.until(() => unrestored.size === 0)
+    await this.settle()
+  }
+
+  // A digest of the pixels of each canvas on the page, or "blank".
+  pictures() {
+    return this.run(() => [...document.querySelectorAll("canvas")].map(canvas => {
+      const copy = new OffscreenCanvas(canvas.width, canvas.height).getContext("2d")
+      copy.drawImage(canvas, 0, 0)
+      const pixels = new Uint32Array(copy.getImageData(0, 0, canvas.width, canvas.height).data.buffer)
+      if (pixels.every(pixel => pixel === 0)) return "blank"
+      return pixels.reduce((digest, pixel) => Math.imul(digest ^ pixel, 16777619) ^ digest >>> 15, 0)
+    }))
   }
 }
