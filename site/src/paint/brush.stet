@@ -5,8 +5,17 @@ import ../rules/point { Point }
 
 pub type Pen = CanvasRenderingContext2D
 
+// Paints a canvas that's on the page, and again whenever the browser's graphics restart. That wipes
+// every canvas, so `paint` has to make its layers afresh too.
+pub fn keep_painted(canvas: HTMLCanvasElement, size: F64, paint: fn(Pen)) {
+  loop {
+    paint(prepare(canvas, size))
+    _ = await canvas.next_contextrestored()
+  }
+}
+
 // Wipes a canvas, and gives a pen that draws on it sharply, in a square `size` units across.
-pub fn prepare(canvas: HTMLCanvasElement, size: F64) -> Pen {
+fn prepare(canvas: HTMLCanvasElement, size: F64) -> Pen {
   pixels = (size * window.device_pixel_ratio.clamp(1.25, 2.0)).to_int_clamped(1, 4096)
   canvas.width = pixels
   canvas.height = pixels

@@ -25,10 +25,11 @@ pub view Board(
   on.stroke: List<Point>,
 ) {
   var easel: (Pen, Slice)? = none
+  var easels_made = 0
   var stroke: Stroke? = none
 
   task repaint {
-    restart on bloom, annotations, @stroke, @easel is none
+    restart on bloom, annotations, @stroke, @easels_made
 
     if @easel is some((pen, picture)) {
       picture.paint(pen, bloom)
@@ -37,6 +38,11 @@ pub view Board(
         annotation.paint_oracles_line(pen, stroke.line)
       }
     }
+  }
+
+  fn set_up(pen: Pen) {
+    @easel = (pen, Slice(stain, host))
+    @easels_made += 1
   }
 
   fn press(event: PointerEvent) {
@@ -60,7 +66,7 @@ pub view Board(
     class="tool-{tool.name}"
     role="img"
     aria-label={if bloom < 1.0 { "A mushroom on a cutting board" } else { describe(stain) }}
-    on.mount={@easel = (brush.prepare(element, board_size), Slice(stain, host))}
+    on.mount={await brush.keep_painted(element, board_size, pen => set_up(pen))}
     on.pointerdown={press(event)}
     on.pointermove={drag(event)}
     on.pointerup={release(event)}

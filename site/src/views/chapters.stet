@@ -35,10 +35,9 @@ view Heading(chapter: Chapter) {
       class="close-up"
       role="img"
       aria-label="The first {chapter.sign.name} that was ever read"
-      on.mount={plate.paint_close_up(
-        brush.prepare(element, plate.size),
-        chapter.entries[0].readings[0].sighting,
-      )}
+      on.mount={await brush.keep_painted(element, plate.size, pen => {
+        plate.paint_close_up(pen, chapter.entries[0].readings[0].sighting)
+      })}
     ></canvas>
     <h3>{chapter.sign.title}</h3>
     <p class="aside">{chapter.sign.description}</p>
@@ -60,7 +59,9 @@ view Definition(entry: Entry, number: Int, learners: List<Villager>) {
       class="specimen"
       role="img"
       aria-label="{entry.readings[0].client.called}’s mushroom, with the oracle’s circle"
-      on.mount={plate.paint_specimen(brush.prepare(element, plate.size), entry.readings[0])}
+      on.mount={await brush.keep_painted(element, plate.size, pen => {
+        plate.paint_specimen(pen, entry.readings[0])
+      })}
     ></canvas>
     <div>
       <p class="eyebrow">{lead_in(number)}</p>

@@ -2,11 +2,12 @@
 import browser
 import ../game
 import ../paint/brush { Pen }
-import ../paint/trail { Obstacle }
+import ../paint/trail { Obstacle, Trail }
 import ../paint/valley
 import ../paint/village
 import ../rules/lore { Lore }
 import ../rules/reading { Day }
+import ../rules/sign { Sign }
 import ../rules/villager { Villager }
 import ../wording
 import ./motion
@@ -24,14 +25,7 @@ table nightfall(day: Day) -> Str {
 
 pub view Evening(day: Day, lore: Lore) {
   <Stage>
-    view picture() {
-      <canvas
-        id="village"
-        role="img"
-        aria-label={describe(lore)}
-        on.mount={await show_gossip(element, day, lore)}
-      ></canvas>
-    }
+    view picture() { <VillageMap day={day} known={lore}/> }
     view opening() {
       <p class="eyebrow">"{day.called} evening"</p>
       <h2>{nightfall(day)}</h2>
@@ -49,9 +43,36 @@ pub view Evening(day: Day, lore: Lore) {
   </Stage>
 }
 
-// The trails go round the labels. A sign in flight is wider than its trail, so it passes behind
-// them.
-fn show_gossip(canvas: HTMLCanvasElement, day: Day, known: Lore) {
+view VillageMap(day: Day, known: Lore) {
+  var easel: (Pen, Night)? = none
+  var easels_made = 0
+  var share_told = 0.0
+
+  task gossip { await motion.animate(4s, share => @share_told = share) }
+
+  task repaint {
+    restart on @share_told, @easels_made
+
+    if @easel is some((pen, night)) { night.paint(pen, @share_told) }
+  }
+
+  fn set_up(pen: Pen) {
+    @easel = (pen, Night(day, known))
+    @easels_made += 1
+  }
+
+  <canvas
+    id="village"
+    role="img"
+    aria-label={describe(known)}
+    on.mount={await brush.keep_painted(element, valley.size, pen => set_up(pen))}
+  ></canvas>
+}
+
+// The parts of the map that are worked out once. Each rumor is a sign and the trail that it takes.
+type Night { backdrop: Pen, labels: Pen, rumors: List<(Sign, Trail)> }
+
+fn Night.new(day: Day, known: Lore) -> Night {
   (backdrop, labels) = (brush.layer(valley.size), brush.layer(valley.size))
   valley.paint(backdrop)
   var obstacles = List<Obstacle>()
@@ -62,24 +83,25 @@ fn show_gossip(canvas: HTMLCanvasElement, day: Day, known: Lore) {
     obstacles += village.room_for_labels(villager, signs.size)
   }
 
-  pen = brush.prepare(canvas, valley.size)
-  show_layer(pen, backdrop)
-  show_layer(pen, labels)
-  tonight = known.tellings_on(day)
-  trails = tonight.map(telling => village.trail_between(telling.teller, telling.hearer, obstacles))
-  await motion.animate(4s, share => {
-    show_layer(pen, backdrop)
-    progress = List.filled_by(tonight.size, i => {
-      brush.ramp(share * F64(tonight.size), F64(i), F64(i + 1))
-    })
-
-    for i, way in trails { village.paint_trail(pen, way, progress[i]) }
-    for i, telling in tonight {
-      village.paint_rumor(pen, trails[i], known.readings[telling.id].sign(), progress[i])
-    }
-
-    show_layer(pen, labels)
+  rumors = known.tellings_on(day).map(telling => {
+    way = village.trail_between(telling.teller, telling.hearer, obstacles)
+    (known.readings[telling.id].sign(), way)
   })
+
+  Night { backdrop, labels, rumors }
+}
+
+// The trails go round the labels. A sign in flight is wider than its trail, so it passes behind
+// them.
+fn Night.paint(self, pen: Pen, share_told: F64) {
+  show_layer(pen, @backdrop)
+  progress = List.filled_by(@rumors.size, i => {
+    brush.ramp(share_told * F64(@rumors.size), F64(i), F64(i + 1))
+  })
+
+  for i, (_, way) in @rumors { village.paint_trail(pen, way, progress[i]) }
+  for i, (sign, way) in @rumors { village.paint_rumor(pen, way, sign, progress[i]) }
+  show_layer(pen, @labels)
 }
 
 fn show_layer(pen: Pen, layer: Pen) { pen.draw_image(layer.canvas, 0, 0, valley.size, valley.size) }

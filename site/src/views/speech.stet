@@ -7,7 +7,9 @@ pub view Portrait(villager: Villager, mood: Mood) {
   <canvas
     key={(villager, mood)}
     aria-hidden="true"
-    on.mount={portrait.paint(brush.prepare(element, portrait.size), villager, mood)}
+    on.mount={
+      await brush.keep_painted(element, portrait.size, pen => portrait.paint(pen, villager, mood))
+    }
   ></canvas>
 }
 
