@@ -181,3 +181,27 @@ test "looking away from a tab loses neither its unsaved moves nor a half-made re
   tab.show()
   expect tab.screen() == before and tab.value("It means") == "soup"
 }
+
+const apology = "Your saved tale couldn’t be read, so this is a new one."
+
+test "a save that can't be read is owned up to until the first move, and is set aside" {
+  set_time_limit(2m)
+  spoiled = each(json.encode(samples.week_until(29))[..5000], "soup")
+  tab = player.open_stored(spoiled)
+  expect tab.is_visible(apology)
+  tab.resize(320, 568)
+  tab.reload()
+  box = tab.bounding_box(css("p", text: apology))
+  expect box.x >= 0.0
+    and box.x + box.width <= 320.0
+    and box.y >= 0.0
+    and box.y + box.height <= 568.0
+
+  tab.click("Open the door")
+  expect not tab.is_visible(apology)
+  if each(false, true) { tab.reload() }
+  expect tab.is_visible("Slice the mushroom") and not tab.is_visible(apology)
+  for label in ["Start over", "Leave"] { tab.click(label) }
+  expect tab.is_visible("Open the door") and not tab.is_visible(apology)
+  expect tab.stored(:local, "mushroom-oracle.unread") == spoiled
+}
