@@ -205,3 +205,36 @@ test "a save that can't be read is owned up to until the first move, and is set 
   expect tab.is_visible("Open the door") and not tab.is_visible(apology)
   expect tab.stored(:local, "mushroom-oracle.unread") == spoiled
 }
+
+test "whatever was saved, either its tale comes back or the page says that it couldn't, and not both" {
+  set_time_limit(5m)
+  whole = json.encode(samples.week_until(2))
+  (text, is_readable) = each(
+    (whole, true),
+    (`{"seed":11,"moves":[],"edition":"third"}`, true),
+    (`{"seed":0}`, true),
+    (whole[..each(0, 1, whole.size / 2, whole.size - 1)], false),
+    (whole + "}", false),
+    (whole.replace("third", "fourth"), false),
+    (whole.replace("go_on", "go_back"), false),
+    (each("null", "[]", `{}`), false),
+  )
+
+  tab = player.open_stored(text)
+  expect tab.is_visible(apology) == not is_readable
+  expect tab.is_visible("Open the door") == (text != whole)
+}
+
+test "nobody is told of a lost tale who had no save, or who has played on since" {
+  set_time_limit(5m)
+  expect not open_tab("/", browser: "newcomer").is_visible(apology)
+
+  // The first move may not be saved, or may be made in another tab.
+  tab = player.open_stored("soup")
+  mover = if each(false, true) { open_tab("/") } else { tab }
+  expect tab.is_visible(apology)
+  tab.set_storage_full(mover == tab)
+  mover.click("Open the door")
+  for label in ["Start over", "Leave"] { mover.click(label) }
+  expect tab.is_visible("Open the door") and not tab.is_visible(apology)
+}
