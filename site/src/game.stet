@@ -13,6 +13,9 @@ live saved = storage.slot(save_key, nothing_readable, on.outside_change: catch_u
 var so_far = @saved.found else fresh_script()
 pub var current = @so_far.perform()
 
+// Whether this tale stands in for a save that couldn't be read, and has yet to begin.
+pub var is_stand_in = @saved.is_unreadable
+
 // How often the tale has been swapped for a different one, which may be on the same turn.
 pub var swaps = 0
 
@@ -24,6 +27,7 @@ fn fresh_script() -> Script { Script(Random.below(1_000_000_000)) }
 // A move that doesn't fit the scene is ignored.
 pub fn play(move: Move) {
   if not @current.play(move) { return }
+  @is_stand_in = false
   before = copy @so_far
   @so_far.moves.push(move)
   save(replacing: before)
@@ -81,4 +85,5 @@ fn take_up(script: Script) {
   if not is_same_tale { @swaps += 1 }
   @so_far = script
   @current = tale
+  @is_stand_in = false
 }

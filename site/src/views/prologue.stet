@@ -23,6 +23,9 @@ pub view Prologue() {
   <Stage>
     view picture() { <Board stain={@sample} annotations={musings(@sample)}/> }
     view opening() {
+      if game.is_stand_in {
+        <p class="lost-save">"Your saved tale couldn’t be read, so this is a new one."</p>
+      }
       <p class="eyebrow">"A tale in seven days"</p>
       <h2>"You only said it to be interesting."</h2>
     }
