@@ -1,4 +1,5 @@
 // The sentences in which readings are spoken of.
+import ./direction
 import ./rules/correction { Refusal }
 import ./rules/edition { Edition, latest_edition }
 import ./rules/handbook
@@ -11,7 +12,7 @@ import ./rules/tale { Aftermath }
 import ./rules/villager { Villager }
 import ./rules/visit { Challenge }
 
-pub fn quoted(meaning: Meaning) -> Text { "‘{meaning.words}’" }
+pub fn quoted(meaning: Meaning) -> Text { "‘{direction.set_apart(meaning.words)}’" }
 
 // As in "Odo, Pip and Wren".
 pub fn listed(items: [Text]) -> Text {

@@ -1,4 +1,5 @@
 // Where the oracle picks a meaning, or makes one up.
+import ../direction
 import ../rules/handbook
 import ../rules/meaning { Counsel, Meaning }
 import ../rules/reading { Reading }
@@ -44,10 +45,11 @@ pub view MeaningForm(sign: Sign, past: List<Reading>, on.pronounce: Meaning) {
             <button
               type="button"
               class="choice"
+              dir="auto"
               aria-pressed={@draft == choice}
               on.click={pick(choice)}
             >
-              {choice.words}
+              {direction.without_controls(choice.words)}
             </button>
           }
         </div>
