@@ -1,8 +1,10 @@
 // Reads just enough of what Chromium prints to tell what's on each sheet.
 import { inflateSync } from "node:zlib"
 
-// Gives each sheet's words, with no spaces, and how many pictures it has.
+// Gives each sheet's words, with no spaces, and how many pictures it has. Those that lie hidden
+// behind a dialog count too.
 export async function print(tab, options = {}) {
+  await tab.until(() => document.getAnimations().length === 0)
   const pdf = Buffer.from((await tab.send("Page.printToPDF", options)).data, "base64").toString("latin1")
   const objects = new Map([...pdf.matchAll(/^(\d+) 0 obj\n(.*?)\nendobj$/gms)].map(([, id, body]) => [id, body]))
   const referred = (body, name) => objects.get(body.match(`/${name} (\\d+) 0 R`)[1])
