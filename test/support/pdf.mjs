@@ -8,7 +8,6 @@ export async function print(tab, options = {}) {
   const pdf = Buffer.from((await tab.send("Page.printToPDF", options)).data, "base64").toString("latin1")
   const objects = new Map([...pdf.matchAll(/^(\d+) 0 obj\n(.*?)\nendobj$/gms)].map(([, id, body]) => [id, body]))
   const referred = (body, name) => objects.get(body.match(`/${name} (\\d+) 0 R`)[1])
-  const stream = body => inflateSync(Buffer.from(body.slice(body.indexOf("stream\n") + 7), "latin1")).toString("latin1")
 
   return [...objects.values()].filter(body => body.startsWith("<</Type /Page\n")).map(sheet => {
     const drawing = stream(referred(sheet, "Contents"))
@@ -21,6 +20,12 @@ export async function print(tab, options = {}) {
     const drawn = [...drawing.matchAll(/\/(X\d+) Do/g)].map(([, name]) => referred(sheet, name))
     return { words: words.replaceAll(" ", ""), pictures: drawn.filter(body => body.includes("/Subtype /Image")).length }
   })
+}
+
+function stream(body) {
+  const start = body.indexOf("stream\n"), contents = body.slice(start + "stream\n".length)
+  if (!body.slice(0, start).includes("/FlateDecode")) return contents
+  return inflateSync(Buffer.from(contents, "latin1")).toString("latin1")
 }
 
 // A font's table of the letter that each glyph stands for.
