@@ -82,4 +82,7 @@ button.choice[aria-pressed="true"] { background: var(--chosen, var(--blue)); col
 
 @media print {
   html, body, .page, .paper { background: none; box-shadow: none }
+
+  /* An open dialog is printed over the page, whose length would otherwise come out as blank sheets. */
+  .page:has(dialog[open]) main { display: none }
 }

@@ -47,5 +47,8 @@ h2 { font-size: 1.6rem; font-weight: 400 }
 }
 
 @media print {
-  header { display: none }
+  header, .draft-title button { display: none }
+
+  /* Room after the last line could spill onto a sheet of its own. */
+  .draft, .draft > :global(section:last-child) { padding-bottom: 0 }
 }
