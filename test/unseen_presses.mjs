@@ -97,3 +97,15 @@ await test("a double tap makes one move, even if the page draws between the taps
   await tab.tap(place, time + 450)
   assert.deepEqual((await state(tab))[0], [...odoAtHome, "go_on", { judge: "send_away" }])
 })
+
+await test("a tap that was made before Start over asked doesn't answer it", async tab => {
+  await tab.useScreen(screen)
+  await tab.open(odoIsTold)
+  const time = await moveOn(tab, "Start over")
+  await tab.until(() => document.getAnimations().length === 0)
+  const place = await tab.find("Leave")
+  await tab.tap(place, time)
+  assert.deepEqual((await state(tab))[0], odoIsTold)
+  await tab.tap(place)
+  assert.deepEqual((await state(tab))[0], [])
+})
