@@ -3,11 +3,13 @@ import widgets/dialog
 import ../game
 import ../rules/reading { Day }
 import ./chapters { Chapters }
+import ./presses
 import ./quarrels { GreatQuarrels }
 
 pub action ask_to_start_over() {
   skip if running
 
+  presses.wait_until_shown()
   is_sure = await dialog.confirm(
     "Leave for another village?",
     detail: "This week and its handbook will be forgotten.",

@@ -15,7 +15,7 @@ var last_tap: Tap? = none
 var tap_that_brought_them: Tap? = none
 var went_down_at: F64? = none
 
-// Call this as a scene appears, or a button that moves it on.
+// Call this as a scene appears, or a button that moves the tale on or ends it.
 pub action wait_until_shown() {
   restart if running
 
