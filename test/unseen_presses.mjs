@@ -109,3 +109,13 @@ await test("a tap that was made before Start over asked doesn't answer it", asyn
   await tab.tap(place)
   assert.deepEqual((await state(tab))[0], [])
 })
+
+await test("a script's click counts at once", async tab => {
+  await tab.open(odoAtHome.slice(0, -2))
+  await tab.run(async () => {
+    document.querySelector(".answers button:last-child").click()
+    await new Promise(requestAnimationFrame)
+    document.querySelector(".onward").click()
+  })
+  assert.deepEqual((await state(tab))[0], odoAtHome)
+})

@@ -50,6 +50,9 @@ fn click(event: browser.PointerEvent) {
 }
 
 fn is_unseen(event: browser.PointerEvent, began: F64) -> Bool {
+  // A script's click, such as an aid for voice control may send, names its button and is never
+  // late.
+  if not event.is_trusted { return false }
   if began < (@shown_at else now()) { return true }
 
   // The second half of a double tap was aimed at the old button, even if a new one came in time.
