@@ -4,6 +4,7 @@ import json
 import test_tabs { BrowserTab, css, wait }
 import ./player { open_saved, open_stored, slice }
 import ./rules/edition { Edition }
+import ./rules/meaning { Counsel }
 import ./rules/script { Script }
 
 with test_tabs
@@ -142,6 +143,35 @@ test "in that tale, either can be corrected by itself, but not into the other" {
   expect tab.texts(css("[aria-label='The Moon'] h4"))
     == ["‘rain’ so be generous", "‘{shown}’ so be generous"]
   expect edition_of(tab) == :first
+}
+
+test "the first edition's gossip tells ‘rain’ from ‘rain.’, but its reminder doesn't" {
+  set_time_limit(2m)
+  (saved, ending) = each(
+    (`{"seed":11,"moves":[]}`, "‘rain.’."),
+    (`{"seed":11,"moves":[],"edition":"third"}`, "‘rain.’, so one must be bold."),
+  )
+  tab = open_stored(saved)
+  player.press_onward(tab)
+  for (sign, words, counsel) in [
+    ("fork", "rain", Counsel.wary),
+    ("moon", "plenty to share", Counsel.generous),
+    ("fork", "rain.", Counsel.bold),
+  ] {
+    player.tell(tab, sign, words, counsel)
+    player.press_onward(tab)
+  }
+
+  expect tab.texts(css(".telling"))[2]
+    == "Through the hedge, Wren tells Odo that a fork means {ending}"
+
+  player.press_onward(tab)
+  slice(tab)
+  tab.click("fork")
+  expect tab.texts(css(".opening h2, .precedent")) == [
+    "Tobias the ferryman",
+    "So far you have said that a fork means ‘rain’ (be wary) and ‘rain.’ (be bold).",
+  ]
 }
 
 // The second edition had no hearings. Odo is at home on Wednesday, and Wren dissents.

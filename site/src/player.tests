@@ -2,7 +2,7 @@
 import json
 import test_tabs { BrowserTab, TestColor, css, open_blank_tab, open_tab, wait }
 import ./rules/samples
-import ./rules/meaning { Meaning }
+import ./rules/meaning { Counsel, Meaning }
 import ./rules/point { Point }
 import ./rules/script { Script }
 import ./rules/stain { Spot }
@@ -74,6 +74,13 @@ pub fn pronounce(tab: BrowserTab, sign: Str, words: Str) {
   tab.click(sign)
   tab.click(words)
   tab.click("Pronounce it")
+}
+
+// Gives a reading in the oracle's own words.
+pub fn tell(tab: BrowserTab, sign: Str, words: Str, counsel: Counsel) {
+  slice(tab)
+  tab.click(sign)
+  give(tab, Meaning { words, counsel })
 }
 
 // Plays a script from its start in one tab, by the page's own controls. After each move, and once

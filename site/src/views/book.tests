@@ -1,5 +1,6 @@
 import test_tabs { css }
-import ../player { open_at, open_the_door }
+import ../player { open_at, open_saved, open_the_door, press_onward }
+import ../rules/rehearsal { Rehearsal }
 
 with test_tabs
 
@@ -73,4 +74,54 @@ test "a whole week can be played on a phone, and all that was said is in the han
   tab.click("Try another village")
   tab.click("Leave")
   expect tab.is_visible("Open the door")
+}
+
+test "an oracle who always says the same founds the Plain Rule, and is read that in the end" {
+  set_time_limit(10m)
+  (words, counsel, fate, happy_endings) = each(
+    (
+      "still water",
+      "be patient",
+      "You had meant to slip away tonight, before they found you out. You put the kettle on instead, and stay for forty years.",
+      7,
+    ),
+    (
+      "a journey",
+      "be bold",
+      "You tell her that you made it all up. She nods kindly, and says that the mushrooms had to start with somebody.",
+      6,
+    ),
+    (
+      "a coming storm",
+      "be wary",
+      "You know perfectly well that you made that up. That night, all the same, you bolt the door.",
+      5,
+    ),
+  )
+  tab = open_saved(Rehearsal().script)
+  tab.set_reduced_motion(true)
+  while not tab.is_visible("Unwrap it") {
+    expect tab.count(css(".answers")) == 0
+    if tab.count(css(".signs")) > 0 {
+      for target in [css(".signs button:first-child")[..], words, "Pronounce it"] {
+        tab.click(target)
+      }
+    } else {
+      press_onward(tab)
+    }
+  }
+
+  expect tab.texts(css(".remark, .declaration")) == [
+    "Pip: “That’s a cross! Marta told me that it means ‘{words}’. So you must {counsel}.”",
+    fate,
+  ]
+
+  press_onward(tab)
+  expect tab.is_visible("The Plain Rule") and not tab.is_visible("The Great Quarrels")
+  expect tab.texts(css("dl div")) == [
+    "Fortunes told 13",
+    "Contradictions 0",
+    "Decided without you 8",
+    "Happy endings {happy_endings} of 21",
+  ]
 }

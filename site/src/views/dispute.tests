@@ -1,7 +1,7 @@
 import test_tabs { BrowserTab, css }
 import ../player { color_on_board, is_deep_blue, open_at, open_saved, pronounce, slice }
 import ../rules/point { Point, polar }
-import ../rules/rehearsal
+import ../rules/rehearsal { Rehearsal }
 import ../rules/stain { Spot }
 
 with test_tabs
@@ -165,4 +165,39 @@ test "punctuation still counts inside a phrase, and where it's all that there is
   (known, typed) = each(("well", "we’ll"), ("?", "!"))
   expect tell_hesper(known, typed).texts(css(".objection"))
     == ["Hesper objects “‘{typed}’? But that’s a moon! Marta told me that it means ‘{known}’.”"]
+}
+
+test "a curly apostrophe inside a phrase isn't a straight one" {
+  set_time_limit(2m)
+  expect tell_hesper("a friend's gift", "a friend’s gift").texts(css(".objection")) == [
+    "Hesper objects “‘a friend’s gift’? But that’s a moon! Marta told me that it means ‘a friend's gift’.”",
+  ]
+}
+
+test "the page names those who will remember a reading, an exception or an overruling" {
+  set_time_limit(2m)
+  var played = Rehearsal()
+  played.tell(:odo, :fork, "a coming storm", :wary)
+  played.tell(:marta, :moon, "plenty to share", :generous)
+  played.tell(:wren, :fork, "an open door", :bold)
+  played.receive(:tobias)
+  tab = open_saved(played.script)
+  pronounce(tab, "island", "a slow ripening")
+  expect tab.is_visible("Tobias and Wren will remember that.")
+
+  player.press_onward(tab)
+  pronounce(tab, "moon", "a slow ripening")
+  expect tab.has_text(css(".objection"), "Hesper objects")
+  (answer, reception) = each(
+    (
+      "when it comes with an island",
+      "So the art is subtler than anyone knew. Hesper and Marta will remember the exception.",
+    ),
+    (
+      "Overrule yourself",
+      "Hesper and Marta will go by the new meaning. The rest of the village has yet to hear.",
+    ),
+  )
+  tab.click(css(".answers button", showing: answer))
+  expect tab.is_visible(reception)
 }

@@ -130,6 +130,18 @@ test "a correction reaches every sign with that meaning, but not the same words 
   ]
 }
 
+test "a slip that becomes another sign's meaning is one with it from then on" {
+  set_time_limit(2m)
+  var played = slip_made()
+  played.tell(:marta, :moon, "a rising tide", :wary)
+  tab = open_handbook(played.script)
+  for words in ["a rising tide", flood] {
+    correct(tab, words: words)
+    expect tab.texts(css(".chapter :is(h3, h4)"))
+      == ["The Fork", "‘{words}’ so be wary", "The Moon", "‘{words}’ so be wary"]
+  }
+}
+
 test "a meaning can be corrected again, is shown as it was typed, and is then the one that's repeated" {
   set_time_limit(2m)
   tab = open_handbook(slip_made().script)
@@ -181,6 +193,44 @@ test "a correction that's refused says why, and neither that nor a canceled one 
   tab.reload()
   tab.click("Handbook")
   expect tab.screen() == screen
+}
+
+test "a meaning can't be corrected to the words that are being challenged" {
+  set_time_limit(2m)
+  var played = rehearsal.before_hesper(moon: "rain")
+  played.tell(:hesper, :moon, "snow", :generous)
+  objection = "Hesper objects “‘snow’? But that’s a moon! Marta told me that it means ‘rain’.”"
+  tab = open_saved(played.script)
+  expect tab.texts(css(".objection")) == [objection]
+
+  tab.click("Handbook")
+  correct(tab, words: "snow", chapter: "The Moon")
+  expect tab.texts(css(".spelling [role=alert]")) == [
+    "You have also said that a moon means ‘snow’, so one must be generous. Two meanings of one sign have to differ.",
+  ]
+  expect tab.texts(css("[aria-label='The Moon'] h4")) == ["‘rain’ so be generous"]
+  tab.click("Close")
+  expect tab.texts(css(".objection")) == [objection]
+}
+
+test "a correction takes 40 emoji, where the usual form stops at 20" {
+  set_time_limit(2m)
+  var played = Rehearsal()
+  played.receive(:odo)
+  tab = open_saved(played.script)
+  player.tell(tab, "fork", "🌊".repeat(21), :bold)
+  expect tab.texts(css(".declaration"))
+    == ["You declare that a fork means ‘{"🌊".repeat(20)}’, and that Odo must be bold."]
+
+  tab.click("Handbook")
+  for (count, refusals) in [
+    (40, List<Text>()),
+    (41, ["A meaning can have at most 40 characters."]),
+  ] {
+    correct(tab, words: "🌊".repeat(count))
+    expect tab.texts(css(".spelling [role=alert]")) == refusals
+    expect meanings(tab) == ["‘{"🌊".repeat(40)}’ so be bold"]
+  }
 }
 
 fn is_in_sight(tab: BrowserTab, target: Str) -> Bool {
