@@ -241,7 +241,7 @@ test "in that tale, giving way still keeps a condition, and after Start over the
   expect edition_of(tab) == :second
 
   for label in ["Start over", "Leave", "Open the door"] { tab.click(label) }
-  expect edition_of(tab)?.has_hearings() == true
+  expect edition_of(tab)?.has(:hearings) == true
 }
 
 fn edition_of(tab: BrowserTab) -> Edition? {

@@ -114,7 +114,7 @@ pub fn Lore.is_old_news(self, villager: Villager, id: Int) -> Bool {
   claim if @edition != :first and @would_sway(villager, id) { not result }
 
   news = @readings[id]
-  can_lapse = @edition != :first and news.is_ruling()
+  can_lapse = @edition.has(:retold_rulings) and news.is_ruling()
   var is_old = false
   for other, known in @readings {
     invariant if is_old and can_lapse {

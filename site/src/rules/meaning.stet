@@ -16,15 +16,14 @@ pub Counsel is Json
 pub data Meaning { words: Text, counsel: Counsel }
 pub Meaning is Json
 
-// Whether someone who heard only the words would take two meanings for one. What was said in a tale
-// of the first edition has to come back as it was, and there all punctuation counted.
+// Whether someone who heard only the words would take two meanings for one.
 pub fn Meaning.differs_only_in_counsel(
   self,
   other: Meaning,
   edition: Edition = latest_edition,
 ) -> Bool {
   if @counsel == other.counsel { return false }
-  if edition == :first { return spelling_of(@words) == spelling_of(other.words) }
+  if not edition.has(:unheard_stops) { return spelling_of(@words) == spelling_of(other.words) }
   sound_of(@words) == sound_of(other.words)
 }
 

@@ -475,7 +475,7 @@ fn Tale.send_off(edit self, current: Visit, reading: Reading, answer: Answer?) {
 fn Tale.leave(edit self, home: HomeReading) {
   proved require identical(@scene, Scene.home(home))
 
-  if not @village.edition.has_hearings() { return @go_on() }
+  if not @village.edition.has(:hearings) { return @go_on() }
   dissenter = home.dissent else return @go_on()
   current = Quarrel { day: @day(), reader: home.belief, dissenter }
   if current.day == :sunday {

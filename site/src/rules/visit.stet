@@ -202,7 +202,7 @@ pub fn Challenge.settle(self, answer: Answer) -> Reading? {
 // The reading that the objector wanted, which follows one that's taken back.
 pub fn Challenge.concession(self, edition: Edition) -> Reading {
   var granted = Reading { ..@spoken, meaning: @objection.source.meaning }
-  if edition != :first and @objection.source.stance is :exception(condition) {
+  if edition.has(:conceded_conditions) and @objection.source.stance is :exception(condition) {
     granted.stance = :exception(condition)
   }
 
