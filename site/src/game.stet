@@ -1,12 +1,13 @@
 // The tale that's being played, which is saved after each move.
 import storage
 import ./rules/correction { Refusal }
+import ./rules/edition { latest_edition }
 import ./rules/meaning { Meaning }
 import ./rules/script { Script }
 import ./rules/tale { Move }
 
 const save_key = "mushroom-oracle"
-const nothing_readable = Script { seed: 0 }
+const nothing_readable = Script { seed: 0, edition: :first }
 
 live saved = storage.slot(save_key, nothing_readable, on.outside_change: catch_up())
 
@@ -22,7 +23,9 @@ pub var swaps = 0
 // It changes whenever there's a new mushroom or a new evening to show.
 pub live turn_key = (@swaps, @current.turn)
 
-fn fresh_script() -> Script { Script(Random.below(1_000_000_000)) }
+fn fresh_script() -> Script {
+  Script { seed: Random.below(1_000_000_000), edition: latest_edition }
+}
 
 // A move that doesn't fit the scene is ignored.
 pub fn play(move: Move) {

@@ -104,7 +104,7 @@ test "whatever is pressed, a tab never saves over a tale that it hasn't seen" {
   expect week.moves[8..] is [:pronounce(_), :answer(_), :go_on]
   (made, is_leaving) = each((8, false), (9, false), (10, false), (9, true))
   lapse = each(Lapse.asleep, Lapse.failed_to_save)
-  other = each(samples.week_until(8), Script { seed: 2, moves: [:go_on] })
+  other = each(samples.week_until(8), Script { seed: 2, moves: [:go_on], edition: :first })
 
   tab = open_saved(Script { ..week, moves: week.moves[..made - 1] })
   tab.set_storage_full(lapse == :failed_to_save)

@@ -88,7 +88,7 @@ pub fn tell(tab: BrowserTab, sign: Str, words: Str, counsel: Counsel) {
 pub fn play_through(script: Script, check: fn(BrowserTab, Tale)) {
   tab = open_saved(Script { ..script, moves: [] })
   tab.set_reduced_motion(true)
-  var tale = Tale(script.seed, edition: script.edition)
+  var tale = Tale(script.seed, script.edition)
   for move in script.moves {
     make_move(tab, move)
     expect tale.play(move)

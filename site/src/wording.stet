@@ -48,7 +48,7 @@ fn moral(meaning: Meaning) -> Text { ", so one must {meaning.counsel.advice}" }
 
 // A meaning's counsel is left unsaid, unless it's all that sets it apart from one of these others.
 fn moral_if_needed(meaning: Meaning, others: [Meaning], edition: Edition) -> Text {
-  is_needed = others.any(other => other.differs_only_in_counsel(meaning, edition: edition))
+  is_needed = others.any(other => other.differs_only_in_counsel(meaning, edition))
   if is_needed { moral(meaning) } else { "" }
 }
 
@@ -77,7 +77,8 @@ pub fn objection(challenge: Challenge) -> Text {
   "Be {spoken.counsel.name}? {retort}{moral(known)}."
 }
 
-// Reminds the oracle of all that they've said about a sign.
+// Reminds the oracle of all that they've said about a sign. It goes by the latest edition even in
+// an old tale, since that's how the words that they're about to type are compared.
 pub fn precedent(sign: Sign, past: [Reading]) -> Text {
   meanings = handbook.meanings_in(past.filter(reading => reading.sign() == sign))
   if meanings.is_empty() {
@@ -85,7 +86,7 @@ pub fn precedent(sign: Sign, past: [Reading]) -> Text {
   }
 
   items = meanings.map(meaning => {
-    needs_counsel = meanings.any(other => other.differs_only_in_counsel(meaning))
+    needs_counsel = meanings.any(other => other.differs_only_in_counsel(meaning, latest_edition))
     if needs_counsel { "{quoted(meaning)} ({meaning.counsel.advice})" } else { quoted(meaning) }
   })
 
@@ -135,7 +136,7 @@ pub fn resolution(belief: Belief) -> Text {
   "{remark(belief, oracle: "the oracle")} So I must {belief.source.meaning.counsel.advice}."
 }
 
-pub fn dissent(belief: Belief, from: Belief, edition: Edition = latest_edition) -> Text {
+pub fn dissent(belief: Belief, from: Belief, edition: Edition) -> Text {
   counsel = moral_if_needed(belief.source.meaning, [from.source.meaning], edition)
   "No, no. {citation(belief, "the oracle")}{counsel}!"
 }

@@ -25,7 +25,7 @@ test "the oracle is reminded of each meaning of a sign, once" {
 
 test "a villager says how they came to know a reading" {
   fork = sighting_of(:fork)
-  var village = lore.Lore()
+  var village = lore.Lore(latest_edition)
   village.record(reading_for(:odo, fork, "rain", companion: :pip))
   village.tell(Telling { day: :friday, teller: :pip, hearer: :wren, id: 0 })
   beliefs = Villager.all.filter_map(villager => village.interpret(villager, fork))
@@ -78,7 +78,7 @@ fn forecasts() -> List<Reading> {
 }
 
 fn belief_in(reading: Reading) -> Belief {
-  var village = lore.Lore()
+  var village = lore.Lore(latest_edition)
   village.record(reading)
   village.interpret(reading.client, reading.sighting) else panic("the client was there")
 }
@@ -108,7 +108,7 @@ test "every dissent differs from what the reader said, and has a counsel only if
   for reader in beliefs {
     resolved = gist(resolution(reader))
     for neighbor in beliefs.filter(each => gist_of(each.source.meaning) != resolved) {
-      heard = gist(dissent(neighbor, reader))
+      heard = gist(dissent(neighbor, reader, latest_edition))
       expect heard.contradicts(resolved) and not heard.contradicts(gist_of(neighbor.source.meaning))
       expect (heard.counsel is not none) == (heard.weather == resolved.weather)
     }
@@ -137,7 +137,7 @@ test "no two meanings in a reminder sound alike, and each has a counsel only if 
 test "gossip has a counsel just when the hearer knew that sign by those words with another" {
   (readings, sightings) = (forecasts(), [sighting_of(:fork), sighting_of(:ring)])
   stances: List<Stance> = [:plain, :overruling, :withdrawn, :exception(:lies_in(:cap))]
-  var village = Lore(), rng = random.new(each(0..10)), counseled = 0
+  var village = Lore(latest_edition), rng = random.new(each(0..10)), counseled = 0
   for day in Day.all {
     for given in rng.sample(readings, 3) {
       village.record(Reading {

@@ -1,9 +1,10 @@
+import ./edition { latest_edition }
 import ./notes { is_news, lesson_in }
 import ./reading { Reading, Stance }
 import ./samples { reading_for, sighting_of }
 
 test "gossip carries a reading to everyone in time, unless it was taken back" {
-  var village = Lore(), rng = random.new(each(0..5))
+  var village = Lore(latest_edition), rng = random.new(each(0..5))
   village.record(reading_for(:odo, sighting_of(:fork), "frogs", stance: :withdrawn))
   village.record(reading_for(:odo, sighting_of(:fork), "rain"))
   spread(edit village, :monday, edit rng)
@@ -16,7 +17,7 @@ test "gossip carries a reading to everyone in time, unless it was taken back" {
 }
 
 test "someone who knows only an exception slices until it holds" {
-  var village = Lore(), rng = random.new(each(0..5))
+  var village = Lore(latest_edition), rng = random.new(each(0..5))
   fork = sighting_of(:fork, others: [:moon])
   village.record(reading_for(:odo, fork, "rain", stance: :exception(:shares_with(:moon))))
   belief = read_alone(:odo, village, edit rng) else panic("Odo knows a reading")
@@ -25,7 +26,7 @@ test "someone who knows only an exception slices until it holds" {
 }
 
 test "a neighbor dissents only after hearing something different" {
-  var village = Lore(), rng = random.new(1)
+  var village = Lore(latest_edition), rng = random.new(1)
   village.record(reading_for(:odo, sighting_of(:fork), "rain", companion: :marta))
   belief = read_alone(:odo, village, edit rng) else panic("Odo knows a reading")
   expect dissent(belief, village) is none
@@ -35,7 +36,7 @@ test "a neighbor dissents only after hearing something different" {
 
 // The fork is overruled to each of these meanings in turn, and the village talks itself out.
 fn after_overrulings(overrulings: [(Villager, Str)], seed: Int) -> Lore {
-  var village = Lore(), rng = random.new(seed)
+  var village = Lore(latest_edition), rng = random.new(seed)
   for (client, words) in overrulings {
     village.record(reading_for(client, sighting_of(:fork), words, stance: :overruling))
   }
@@ -84,7 +85,7 @@ test "whatever a villager knows, and however they learned it, they can be told j
   var rng = random.new(1)
   for _ in 0..2000 {
     in_play = rng.sample(kinds, 3)
-    var village = Lore(), known = List<Int>()
+    var village = Lore(latest_edition), known = List<Int>()
     for id in 0..6 {
       companion = if rng.chance(0.3) { some(Villager.odo) } else { none }
       village.record(Reading { ..in_play[rng.below(in_play.size)], companion })

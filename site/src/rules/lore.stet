@@ -1,5 +1,5 @@
 // Who knows which readings, and what they make of a sign because of them.
-import ./edition { Edition, latest_edition }
+import ./edition { Edition }
 import ./meaning { Meaning }
 import ./reading { Day, Reading }
 import ./sign { Sign }
@@ -39,9 +39,7 @@ pub type Belief {
   // Nobody goes by what the oracle took back.
   claim @source.stance != :withdrawn
 
-pub fn Lore.new(edition: Edition = latest_edition) -> Lore {
-  Lore { edition, readings: [], tellings: [] }
-}
+pub fn Lore.new(edition: Edition) -> Lore { Lore { edition, readings: [], tellings: [] } }
 
 pub fn Lore.record(edit self, take reading: Reading) {
   claim identical(@readings, old @readings + [reading])

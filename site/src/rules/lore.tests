@@ -1,7 +1,8 @@
+import ./edition { latest_edition }
 import ./samples { reading_for, sighting_of }
 
 fn lore_of(readings: [Reading]) -> Lore {
-  var lore = Lore()
+  var lore = Lore(latest_edition)
   for reading in readings { lore.record(reading) }
 
   lore

@@ -2,7 +2,7 @@
 // villager does about them.
 import json { Json }
 import unicode
-import ./edition { Edition, latest_edition }
+import ./edition { Edition }
 
 pub table Counsel | advice: Str {
   bold            | "be bold"
@@ -17,11 +17,7 @@ pub data Meaning { words: Text, counsel: Counsel }
 pub Meaning is Json
 
 // Whether someone who heard only the words would take two meanings for one.
-pub fn Meaning.differs_only_in_counsel(
-  self,
-  other: Meaning,
-  edition: Edition = latest_edition,
-) -> Bool {
+pub fn Meaning.differs_only_in_counsel(self, other: Meaning, edition: Edition) -> Bool {
   if @counsel == other.counsel { return false }
   if not edition.has(:unheard_stops) { return spelling_of(@words) == spelling_of(other.words) }
   sound_of(@words) == sound_of(other.words)

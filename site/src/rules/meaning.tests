@@ -1,3 +1,5 @@
+import ./edition { latest_edition }
+
 // Every character that Unicode says is drawn as nothing, such as a soft hyphen or a direction mark.
 fn invisibles() -> List<Char> {
   var found = List<Char>()
@@ -20,7 +22,9 @@ test "nothing invisible makes a meaning, or sets one apart, wherever it's put in
       "a journey {c}",
     ] {
       expect coin(typed, :bold, [journey]) == journey
-      expect Meaning { words: typed, counsel: :wary }.differs_only_in_counsel(journey)
+      expect Meaning { words: typed, counsel: :wary }.differs_only_in_counsel(
+        journey, latest_edition,
+      )
     }
 
     expect coin("{c} {c}", :bold, []) is none
@@ -52,7 +56,7 @@ const unheard = [".", ",", ":", ";", "!", "?", "…", "'", "\"", "‘", "’", "
 // Whether typed words are taken for these, both as they're coined and as they're spoken of.
 fn is_taken_for(typed: Str, words: Str) -> Bool {
   used = Meaning { words, counsel: :bold }
-  is_same = Meaning { words: typed, counsel: :wary }.differs_only_in_counsel(used)
+  is_same = Meaning { words: typed, counsel: :wary }.differs_only_in_counsel(used, latest_edition)
   expect coin(typed, :bold, [used])?.words == if is_same { words } else { typed }
   is_same
 }

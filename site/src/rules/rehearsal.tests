@@ -1,4 +1,5 @@
 // Tales that are played up to a particular quarrel, for the tests of several files.
+import ./edition { latest_edition }
 import ./meaning { Counsel, Meaning }
 import ./script { Script }
 import ./sign { Sign }
@@ -8,7 +9,10 @@ import ./visit { Pronouncement }
 
 pub data Rehearsal { script: Script, tale: Tale }
 
-pub fn Rehearsal.new() -> Rehearsal { Rehearsal { script: Script(11), tale: Tale(11) } }
+pub fn Rehearsal.new() -> Rehearsal {
+  script = Script { seed: 11, edition: latest_edition }
+  Rehearsal { script, tale: script.perform() }
+}
 
 pub fn Rehearsal.play(edit self, move: Move) {
   expect @tale.play(move)

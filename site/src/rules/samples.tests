@@ -1,6 +1,7 @@
 // Stains, readings and a whole week, for the tests of several files.
 import random
 import ./circling
+import ./edition { latest_edition }
 import ./meaning { Counsel, Meaning }
 import ./quarrel { Quarrel, Verdict }
 import ./reading { Reading, Stance }
@@ -38,14 +39,14 @@ pub fn reading_for(
 // at, and works through the suggested meanings and the ways out of a challenge in rotation. Every
 // quarrel is sent away.
 pub fn week_until(turn: Int) -> Script {
-  var played = Tale(7), moves = List<Move>()
+  var played = Tale(7, latest_edition), moves = List<Move>()
   while played.turn < turn {
     move = next_move(played, moves.count(made => made is :answer(_)))
     expect played.play(move)
     moves.push(move)
   }
 
-  Script { ..Script(7), moves }
+  Script { seed: 7, moves, edition: latest_edition }
 }
 
 fn next_move(played: Tale, challenges: Int) -> Move {
@@ -68,19 +69,19 @@ fn next_move(played: Tale, challenges: Int) -> Move {
 // villagers name all seven signs, and cite both kinds of exception.
 pub fn varied_week() -> Script {
   seed = 246
-  var played = Tale(seed), moves = List<Move>()
+  var played = Tale(seed, latest_edition), moves = List<Move>()
   while played.scene is not :handbook {
     move = read_new_sign(played) else next_move(played, moves.count(made => made is :answer(_)))
     expect played.play(move)
     moves.push(move)
   }
 
-  Script { ..Script(seed), moves }
+  Script { seed, moves, edition: latest_edition }
 }
 
 // A whole week whose oracle rules on every quarrel, in each way in rotation.
 pub fn litigious_week() -> Script {
-  var played = Tale(7), moves = List<Move>()
+  var played = Tale(7, latest_edition), moves = List<Move>()
   while played.scene is not :handbook {
     move = if played.scene is :hearing(heard) {
       Move.judge(next_verdict(heard, played.quarrels.size))
@@ -92,7 +93,7 @@ pub fn litigious_week() -> Script {
     moves.push(move)
   }
 
-  Script { ..Script(7), moves }
+  Script { seed: 7, moves, edition: latest_edition }
 }
 
 fn next_verdict(heard: Quarrel, earlier: Int) -> Verdict {

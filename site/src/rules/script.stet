@@ -1,17 +1,15 @@
 // All that has to be saved of a tale. The rest is played out again, so no saved text can put a tale
 // in a state that its rules forbid.
 import json { Json }
-import ./edition { Edition, latest_edition }
+import ./edition { Edition }
 import ./meaning { Meaning }
 import ./sign { Sign }
 import ./tale { Move, Tale }
 import ./visit { Pronouncement }
 
-// The first edition's saves don't name it, so begin a new tale with `Script(seed)`.
+// The edition has a default only because the first one's saves don't name it. Code always does.
 pub data Script { seed: Int, moves: List<Move> = [], edition: Edition = :first }
 pub Script is Json
-
-pub fn Script.new(seed: Int) -> Script { Script { seed, edition: latest_edition } }
 
 // Whether this is the earlier script, with or without some more moves.
 pub fn Script.continues(self, earlier: Script) -> Bool {
@@ -81,7 +79,7 @@ pub fn Script.perform(self) -> Tale {
   claim every reading in result.village.readings { @pronounces(reading.meaning) }
   claim result.village.edition == @edition
 
-  var performed = Tale(@seed, edition: @edition)
+  var performed = Tale(@seed, @edition)
   for move in @moves {
     invariant every sign: Sign {
       every meaning: Meaning {

@@ -62,10 +62,10 @@ test "each answer at a hearing is saved in these words" {
 }
 
 test "a script continues only its own beginnings" {
-  played = Script { seed: 1, moves: [:go_on, :answer(:concede)] }
-  expect played.continues(played) and played.continues(Script { seed: 1, moves: [:go_on] })
+  played = Script { seed: 1, moves: [:go_on, :answer(:concede)], edition: :first }
+  expect played.continues(played) and played.continues(Script { ..played, moves: [:go_on] })
   expect not played.continues(Script { ..played, seed: 2 })
   expect not played.continues(Script { ..played, edition: :second })
-  expect not played.continues(Script { seed: 1, moves: [:go_on, :answer(:overrule)] })
-  expect not Script { seed: 1 }.continues(played)
+  expect not played.continues(Script { ..played, moves: [:go_on, :answer(:overrule)] })
+  expect not Script { ..played, moves: [] }.continues(played)
 }

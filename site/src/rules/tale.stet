@@ -1,7 +1,7 @@
 // The whole tale, as a value that the player's moves carry from one scene to the next.
 import json { Json }
 import random { Rng }
-import ./edition { Edition, latest_edition }
+import ./edition { Edition }
 import ./gossip
 import ./lore { Belief, Lore, Telling }
 import ./meaning { Meaning }
@@ -152,15 +152,8 @@ pub type Tale {
   }
 
 // The same seed, edition and moves always give the same tale.
-pub fn Tale.new(seed: Int, edition: Edition = latest_edition) -> Tale {
-  Tale {
-    seed,
-    turn: 0,
-    scene: :prologue,
-    village: Lore(edition: edition),
-    decisions: [],
-    quarrels: [],
-  }
+pub fn Tale.new(seed: Int, edition: Edition) -> Tale {
+  Tale { seed, turn: 0, scene: :prologue, village: Lore(edition), decisions: [], quarrels: [] }
 }
 
 pub fn Tale.day(self) -> Day { week.turns[@turn].day }

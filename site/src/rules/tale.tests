@@ -1,4 +1,5 @@
 import ./correction
+import ./edition { latest_edition }
 import ./handbook
 import ./legacy
 import ./notes { Notes, lesson_in }
@@ -48,7 +49,10 @@ fn harping_move(tale: Tale, edit rng: Rng, meanings: [Meaning]) -> Move {
 
 // Plays a week against an eavesdropper's notes, and returns the tale as it stood after each move.
 fn checked_week(seed: Int, meanings: [Meaning], is_harping: Bool = false) -> List<Tale> {
-  var tale = Tale(seed), rng = random.new(seed), overheard = Notes(), history = List<Tale>()
+  var tale = Tale(seed, latest_edition)
+  var rng = random.new(seed)
+  var overheard = Notes()
+  var history = List<Tale>()
   while tale.scene is not :handbook {
     move = if is_harping {
       harping_move(tale, edit rng, meanings)
@@ -178,7 +182,7 @@ test "the notes are tried on each kind of quarrel and each way of knowing" {
 }
 
 test "a client acts on the counsel of the meaning that they're given" {
-  var tale = Tale(1)
+  var tale = Tale(1, latest_edition)
   expect tale.play(:go_on)
   :visit(current) = copy tale.scene else panic("the week begins with a visit")
   storm = Meaning { words: "a storm", counsel: :wary }
@@ -187,7 +191,7 @@ test "a client acts on the counsel of the meaning that they're given" {
 }
 
 test "an oracle who concedes sends the client off with the objector's meaning" {
-  var tale = Tale(1), rng = random.new(1)
+  var tale = Tale(1, latest_edition), rng = random.new(1)
   while tale.scene is not :challenge(_) { expect tale.play(any_move(tale.scene, edit rng)) }
 
   :challenge(challenge) = copy tale.scene else panic("the loop ends at a challenge")
@@ -209,7 +213,7 @@ test "a client who hears the oracle give way to an exception goes by it only whe
 }
 
 test "a move that doesn't fit the scene is refused" {
-  var tale = Tale(1)
+  var tale = Tale(1, latest_edition)
   expect not tale.play(:answer(:concede))
   expect tale.play(:go_on)
   expect not tale.play(:go_on)
@@ -265,7 +269,7 @@ test "upholding an exception keeps its condition, and a distinction replaces it"
 }
 
 test "a villager at home acts on the counsel that they remember" {
-  var tale = Tale(2), rng = random.new(2), counsels = Set<meaning.Counsel>()
+  var tale = Tale(2, latest_edition), rng = random.new(2), counsels = Set<meaning.Counsel>()
   while tale.scene is not :handbook {
     if tale.scene is :home(home) {
       worry = troubles.all.first_where(each => each.plea == home.plea) else panic("it was dealt")
@@ -282,7 +286,7 @@ test "a villager at home acts on the counsel that they remember" {
 
 // The scenes of a careless week in which every quarrel is sent away.
 fn unheeding_week(seed: Int, edition: Edition) -> List<Tale> {
-  var tale = Tale(seed, edition: edition), rng = random.new(seed), history = List<Tale>()
+  var tale = Tale(seed, edition), rng = random.new(seed), history = List<Tale>()
   while tale.scene is not :handbook {
     expect tale.play(
       if tale.scene is :hearing(_) { :judge(:send_away) } else { any_move(tale.scene, edit rng) }
@@ -342,7 +346,7 @@ test "no villager notices a correction, and one is refused only if it would hide
   pool = forecasts + ["hail", "fog", "sleet"].map(words => Meaning { words, counsel: :wary })
   var refused = 0, joined = 0, renamed = 0
   for seed in 0..12 {
-    var rng = random.new(seed), tale = Tale(seed, edition: edition)
+    var rng = random.new(seed), tale = Tale(seed, edition)
     var script = Script { seed, edition }
     for _ in 0..(6 + 5 * seed) {
       if tale.scene is :handbook { break }

@@ -1,3 +1,4 @@
+import ./edition { latest_edition }
 import ./samples { reading_for, sighting_of }
 import ./troubles
 
@@ -8,7 +9,7 @@ fn visit_with(companion: Villager?, sighting: Sighting) -> Visit {
 
 test "a contradiction is caught only by someone in the room who knows better" {
   fork = sighting_of(:fork)
-  var village = Lore()
+  var village = Lore(latest_edition)
   village.record(reading_for(:odo, fork, "rain"))
   sun = reading_for(:marta, fork, "sun")
   expect visit_with(:odo, fork).objection(village, sun)?.holder == :odo
@@ -18,7 +19,7 @@ test "a contradiction is caught only by someone in the room who knows better" {
 }
 
 test "the audience names different signs, and none that the stain lacks" {
-  var village = Lore()
+  var village = Lore(latest_edition)
   for sign in [Sign.moon, Sign.fork, Sign.ring] {
     village.record(reading_for(:marta, sighting_of(sign), "rain", companion: :odo))
   }
@@ -29,7 +30,7 @@ test "the audience names different signs, and none that the stain lacks" {
 }
 
 test "an excuse has to be true of this stain, and not of the one that's remembered" {
-  var village = Lore()
+  var village = Lore(latest_edition)
   village.record(reading_for(:marta, sighting_of(:fork, others: [:ring, :cross]), "rain"))
   now = sighting_of(:fork, part: :stem, others: [:ring, :moon])
   (visit, spoken) = (visit_with(none, now), reading_for(:marta, now, "sun"))

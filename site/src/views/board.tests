@@ -83,7 +83,7 @@ test "all week, each sign that a villager names is painted on the mushroom that'
 
 test "a tab that catches up with another paints that one's mushroom, even on the same turn" {
   set_time_limit(5m)
-  start = Script { seed: 2, moves: [:go_on] }
+  start = Script { seed: 2, moves: [:go_on], edition: :first }
   tabs = [player.open_saved(start), player.open_saved(start, browser: "another")]
 
   // With no storage in common, each tab goes its own way, and their fork and ring change places.
