@@ -83,9 +83,7 @@ fn catch_up() {
 // A correction doesn't make it a different tale, so a half-made reading outlasts one.
 fn take_up(script: Script) {
   tale = script.perform()
-  is_same_tale = script.wordless().continues(@so_far.wordless())
-    and correction.agree_alike(tale.spoken(), @current.spoken())
-  if not is_same_tale { @swaps += 1 }
+  if not script.is_same_tale_as(@so_far, tale.spoken(), @current.spoken()) { @swaps += 1 }
   @so_far = script
   @current = tale
   @is_stand_in = false

@@ -141,8 +141,8 @@ test "a tab goes on saving if nobody else has, after storage was full or was cle
 
   pronounce(tab, "ring", "a false friend")
   expect stored(tab) is some(script)
-    and script.continues(week)
     and script.moves.size == week.moves.size + 1
+    and Script { ..script, moves: script.moves[..week.moves.size] } == week
 }
 
 test "a save that can't be read doesn't stop the next one" {

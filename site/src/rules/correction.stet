@@ -56,17 +56,3 @@ pub fn mend(slip: Meaning, typed: Str, spoken: [Reading]) -> Meaning {
 
   mended
 }
-
-// Whether two tales have the same repetitions and contradictions, as far as both go. If not, their
-// words differ by more than a correction, and their weeks may part ways.
-pub fn agree_alike(ours: [Reading], theirs: [Reading]) -> Bool {
-  for later in 0..min(ours.size, theirs.size) {
-    for earlier in 0..later {
-      if ours[later].sign() != ours[earlier].sign() { continue }
-      is_repeated = ours[later].meaning == ours[earlier].meaning
-      if is_repeated != (theirs[later].meaning == theirs[earlier].meaning) { return false }
-    }
-  }
-
-  true
-}

@@ -3,6 +3,7 @@
 import json { Json }
 import ./edition { Edition }
 import ./meaning { Meaning }
+import ./reading { Reading }
 import ./sign { Sign }
 import ./tale { Move, Tale }
 import ./visit { Pronouncement }
@@ -10,14 +11,6 @@ import ./visit { Pronouncement }
 // The edition has a default only because the first one's saves don't name it. Code always does.
 pub data Script { seed: Int, moves: List<Move> = [], edition: Edition = :first }
 pub Script is Json
-
-// Whether this is the earlier script, with or without some more moves.
-pub fn Script.continues(self, earlier: Script) -> Bool {
-  @seed == earlier.seed
-    and @edition == earlier.edition
-    and earlier.moves.size <= @moves.size
-    and @moves[..earlier.moves.size] == earlier.moves
-}
 
 // The script as it would be if the oracle had always said `mended` in place of `slip`.
 pub fn Script.respelled(self, slip: Meaning, mended: Meaning) -> Script {
@@ -47,14 +40,35 @@ pub proof fn slip_is_gone(script: Script, slip: Meaning, mended: Meaning) {
   }
 }
 
-// All of the script that no correction changes.
-pub fn Script.wordless(self) -> Script {
-  moves = @moves.map(move => {
-    said = meaning_in(move) else return copy move
-    saying(move, Meaning { ..said, words: "" })
-  })
+// Whether this is still an earlier script's tale, and differs only by more moves and by
+// corrections. Each comes with all that's been said in it, which would be slow to play out again.
+pub fn Script.is_same_tale_as(
+  self,
+  earlier: Script,
+  said: [Reading],
+  said_earlier: [Reading],
+) -> Bool {
+  if @seed != earlier.seed or @edition != earlier.edition { return false }
+  if @moves.size < earlier.moves.size { return false }
 
-  Script { ..self, moves }
+  // A correction changes nothing in a move but its words.
+  if @moves[..earlier.moves.size].map(wordless) != earlier.moves.map(wordless) { return false }
+
+  // Nor does it turn a repetition into a contradiction, or back. The weeks could then part ways.
+  for i in 0..min(said.size, said_earlier.size) {
+    for j in 0..i {
+      if said[i].sign() != said[j].sign() { continue }
+      is_repeated = said[i].meaning == said[j].meaning
+      if is_repeated != (said_earlier[i].meaning == said_earlier[j].meaning) { return false }
+    }
+  }
+
+  true
+}
+
+fn wordless(move: Move) -> Move {
+  said = meaning_in(move) else return move
+  saying(move, Meaning { ..said, words: "" })
 }
 
 fn meaning_in(move: Move) -> Meaning? {

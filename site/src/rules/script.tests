@@ -1,6 +1,8 @@
 import json
 import ./handbook
+import ./meaning { Counsel }
 import ./quarrel { Verdict }
+import ./rehearsal { Rehearsal }
 
 // This is spelled out, so that it stays as it was saved whatever becomes of the code.
 const saved_on_wednesday = [
@@ -61,6 +63,10 @@ test "each answer at a hearing is saved in these words" {
   expect json.decode<Move>(saved) == :judge(verdict) and json.encode(Move.judge(verdict)) == saved
 }
 
+fn Script.continues(self, earlier: Script) -> Bool {
+  @is_same_tale_as(earlier, @perform().spoken(), earlier.perform().spoken())
+}
+
 test "a script continues only its own beginnings" {
   played = Script { seed: 1, moves: [:go_on, :answer(:concede)], edition: :first }
   expect played.continues(played) and played.continues(Script { ..played, moves: [:go_on] })
@@ -68,4 +74,20 @@ test "a script continues only its own beginnings" {
   expect not played.continues(Script { ..played, edition: :second })
   expect not played.continues(Script { ..played, moves: [:go_on, :answer(:overrule)] })
   expect not Script { ..played, moves: [] }.continues(played)
+}
+
+// Odo is told that a fork means ‘rain’, and then Marta is told this.
+fn after_rain(sign: Sign, words: Str, counsel: Counsel = :wary) -> Script {
+  var played = Rehearsal()
+  played.tell(:odo, :fork, "rain", :wary)
+  played.tell(:marta, sign, words, counsel)
+  played.script
+}
+
+test "other words leave it the same tale, unless they make or mend a contradiction" {
+  expect after_rain(:fork, "snow").continues(after_rain(:fork, "snwo"))
+  expect after_rain(:moon, "rain").continues(after_rain(:moon, "snow"))
+  expect not after_rain(:fork, "rain").continues(after_rain(:fork, "snow"))
+  expect not after_rain(:fork, "snow").continues(after_rain(:fork, "rain"))
+  expect not after_rain(:fork, "snow", counsel: :bold).continues(after_rain(:fork, "snow"))
 }
