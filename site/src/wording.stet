@@ -227,6 +227,5 @@ pub fn refusal(reason: Refusal) -> Text {
       + "{quoted(rival.meaning)}{moral(rival.meaning)}. Two meanings of one sign have to differ."
     :spelled_otherwise(used) =>
       "There is already a meaning {quoted(used)}. Spell it just so, or choose other words."
-    :fallen_behind => "The tale had moved on in another tab. Look it over, and save again."
   }
 }

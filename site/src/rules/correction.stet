@@ -9,8 +9,6 @@ pub type Refusal =
   | already_given(Reading)
   // The slip would become this meaning, but with a second spelling.
   | spelled_otherwise(Meaning)
-  // Another tab has saved something that this one hadn't seen.
-  | fallen_behind
 
 // Villagers only ever compare meanings of one sign. So as long as those stay apart, the week goes
 // just as it did. `spoken` is all that the oracle has said.

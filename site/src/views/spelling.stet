@@ -1,6 +1,7 @@
 // Where the oracle mends a slip in a meaning of their own.
 import browser
-import ../game
+import ../game { FallenBehind }
+import ../rules/correction { Refusal }
 import ../rules/meaning { Meaning }
 import ../wording
 
@@ -49,7 +50,11 @@ view SpellingForm(meaning: Meaning, on.close) {
 
   fn save() {
     game.correct(meaning, @words) catch reason {
-      @refusal = wording.refusal(reason)
+      @refusal = match reason {
+        Refusal(why) => wording.refusal(why)
+        FallenBehind(_) => "The tale had moved on in another tab. Look it over, and save again."
+      }
+
       return
     }
 
