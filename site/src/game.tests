@@ -2,6 +2,7 @@ import json
 import test_tabs { BrowserTab, css, open_blank_tab, open_tab }
 import ./player { open_at, open_saved, open_the_door, pronounce }
 import ./rules/samples
+import ./saves
 
 with test_tabs
 
@@ -37,36 +38,33 @@ test "starting over asks first, and lasts through a reload" {
 
 test "every new tale has the latest rules, and an old one keeps its own until Start over" {
   set_time_limit(2m)
-  expect stored(open_the_door())?.edition == :third
+  expect saves.script_in(open_the_door())?.edition == :third
 
   tab = player.open_stored(`{"seed":11,"moves":["go_on"]}`, browser: "another")
   pronounce(tab, "fork", "a journey")
-  expect stored(tab) is some(script) and script.moves.size == 2 and script.edition == :first
+  expect saves.script_in(tab) is some(script)
+    and script.moves.size == 2
+    and script.edition == :first
   for label in ["Start over", "Leave"] { tab.click(label) }
   tab.reload()
   tab.click("Open the door")
-  expect stored(tab) is some(fresh) and fresh.moves == [:go_on] and fresh.edition == :third
+  expect saves.script_in(tab) is some(fresh) and fresh.moves == [:go_on] and fresh.edition == :third
 }
 
 test "a save that can't be read gives a new tale, and full storage doesn't stop it" {
   set_time_limit(2m)
   tab = open_blank_tab()
-  tab.store(:local, "mushroom-oracle", "soup")
+  saves.write_text(tab, "soup")
   tab.visit("/")
   tab.set_storage_full(true)
   tab.click("Open the door")
   expect tab.is_visible("Slice the mushroom")
 }
 
-// Saves a tale as another tab would. A tab that's frozen, or that Back could return to, isn't told.
-fn save_elsewhere(tab: BrowserTab, script: Script, is_heard: Bool) {
-  tab.store(:local, "mushroom-oracle", json.encode(script), is_heard: is_heard)
-}
-
 test "a tab that slept through the week doesn't erase the finished handbook" {
   set_time_limit(2m)
   tab = open_at(4)
-  save_elsewhere(tab, samples.week_until(29), is_heard: false)
+  saves.write(tab, samples.week_until(29), is_heard: false)
   tab.click("Sleep on it")
   tab.reload()
   expect tab.is_visible("Print the handbook")
@@ -78,14 +76,10 @@ test "a tab that once couldn't save doesn't erase the finished handbook" {
   tab.set_storage_full(true)
   tab.click("Sleep on it")
   tab.set_storage_full(false)
-  save_elsewhere(tab, samples.week_until(29), is_heard: true)
+  saves.write(tab, samples.week_until(29))
   pronounce(tab, "ring", "a false friend")
   tab.reload()
   expect tab.is_visible("Print the handbook")
-}
-
-fn stored(tab: BrowserTab) -> Script? {
-  json.decode<Script>(try tab.stored(:local, "mushroom-oracle"))
 }
 
 fn play_on(tab: BrowserTab, move: Move) {
@@ -110,14 +104,14 @@ test "whatever is pressed, a tab never saves over a tale that it hasn't seen" {
   tab.set_storage_full(lapse == :failed_to_save)
   play_on(tab, week.moves[made - 1])
   tab.set_storage_full(false)
-  save_elsewhere(tab, other, is_heard: lapse != :asleep)
+  saves.write(tab, other, is_heard: lapse != :asleep)
   if is_leaving {
     for label in ["Start over", "Leave"] { tab.click(label) }
   } else {
     play_on(tab, week.moves[made])
   }
 
-  expect stored(tab) == other
+  expect saves.script_in(tab) == other
 
   // A tab with nothing of its own to lose joins the other. One with unsaved moves keeps them, and
   // says that they're unsaved.
@@ -135,12 +129,10 @@ test "a tab goes on saving if nobody else has, after storage was full or was cle
   tab.set_storage_full(was_full)
   tab.click("Sleep on it")
   tab.set_storage_full(false)
-  if was_cleared {
-    tab.store(:local, "mushroom-oracle", none, is_heard: each(true, false))
-  }
+  if was_cleared { saves.write_text(tab, none, is_heard: each(true, false)) }
 
   pronounce(tab, "ring", "a false friend")
-  expect stored(tab) is some(script)
+  expect saves.script_in(tab) is some(script)
     and script.moves.size == week.moves.size + 1
     and Script { ..script, moves: script.moves[..week.moves.size] } == week
 }
@@ -148,16 +140,16 @@ test "a tab goes on saving if nobody else has, after storage was full or was cle
 test "a save that can't be read doesn't stop the next one" {
   set_time_limit(2m)
   tab = open_at(4)
-  tab.store(:local, "mushroom-oracle", "soup", is_heard: each(true, false))
+  saves.write_text(tab, "soup", is_heard: each(true, false))
   tab.click("Sleep on it")
-  expect stored(tab) == samples.week_until(5)
+  expect saves.script_in(tab) == samples.week_until(5)
 }
 
 test "a tab that slept catches up as it's shown, before a meaning is spent on an old mushroom" {
   set_time_limit(2m)
   tab = open_at(5)
   tab.hide()
-  save_elsewhere(tab, samples.week_until(8), is_heard: false)
+  saves.write(tab, samples.week_until(8), is_heard: false)
   tab.show()
   expect tab.is_visible("Tuesday evening")
 }
@@ -173,7 +165,7 @@ test "looking away from a tab loses neither its unsaved moves nor a half-made re
   tab.paste("It means", "soup")
   if is_full and each(true, false) {
     tab.set_storage_full(false)
-    save_elsewhere(tab, samples.week_until(8), is_heard: false)
+    saves.write(tab, samples.week_until(8), is_heard: false)
   }
 
   before = tab.screen()
@@ -203,7 +195,7 @@ test "a save that can't be read is owned up to until the first move, and is set 
   expect tab.is_visible("Slice the mushroom") and not tab.is_visible(apology)
   for label in ["Start over", "Leave"] { tab.click(label) }
   expect tab.is_visible("Open the door") and not tab.is_visible(apology)
-  expect tab.stored(:local, "mushroom-oracle.unread") == spoiled
+  expect saves.unread_text_in(tab) == spoiled
 }
 
 test "whatever was saved, either its tale comes back or the page says that it couldn't, and not both" {

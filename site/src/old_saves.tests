@@ -3,9 +3,9 @@
 import json
 import test_tabs { BrowserTab, css, wait }
 import ./player { open_saved, open_stored, slice }
-import ./rules/edition { Edition }
 import ./rules/meaning { Counsel }
 import ./rules/script { Script }
+import ./saves
 
 with test_tabs
 
@@ -142,7 +142,7 @@ test "in that tale, either can be corrected by itself, but not into the other" {
   expect tab.count(css(".spelling [role=alert]")) == if typed == shown { 0 } else { 1 }
   expect tab.texts(css("[aria-label='The Moon'] h4"))
     == ["‘rain’ so be generous", "‘{shown}’ so be generous"]
-  expect edition_of(tab) == :first
+  expect saves.script_in(tab)?.edition == :first
 }
 
 test "the first edition's gossip tells ‘rain’ from ‘rain.’, but its reminder doesn't" {
@@ -238,12 +238,8 @@ test "in that tale, giving way still keeps a condition, and after Start over the
   tab = open_after(before_hearings, 17)
   player.make_move(tab, :answer(:concede))
   expect tab.has_text(css(".declaration"), "‘a slow ripening’ when it comes with an island")
-  expect edition_of(tab) == :second
+  expect saves.script_in(tab)?.edition == :second
 
   for label in ["Start over", "Leave", "Open the door"] { tab.click(label) }
-  expect edition_of(tab)?.has(:hearings) == true
-}
-
-fn edition_of(tab: BrowserTab) -> Edition? {
-  json.decode<Script>(try tab.stored(:local, "mushroom-oracle")).edition
+  expect saves.script_in(tab)?.edition.has(:hearings) == true
 }

@@ -7,6 +7,7 @@ import ./rules/point { Point }
 import ./rules/script { Script }
 import ./rules/stain { Spot }
 import ./rules/tale { Move, Tale }
+import ./saves
 import ./wording
 
 pub fn board() -> Text { css("#board") }
@@ -27,7 +28,7 @@ pub fn open_saved(script: Script, browser: Str = "tab") -> BrowserTab {
 
 pub fn open_stored(saved: Str, browser: Str = "tab") -> BrowserTab {
   tab = open_blank_tab(browser: browser)
-  tab.store(:local, "mushroom-oracle", saved)
+  saves.write_text(tab, saved)
   tab.visit("/")
   tab.set_frame_rate(1)
   tab

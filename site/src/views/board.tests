@@ -6,6 +6,7 @@ import ../rules/samples
 import ../rules/script { Script }
 import ../rules/sign { Sign, recognize }
 import ../rules/stain { Spot, mark_radius }
+import ../saves
 
 with test_tabs
 
@@ -100,7 +101,7 @@ test "a tab that catches up with another paints that one's mushroom, even on the
     for label in ["ring", "a journey", "Pronounce it"] { tab.click(label) }
   }
 
-  follower.store(:local, "mushroom-oracle", leader.stored(:local, "mushroom-oracle"))
+  saves.write_text(follower, saves.text_in(leader))
   expect follower.name_of(board()) == leader.name_of(board())
   for sign in [Sign.fork, Sign.ring] {
     expect sign_painted_at(follower, player.spot_of(follower, sign.name)) == sign

@@ -1,10 +1,10 @@
-import json
 import test_tabs { BrowserTab, css, wait }
 import ../player { board, is_deep_blue, is_pencil_red, make_move, open_saved, press_onward }
 import ../rules/meaning { Meaning }
 import ../rules/point { Point }
 import ../rules/rehearsal
 import ../rules/stain { Spot }
+import ../saves
 
 with test_tabs
 
@@ -193,7 +193,7 @@ test "a second tab follows a hearing, and one that slept through the answer can'
   tab.click(css(".answers button", showing: "Give your own meaning"))
   played.play(:judge(:uphold(:dissenter)))
   is_heard = each(true, false)
-  tab.store(:local, "mushroom-oracle", json.encode(played.script), is_heard: is_heard)
+  saves.write(tab, played.script, is_heard: is_heard)
   if not is_heard {
     for label in ["a journey", "Pronounce it"] { tab.click(label) }
   }

@@ -4,6 +4,7 @@ import ../player { make_move, open_saved, press_onward }
 import ../rules/rehearsal { Rehearsal }
 import ../rules/script { Script }
 import ../rules/sign { Sign }
+import ../saves
 
 with test_tabs
 
@@ -38,8 +39,6 @@ fn correct(tab: BrowserTab, words: Str = flood, chapter: Str = "The Fork") {
 }
 
 fn meanings(tab: BrowserTab) -> List<Text> { tab.texts(css(".chapter h4")) }
-
-fn saved(tab: BrowserTab) -> Text? { tab.stored(:local, "mushroom-oracle") }
 
 test "a corrected meaning is in the handbook, the scene, the reminder and the form, also after a reload" {
   set_time_limit(2m)
@@ -164,7 +163,7 @@ test "a correction that's refused says why, and neither that nor a canceled one 
   played.tell(:marta, :fork, flood, :wary)
   tab = open_handbook(played.script)
   tab.resize(320, 568)
-  (screen, save) = (tab.screen(), saved(tab))
+  (screen, save) = (tab.screen(), saves.text_in(tab))
   open_field(tab)
   for (words, why) in [
     ("   ", "A meaning needs words."),
@@ -182,12 +181,12 @@ test "a correction that's refused says why, and neither that nor a canceled one 
     tab.click("Save")
     expect tab.texts(css(".spelling [role=alert]")) == [why]
     expect is_in_sight(tab, css(".spelling [role=alert]"))
-    expect tab.value("Spelling") == words and saved(tab) == save
+    expect tab.value("Spelling") == words and saves.text_in(tab) == save
   }
 
   tab.type("Spelling", "a goat")
   if each(false, true) { tab.click("Cancel") } else { tab.press("escape") }
-  expect tab.screen() == screen and saved(tab) == save
+  expect tab.screen() == screen and saves.text_in(tab) == save
   open_field(tab)
   expect tab.value("Spelling") == flod
   tab.reload()
@@ -346,18 +345,14 @@ test "another tab takes up a correction, and keeps its half-made reading" {
     == ["‘a rising flood’ so be wary", "Told to Odo on Monday.", "Told to Marta on Monday."]
 }
 
-fn save_unheard(tab: BrowserTab, script: Script) {
-  tab.store(:local, "mushroom-oracle", json.encode(script), is_heard: false)
-}
-
 test "a tab that slept through a correction doesn't bring the slip back" {
   set_time_limit(2m)
   tab = open_saved(slip_made().script)
   var elsewhere = Rehearsal()
   elsewhere.tell(:odo, :fork, flood, :wary)
-  save_unheard(tab, elsewhere.script)
+  saves.write(tab, elsewhere.script, is_heard: false)
   press_onward(tab)
-  expect saved(tab) == json.encode(elsewhere.script)
+  expect saves.text_in(tab) == json.encode(elsewhere.script)
   expect tab.has_text(css(".declaration"), "‘a rising flood’")
 }
 
@@ -366,15 +361,15 @@ test "a tab that has fallen behind says so, and then corrects the tale as it now
   var played = slip_made()
   tab = open_handbook(played.script)
   played.tell(:marta, :moon, flod, :wary)
-  save_unheard(tab, played.script)
+  saves.write(tab, played.script, is_heard: false)
   correct(tab)
   expect tab.texts(css(".spelling [role=alert]"))
     == ["The tale had moved on in another tab. Look it over, and save again."]
-  expect saved(tab) == json.encode(played.script)
+  expect saves.text_in(tab) == json.encode(played.script)
   expect meanings(tab) == ["‘a rising flod’ so be wary", "‘a rising flod’ so be wary"]
 
   tab.click("Save")
-  expect saved(tab) == json.encode(played.script).replace("flod", "flood")
+  expect saves.text_in(tab) == json.encode(played.script).replace("flod", "flood")
 }
 
 test "a correction that can't be saved is shown, and the page says that it's unsaved" {
@@ -405,7 +400,7 @@ test "a tale whose words differ by more than a correction is another tale, with 
 
   tab = open_saved(scripts[0])
   player.slice(tab)
-  tab.store(:local, "mushroom-oracle", json.encode(scripts[1]))
+  saves.write(tab, scripts[1])
   expect tab.is_visible("Slice the mushroom") == not is_correction
 }
 
