@@ -1,6 +1,7 @@
 // What a player does, for the page tests.
 import json
 import test_tabs { BrowserTab, TestColor, css, open_blank_tab, open_tab, wait }
+import ./pictures { Picture }
 import ./rules/samples
 import ./rules/meaning { Counsel, Meaning }
 import ./rules/point { Point }
@@ -46,13 +47,10 @@ pub fn spot_of(tab: BrowserTab, sign: Str) -> Spot {
     else panic("the stain has no {sign}")
 }
 
-pub fn on_screen(tab: BrowserTab, point: Point) -> Point {
-  point * (tab.bounding_box(board()).width / 720.0)
-}
+pub fn on_screen(tab: BrowserTab, point: Point) -> Point { Picture(tab, board()).on_screen(point) }
 
 pub fn color_on_board(tab: BrowserTab, point: Point) -> TestColor {
-  place = on_screen(tab, point)
-  tab.color_at(board(), place.x, place.y)
+  Picture(tab, board()).color_at(point)
 }
 
 pub fn is_deep_blue(color: TestColor) -> Bool { color.r < 60 and color.g < 100 and color.b > 90 }

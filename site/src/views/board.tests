@@ -1,5 +1,6 @@
 // These read the signs back from the canvas's pixels, and compare them with what villagers say.
 import test_tabs { BrowserTab, css }
+import ../pictures { Picture }
 import ../player { board, color_on_board, is_deep_blue }
 import ../rules/ink { Ink }
 import ../rules/samples
@@ -12,10 +13,10 @@ with test_tabs
 
 // This takes some seconds, since the pixels are fetched one by one.
 fn sign_painted_at(tab: BrowserTab, spot: Spot) -> Sign? {
-  scale = tab.bounding_box(board()).width / board_size
+  picture = Picture(tab, board())
   recognize(Ink.sampled(point => {
-    place = (spot.center() + point * mark_radius) * scale
-    is_blue = point.length() <= 1.0 and is_deep_blue(tab.color_at(board(), place.x, place.y))
+    place = spot.center() + point * mark_radius
+    is_blue = point.length() <= 1.0 and is_deep_blue(picture.color_at(place))
     if is_blue { 1.0 } else { -1.0 }
   }))
 }

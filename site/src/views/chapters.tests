@@ -1,4 +1,5 @@
 import test_tabs { css }
+import ../pictures { Picture }
 import ../player { draw_round, is_deep_blue, is_pencil_red, open_at, open_the_door, slice, spot_of }
 import ../rules/point { Point }
 
@@ -35,10 +36,9 @@ test "a look at the handbook doesn't disturb a reading, which then gets its own 
   tab.click("Handbook")
   expect tab.texts(css(".chapter h4")) == ["‘soup’ so be bold"]
 
-  scale = tab.bounding_box(css(".specimen")).width / 720.0
-  (middle, edge) = (island * scale, (island + Point(70.0, 0.0)) * scale)
-  expect is_deep_blue(tab.color_at(css(".specimen"), middle.x, middle.y))
-  expect is_pencil_red(tab.color_at(css(".specimen"), edge.x, edge.y))
+  specimen = Picture(tab, css(".specimen"))
+  expect is_deep_blue(specimen.color_at(island))
+  expect is_pencil_red(specimen.color_at(island + Point(70.0, 0.0)))
   expect is_deep_blue(tab.color_at(css(".close-up"), 88.0, 88.0))
   tab.click("Close")
   expect tab.count(css(".chapter")) == 0

@@ -1,13 +1,12 @@
 import test_tabs { BrowserTab, TestColor, css, wait }
+import ../pictures { Picture }
 import ../player { open_at, open_saved }
+import ../rules/point { Point }
 import ../rules/rehearsal
 
 with test_tabs
 
-fn color_in_valley(tab: BrowserTab, x: F64, y: F64) -> TestColor {
-  scale = tab.bounding_box(css("#village")).width / 720.0
-  tab.color_at(css("#village"), x * scale, y * scale)
-}
+fn map_in(tab: BrowserTab) -> Picture { Picture(tab, css("#village")) }
 
 // On Monday, Hesper was read a ring, Wren a moon and Aldous a serpent.
 test "the evening shows who told what to whom, and what each house now knows" {
@@ -27,8 +26,9 @@ test "the evening shows who told what to whom, and what each house now knows" {
 
   // A rumor has landed on Marta's roof and not on Wren's, and Marta has chalked a ring but Odo
   // hasn't.
-  expect color_in_valley(tab, 606.0, 351.0).r > 240 and color_in_valley(tab, 528.0, 181.0).r < 150
-  expect color_in_valley(tab, 626.0, 505.0).b > 200 and color_in_valley(tab, 112.0, 509.0).b < 150
+  map = map_in(tab)
+  expect map.color_at(Point(606.0, 351.0)).r > 240 and map.color_at(Point(528.0, 181.0)).r < 150
+  expect map.color_at(Point(626.0, 505.0)).b > 200 and map.color_at(Point(112.0, 509.0)).b < 150
 }
 
 test "an evening lists only that night's gossip, and leads to the next day" {
@@ -53,12 +53,10 @@ test "the trail from Wren to Odo keeps off Hesper's name and her sign" {
   set_time_limit(5m)
   tab = open_saved(rehearsal.rainy_monday().script)
   wait(6s)
-  scale = tab.bounding_box(css("#village")).width / 720.0
+  map = map_in(tab)
   for (left, top, right, bottom) in [(156, 297, 224, 320), (168, 327, 192, 351)] {
     for x in left..right by 3 {
-      for y in top..bottom by 3 {
-        expect not is_spark(tab.color_at(css("#village"), F64(x) * scale, F64(y) * scale))
-      }
+      for y in top..bottom by 3 { expect not is_spark(map.color_at(Point(F64(x), F64(y)))) }
     }
   }
 }
@@ -72,8 +70,9 @@ test "the trail from Wren to Odo shows all the way from one house to the other" 
     village.room_for_labels(villager, played.tale.village.signs_known_by(villager).size)
   })
 
+  map = map_in(tab)
   for spark in village.trail_between(:wren, :odo, labels).sparks() {
-    color = color_in_valley(tab, spark.center.x, spark.center.y)
+    color = map.color_at(spark.center)
     expect color.r > 170 and color.r > color.b + 40
   }
 }

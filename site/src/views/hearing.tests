@@ -1,4 +1,5 @@
 import test_tabs { BrowserTab, css, wait }
+import ../pictures { Picture }
 import ../player { board, is_deep_blue, is_pencil_red, make_move, open_saved, press_onward }
 import ../rules/meaning { Meaning }
 import ../rules/point { Point }
@@ -137,12 +138,11 @@ test "the oracle's own meaning meets no objection, and is pictured with that mus
     == ["The oracle gave a meaning of their own: ‘a goat’, so one must be bold."]
 
   // This mushroom's island is on the right of the cap, and its fork is high in the stem.
-  picture = css("{third} .specimen")
-  expect tab.name_of(picture) == "Odo’s mushroom, with the oracle’s circle"
-  scale = tab.bounding_box(picture).width / 720.0
-  (island, edge) = (Spot.right.center() * scale, (Spot.neck.center() + Point(83.0, 0.0)) * scale)
-  expect is_deep_blue(tab.color_at(picture, island.x, island.y))
-  expect is_pencil_red(tab.color_at(picture, edge.x, edge.y))
+  canvas = css("{third} .specimen")
+  expect tab.name_of(canvas) == "Odo’s mushroom, with the oracle’s circle"
+  specimen = Picture(tab, canvas)
+  expect is_deep_blue(specimen.color_at(Spot.right.center()))
+  expect is_pencil_red(specimen.color_at(Spot.neck.center() + Point(83.0, 0.0)))
 }
 
 test "an own meaning that's one of theirs is noted under it, but the quarrel ends as the oracle's own" {

@@ -1,6 +1,7 @@
 // These read the words on each pointer from the canvas's pixels. Fonts differ between machines, so
 // the lettering is matched against samples from elsewhere on the page.
 import test_tabs { BrowserTab, css, wait }
+import ../pictures { Picture }
 import ../player { board, open_saved, slice, spot_of }
 import ../rules/point { Point }
 import ../rules/rehearsal { Rehearsal }
@@ -20,12 +21,12 @@ fn open_sharp(script: Script, browser: Str) -> BrowserTab {
 data Sample { words: Text, lettering: List<Bool> }
 
 fn lettering_at(tab: BrowserTab, canvas: Str, center: Point, size: F64 = 1.0) -> List<Bool> {
-  scale = tab.bounding_box(canvas).width / 720.0
+  picture = Picture(tab, canvas)
   var pale = List<Bool>()
   for x in -24..24 {
     for y in -4..8 by 2 {
-      place = (center + Point(F64(x) + 0.25, F64(y) + 0.25) * size) * scale
-      pale.push(tab.color_at(canvas, place.x, place.y).g > 170)
+      place = center + Point(F64(x) + 0.25, F64(y) + 0.25) * size
+      pale.push(picture.color_at(place).g > 170)
     }
   }
 
@@ -119,7 +120,7 @@ test "at a hearing, both names are at the mark, and are large enough to read in 
 
   // Lettering of this size is over 13 pixels high on the narrowest board.
   size = 1.5
-  expect 22.0 * size * tab.bounding_box(board()).width / 720.0 > 13.0
+  expect 22.0 * size * Picture(tab, board()).scale > 13.0
   expect read(lettering_at(tab, board(), fork - Point(152.0, 0.0), size: size), known) == "Odo"
   expect read(lettering_at(tab, board(), fork + Point(152.0, 0.0), size: size), known) == "Wren"
 }
