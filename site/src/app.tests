@@ -141,5 +141,5 @@ test "a reading can be given with the keyboard alone" {
 
 test "the page survives someone pressing things at random" {
   set_time_limit(5m)
-  player.open_at(5).run_random_steps(40)
+  player.open_at(:visit(:tuesday, :pip)).run_random_steps(40)
 }

@@ -63,8 +63,8 @@ test "a save that can't be read gives a new tale, and full storage doesn't stop 
 
 test "a tab that slept through the week doesn't erase the finished handbook" {
   set_time_limit(2m)
-  tab = open_at(4)
-  saves.write(tab, samples.week_until(29), is_heard: false)
+  tab = open_at(:evening(:monday))
+  saves.write(tab, samples.week_until(:handbook), is_heard: false)
   tab.click("Sleep on it")
   tab.reload()
   expect tab.is_visible("Print the handbook")
@@ -72,11 +72,11 @@ test "a tab that slept through the week doesn't erase the finished handbook" {
 
 test "a tab that once couldn't save doesn't erase the finished handbook" {
   set_time_limit(2m)
-  tab = open_at(4)
+  tab = open_at(:evening(:monday))
   tab.set_storage_full(true)
   tab.click("Sleep on it")
   tab.set_storage_full(false)
-  saves.write(tab, samples.week_until(29))
+  saves.write(tab, samples.week_until(:handbook))
   pronounce(tab, "ring", "a false friend")
   tab.reload()
   expect tab.is_visible("Print the handbook")
@@ -94,11 +94,15 @@ type Lapse = asleep | failed_to_save
 
 test "whatever is pressed, a tab never saves over a tale that it hasn't seen" {
   set_time_limit(10m)
-  week = samples.week_until(6)
+  week = samples.week_until(:visit(:tuesday, :odo))
   expect week.moves[8..] is [:pronounce(_), :answer(_), :go_on]
   (made, is_leaving) = each((8, false), (9, false), (10, false), (9, true))
   lapse = each(Lapse.asleep, Lapse.failed_to_save)
-  other = each(samples.week_until(8), Script { seed: 2, moves: [:go_on], edition: :first })
+  other = each(samples.week_until(:evening(:tuesday)), Script {
+    seed: 2,
+    moves: [:go_on],
+    edition: :first,
+  })
 
   tab = open_saved(Script { ..week, moves: week.moves[..made - 1] })
   tab.set_storage_full(lapse == :failed_to_save)
@@ -124,8 +128,8 @@ test "whatever is pressed, a tab never saves over a tale that it hasn't seen" {
 test "a tab goes on saving if nobody else has, after storage was full or was cleared" {
   set_time_limit(2m)
   (was_full, was_cleared) = each((true, false), (false, true), (true, true))
-  week = samples.week_until(5)
-  tab = open_at(4)
+  week = samples.week_until(:visit(:tuesday, :pip))
+  tab = open_at(:evening(:monday))
   tab.set_storage_full(was_full)
   tab.click("Sleep on it")
   tab.set_storage_full(false)
@@ -139,24 +143,24 @@ test "a tab goes on saving if nobody else has, after storage was full or was cle
 
 test "a save that can't be read doesn't stop the next one" {
   set_time_limit(2m)
-  tab = open_at(4)
+  tab = open_at(:evening(:monday))
   saves.write_text(tab, "soup", is_heard: each(true, false))
   tab.click("Sleep on it")
-  expect saves.script_in(tab) == samples.week_until(5)
+  expect saves.script_in(tab) == samples.week_until(:visit(:tuesday, :pip))
 }
 
 test "a tab that slept catches up as it's shown, before a meaning is spent on an old mushroom" {
   set_time_limit(2m)
-  tab = open_at(5)
+  tab = open_at(:visit(:tuesday, :pip))
   tab.hide()
-  saves.write(tab, samples.week_until(8), is_heard: false)
+  saves.write(tab, samples.week_until(:evening(:tuesday)), is_heard: false)
   tab.show()
   expect tab.is_visible("Tuesday evening")
 }
 
 test "looking away from a tab loses neither its unsaved moves nor a half-made reading" {
   set_time_limit(2m)
-  tab = open_at(4)
+  tab = open_at(:evening(:monday))
   is_full = each(true, false)
   tab.set_storage_full(is_full)
   tab.click("Sleep on it")
@@ -165,7 +169,7 @@ test "looking away from a tab loses neither its unsaved moves nor a half-made re
   tab.paste("It means", "soup")
   if is_full and each(true, false) {
     tab.set_storage_full(false)
-    saves.write(tab, samples.week_until(8), is_heard: false)
+    saves.write(tab, samples.week_until(:evening(:tuesday)), is_heard: false)
   }
 
   before = tab.screen()
@@ -178,7 +182,7 @@ const apology = "Your saved tale couldn’t be read, so this is a new one."
 
 test "a save that can't be read is owned up to until the first move, and is set aside" {
   set_time_limit(2m)
-  spoiled = each(json.encode(samples.week_until(29))[..5000], "soup")
+  spoiled = each(json.encode(samples.week_until(:handbook))[..5000], "soup")
   tab = player.open_stored(spoiled)
   expect tab.is_visible(apology)
   tab.resize(320, 568)
@@ -200,7 +204,7 @@ test "a save that can't be read is owned up to until the first move, and is set 
 
 test "whatever was saved, either its tale comes back or the page says that it couldn't, and not both" {
   set_time_limit(5m)
-  whole = json.encode(samples.week_until(2))
+  whole = json.encode(samples.week_until(:visit(:monday, :wren)))
   (text, is_readable) = each(
     (whole, true),
     (`{"seed":11,"moves":[],"edition":"third"}`, true),

@@ -2,7 +2,7 @@
 import json
 import test_tabs { BrowserTab, TestColor, css, open_blank_tab, open_tab, wait }
 import ./pictures { Picture }
-import ./rules/samples
+import ./rules/samples { Cue }
 import ./rules/meaning { Counsel, Meaning }
 import ./rules/point { Point }
 import ./rules/script { Script }
@@ -20,8 +20,8 @@ pub fn open_the_door() -> BrowserTab {
   tab
 }
 
-// Opens the page on the sample week, just as the given turn begins.
-pub fn open_at(turn: Int) -> BrowserTab { open_saved(samples.week_until(turn)) }
+// Opens the page on the sample week, just as the given scene begins.
+pub fn open_at(cue: Cue) -> BrowserTab { open_saved(samples.week_until(cue)) }
 
 pub fn open_saved(script: Script, browser: Str = "tab") -> BrowserTab {
   open_stored(json.encode(script), browser: browser)

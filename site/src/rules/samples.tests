@@ -3,8 +3,8 @@ import random
 import ./circling
 import ./edition { latest_edition }
 import ./meaning { Counsel, Meaning }
-import ./quarrel { Quarrel, Verdict }
-import ./reading { Reading, Stance }
+import ./quarrel { Verdict }
+import ./reading { Day, Reading, Stance }
 import ./sign { Sign }
 import ./stain { Part, Sighting }
 import ./script { Script }
@@ -35,21 +35,45 @@ pub fn reading_for(
   Reading { day: :monday, client, companion, sighting, circle: [], meaning, stance }
 }
 
-// The sample week, up to the start of a turn. Its oracle mostly reads the sign the audience points
-// at, and works through the suggested meanings and the ways out of a challenge in rotation. Every
-// quarrel is sent away.
-pub fn week_until(turn: Int) -> Script {
-  var played = Tale(7, latest_edition), moves = List<Move>()
-  while played.turn < turn {
-    move = next_move(played, moves.count(made => made is :answer(_)))
+// The start of a scene in a sample week.
+pub type Cue = visit(Day, Villager) | home(Day, Villager) | evening(Day) | farewell | handbook
+
+fn cue_of(played: Tale) -> Cue? {
+  match played.scene {
+    :visit(current) => :visit(played.day(), current.trouble.villager)
+    :home(home) => :home(played.day(), home.belief.holder)
+    :evening => :evening(played.day())
+    :farewell(_) => :farewell
+    :handbook => :handbook
+    else => none
+  }
+}
+
+// The sample week, in which the oracle makes the usual moves.
+pub fn week_until(cue: Cue) -> Script { play_week(7, cue, _ => none) }
+
+// A whole week whose oracle reads a new sign whenever there is one. Its seed was picked so that
+// villagers name all seven signs, and cite both kinds of exception.
+pub fn varied_week() -> Script { play_week(246, :handbook, read_new_sign) }
+
+// A whole week whose oracle rules on every quarrel, in each way in rotation.
+pub fn litigious_week() -> Script { play_week(7, :handbook, rule_on_quarrel) }
+
+// Wherever `own_move` gives none, the oracle makes the usual one.
+fn play_week(seed: Int, last: Cue, own_move: fn(Tale) -> Move?) -> Script {
+  var played = Tale(seed, latest_edition), moves = List<Move>()
+  while cue_of(played) != last {
+    move = own_move(played) else usual_move(played, moves.count(made => made is :answer(_)))
     expect played.play(move)
     moves.push(move)
   }
 
-  Script { seed: 7, moves, edition: latest_edition }
+  Script { seed, moves, edition: latest_edition }
 }
 
-fn next_move(played: Tale, challenges: Int) -> Move {
+// The oracle mostly reads the sign the audience points at, and works through the suggested meanings
+// and the ways out of a challenge in rotation. Every quarrel is sent away.
+fn usual_move(played: Tale, challenges: Int) -> Move {
   match played.scene {
     :visit(current) => {
       pointed_at = current.remarks(played.village).last()?.sighting.index
@@ -65,42 +89,12 @@ fn next_move(played: Tale, challenges: Int) -> Move {
   }
 }
 
-// A whole week whose oracle reads a new sign whenever there is one. Its seed was picked so that
-// villagers name all seven signs, and cite both kinds of exception.
-pub fn varied_week() -> Script {
-  seed = 246
-  var played = Tale(seed, latest_edition), moves = List<Move>()
-  while played.scene is not :handbook {
-    move = read_new_sign(played) else next_move(played, moves.count(made => made is :answer(_)))
-    expect played.play(move)
-    moves.push(move)
-  }
-
-  Script { seed, moves, edition: latest_edition }
-}
-
-// A whole week whose oracle rules on every quarrel, in each way in rotation.
-pub fn litigious_week() -> Script {
-  var played = Tale(7, latest_edition), moves = List<Move>()
-  while played.scene is not :handbook {
-    move = if played.scene is :hearing(heard) {
-      Move.judge(next_verdict(heard, played.quarrels.size))
-    } else {
-      next_move(played, moves.count(made => made is :answer(_)))
-    }
-
-    expect played.play(move)
-    moves.push(move)
-  }
-
-  Script { seed: 7, moves, edition: latest_edition }
-}
-
-fn next_verdict(heard: Quarrel, earlier: Int) -> Verdict {
+fn rule_on_quarrel(played: Tale) -> Move? {
+  :hearing(heard) = played.scene else return none
   own = Verdict.pronounce(Meaning { words: "a goat", counsel: :bold })
   distinction =
     heard.distinctions(:reader).first().map(each => Verdict.distinguish(:reader, each)) else own
-  [own, distinction, Verdict.uphold(:dissenter)][earlier % 3]
+  :judge([own, distinction, Verdict.uphold(:dissenter)][played.quarrels.size % 3])
 }
 
 fn read_new_sign(played: Tale) -> Move? {

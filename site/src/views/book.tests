@@ -6,7 +6,7 @@ with test_tabs
 
 test "the finished handbook sums up the week, and lists every contradiction" {
   set_time_limit(2m)
-  tab = open_at(29)
+  tab = open_at(:handbook)
   expect tab.is_visible("The School of Fine Distinctions")
   expect tab.texts(css("dl div"))
     == ["Fortunes told 13", "Contradictions 7", "Decided without you 8", "Happy endings 5 of 21"]

@@ -7,7 +7,7 @@ with test_tabs
 
 test "the handbook lists each meaning of a sign, with when it was given and who knows it" {
   set_time_limit(2m)
-  tab = open_at(8)
+  tab = open_at(:evening(:tuesday))
   tab.click("Handbook")
   expect tab.texts(css(".chapter h3")) == ["The Ring", "The Moon", "The Serpent"]
   expect tab.count(css(".stamp")) == 1 and tab.count(css("[aria-label='The Ring'] .stamp")) == 1

@@ -9,7 +9,7 @@ with test_tabs
 // Pip, who knows nothing, has come with Tobias. Hesper has told him of her own reading, which was
 // of a ring in the cap, with an island and a fork. This stain has a ring low in the stem, with a
 // spiral, a cross and an island.
-fn open_tuesday() -> BrowserTab { open_at(5) }
+fn open_tuesday() -> BrowserTab { open_at(:visit(:tuesday, :pip)) }
 
 fn has_name_tag(tab: BrowserTab, spot_in_stem: Spot) -> Bool {
   color = color_on_board(tab, spot_in_stem.center() + Point(-128.0, -12.0))
@@ -69,7 +69,7 @@ test "a contradiction is challenged, and each answer settles it in its own way" 
 
 test "the oracle gets away with a contradiction if nobody present has heard otherwise" {
   set_time_limit(2m)
-  tab = open_at(2)
+  tab = open_at(:visit(:monday, :wren))
   pronounce(tab, "ring", "a journey")
   expect tab.is_visible("You have said otherwise before, but nobody here calls you on it.")
 }

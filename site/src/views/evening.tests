@@ -11,7 +11,7 @@ fn map_in(tab: BrowserTab) -> Picture { Picture(tab, css("#village")) }
 // On Monday, Hesper was read a ring, Wren a moon and Aldous a serpent.
 test "the evening shows who told what to whom, and what each house now knows" {
   set_time_limit(2m)
-  tab = open_at(4)
+  tab = open_at(:evening(:monday))
   wait(6s)
   expect tab.texts(css(".telling")) == [
     "Through the hedge, Wren tells Aldous that a moon means ‘a slow ripening’.",
@@ -33,7 +33,7 @@ test "the evening shows who told what to whom, and what each house now knows" {
 
 test "an evening lists only that night's gossip, and leads to the next day" {
   set_time_limit(2m)
-  tab = open_at(8)
+  tab = open_at(:evening(:tuesday))
   expect tab.count(css(".telling")) == 4 and tab.is_visible("Tuesday evening")
   tab.click("Sleep on it")
   expect tab.texts(css("[aria-current=true]")) == ["Wednesday"]

@@ -7,7 +7,7 @@ with test_tabs
 // The serpent was overruled on Friday, in front of Tobias and Pip, and nobody has told Aldous.
 test "a villager at home goes by what they know, even if the oracle has since overruled it" {
   set_time_limit(2m)
-  tab = open_at(25)
+  tab = open_at(:home(:sunday, :aldous))
   tab.click("Watch through the window")
   expect tab.count(css(".remark")) == 0
   wait(5s)
@@ -37,7 +37,7 @@ test "a neighbor who knows the reader's own words dissents by the counsel" {
 
 test "at the end of the week, Pip reads a mushroom for the oracle" {
   set_time_limit(2m)
-  tab = open_at(28)
+  tab = open_at(:farewell)
   tab.click("Let her read for you")
   wait(5s)
   expect tab.name_of(board()).contains("a ring")

@@ -1,6 +1,7 @@
 import test_tabs { BrowserTab, css }
 import ../player { open_at, open_saved, slice }
 import ../rules/rehearsal { Rehearsal }
+import ../rules/samples { Cue }
 import ../rules/sign { Sign }
 
 with test_tabs
@@ -41,8 +42,12 @@ const widths = [320, 340, 375, 414, 440, 480, 540, 640, 896, 897, 940, 1024, 128
 test "every sign's name is whole at any width, among three signs or four" {
   set_time_limit(5m)
   var seen = Set<Text>()
-  for turn in [1, 2, 3, 5] {
-    tab = open_at(turn)
+  visits: List<Cue> = [
+    :visit(:monday, :hesper), :visit(:monday, :wren), :visit(:monday, :aldous),
+    :visit(:tuesday, :pip),
+  ]
+  for cue in visits {
+    tab = open_at(cue)
     slice(tab)
     for name in tab.texts(css(".signs button")) { seen.add(name) }
     for width in widths { expect_whole_names(tab, width) }

@@ -75,7 +75,7 @@ fn Notebook.check_remarks(edit self, tab: BrowserTab) {
 test "all week, villagers cite only what the page showed them hearing" {
   set_time_limit(10m)
   var notebook = Notebook {}, tellings_shown = 0, beliefs = 0, has_cited_hearing = false
-  week = each(samples.varied_week(), samples.week_until(29), samples.litigious_week())
+  week = each(samples.varied_week(), samples.week_until(:handbook), samples.litigious_week())
   player.play_through(week, (tab, tale) => {
     if tale.scene is :aftermath(_) { notebook.note_reading(tab) }
     if tale.scene is :judged(_) { notebook.note_ruling(tab) }

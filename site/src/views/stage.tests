@@ -5,7 +5,7 @@ with test_tabs
 
 test "on a phone that's held sideways, a thumb can scroll past the sliced mushroom" {
   set_time_limit(2m)
-  tab = open_at(5)
+  tab = open_at(:visit(:tuesday, :pip))
   tab.resize(568, 320)
   slice(tab)
   box = tab.bounding_box(board())
@@ -24,7 +24,7 @@ const thumb = 44.0
 
 test "in a window of any shape, the whole mushroom fits, and leaves room for a thumb" {
   set_time_limit(5m)
-  tab = open_at(5)
+  tab = open_at(:visit(:tuesday, :pip))
   slice(tab)
   for width in [320, 360, 480, 568, 640, 740, 844, 896, 897, 1280] {
     for height in [240, 320, 360, 414, 568, 800] {
