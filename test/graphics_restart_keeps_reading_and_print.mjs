@@ -1,5 +1,5 @@
 #!/usr/bin/env node
-// The pictures come back after the browser's graphics restart.
+// The pictures come back after the browser's graphics restart, and a reading or a print goes on.
 import assert from "node:assert/strict"
 import { test } from "./support/chromium.mjs"
 import { print } from "./support/pdf.mjs"
