@@ -7,8 +7,6 @@ import ../rules/point { Point }
 import ../rules/stain { Stain, board_size }
 import ../rules/villager { Villager }
 
-pub const bloom_time = 2200ms
-
 // What the pointer does on the board.
 pub type Tool = hands_off | knife | pencil
 

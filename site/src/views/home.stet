@@ -7,7 +7,7 @@ import ../rules/tale { HomeReading }
 import ../wording
 import ./board { Board }
 import ./consequence { Consequence }
-import ./motion
+import ./slicing { OnceSliced, slicing }
 import ./speech { Plea, Remark }
 import ./stage { Onward, Stage }
 
@@ -60,32 +60,20 @@ pub view Farewell(belief: Belief) {
 
 // The children appear once the stain has come up.
 view Watching(belief: Belief, setting: Str, plea: Str, cue: Str, children: view()) {
-  var bloom = 0.0
-
-  action cut() {
-    skip if running
-
-    await motion.animate(board.bloom_time, share => @bloom = share)
-  }
+  live mushroom = slicing()
 
   <Stage>
     view picture() {
       <Board
         stain={belief.sighting.stain}
-        annotations={if @bloom == 1.0 { [annotation.by_villager(belief)] } else { [] }}
-        bloom={@bloom}
+        annotations={if @mushroom.bloom == 1.0 { [annotation.by_villager(belief)] } else { [] }}
+        bloom={@mushroom.bloom}
         host={belief.holder}
       />
     }
     view opening() {
       <Plea villager={belief.holder} setting={setting} words={plea}/>
     }
-    if cut.running {
-      <p class="aside">"The blue is coming up…"</p>
-    } else if @bloom == 0.0 {
-      <Onward label={cue} on.press={cut()}/>
-    } else {
-      children()
-    }
+    <OnceSliced mushroom={@mushroom} cue={cue}>children()</OnceSliced>
   </Stage>
 }

@@ -14,33 +14,24 @@ import ./board { Board, Tool }
 import ./consequence { Consequence }
 import ./dispute { Dispute }
 import ./meaning_form { MeaningForm }
-import ./motion
+import ./slicing { OnceSliced, slicing }
 import ./speech { Plea, Remark }
 import ./stage { Onward, Stage }
 
 pub view Hut(visit: Visit, scene: Scene) {
-  var cut_so_far = 0.0
   var circled: Circled? = none
   var last_catch: Catch? = none
 
-  live bloom = if scene is :visit(_) { @cut_so_far } else { 1.0 }
+  live mushroom = slicing(is_sliced: scene is not :visit(_))
 
   // Nobody can point at a sign until it shows.
-  live pointers: List<Belief> = if @bloom == 1.0 { game.current.beliefs() } else { [] }
-  live tool: Tool = if @bloom == 0.0 {
+  live pointers: List<Belief> = if @mushroom.bloom == 1.0 { game.current.beliefs() } else { [] }
+  live tool: Tool = if @mushroom.bloom == 0.0 {
     :knife
-  } else if @bloom == 1.0 and scene is :visit(_) {
+  } else if @mushroom.bloom == 1.0 and scene is :visit(_) {
     :pencil
   } else {
     :hands_off
-  }
-
-  action cut() {
-    skip if running
-
-    if @bloom == 0.0 {
-      await motion.animate(board.bloom_time, share => @cut_so_far = share)
-    }
   }
 
   fn take_catch(caught: Catch) {
@@ -49,7 +40,7 @@ pub view Hut(visit: Visit, scene: Scene) {
   }
 
   fn use_tool(line: [Point]) {
-    if @tool == :knife { cut() }
+    if @tool == :knife { @mushroom.cut() }
     if @tool == :pencil { take_catch(circling.judge(visit.stain, line)) }
   }
 
@@ -58,7 +49,7 @@ pub view Hut(visit: Visit, scene: Scene) {
       <Board
         stain={visit.stain}
         annotations={@pointers.map(annotation.by_villager) + own_circle(scene, @circled)}
-        bloom={@bloom}
+        bloom={@mushroom.bloom}
         tool={@tool}
         on.stroke={use_tool(value)}
       />
@@ -66,32 +57,30 @@ pub view Hut(visit: Visit, scene: Scene) {
     view opening() {
       <Plea villager={visit.trouble.villager} setting={setting(visit)} words={visit.trouble.plea}/>
     }
-    if cut.running {
-      <p class="aside">"The blue is coming up…"</p>
-    } else if @bloom == 0.0 {
-      <Onward label="Slice the mushroom" on.press={cut()}/>
-    } else if scene is :aftermath(after) {
-      <Parting after={after}/>
-    } else if scene is :challenge(challenge) {
-      <Dispute challenge={challenge}/>
-    } else {
-      for belief in @pointers key belief.holder {
-        <Remark villager={belief.holder} mood={:eager} words={wording.remark(belief)}/>
-      }
-      <SignButtons
-        stain={visit.stain}
-        chosen={@circled?.index}
-        hint={hint(@last_catch)}
-        on.choose={take_catch(:one(circling.neatly(visit.stain, value)))}
-      />
-      if @circled is some(circled) {
-        <MeaningForm
-          sign={visit.stain.marks[circled.index].sign}
-          past={game.current.village.readings}
-          on.pronounce={pronounce(circled, value)}
+    <OnceSliced mushroom={@mushroom} cue="Slice the mushroom">
+      if scene is :aftermath(after) {
+        <Parting after={after}/>
+      } else if scene is :challenge(challenge) {
+        <Dispute challenge={challenge}/>
+      } else {
+        for belief in @pointers key belief.holder {
+          <Remark villager={belief.holder} mood={:eager} words={wording.remark(belief)}/>
+        }
+        <SignButtons
+          stain={visit.stain}
+          chosen={@circled?.index}
+          hint={hint(@last_catch)}
+          on.choose={take_catch(:one(circling.neatly(visit.stain, value)))}
         />
+        if @circled is some(circled) {
+          <MeaningForm
+            sign={visit.stain.marks[circled.index].sign}
+            past={game.current.village.readings}
+            on.pronounce={pronounce(circled, value)}
+          />
+        }
       }
-    }
+    </OnceSliced>
   </Stage>
 }
 
