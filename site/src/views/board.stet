@@ -6,6 +6,7 @@ import ../paint/slice { Slice }
 import ../rules/point { Point }
 import ../rules/stain { Stain, board_size }
 import ../rules/villager { Villager }
+import ./easel { easel }
 
 // What the pointer does on the board.
 pub type Tool = hands_off | knife | pencil
@@ -22,25 +23,16 @@ pub view Board(
   host: Villager? = none,
   on.stroke: List<Point>,
 ) {
-  var easel: (Pen, Slice)? = none
-  var easels_made = 0
   var stroke: Stroke? = none
 
-  task repaint {
-    restart on bloom, annotations, @stroke, @easels_made
+  live board = easel<Slice>((bloom, annotations, @stroke), on.paint: paint(value.0, value.1))
 
-    if @easel is some((pen, picture)) {
-      picture.paint(pen, bloom)
-      annotation.paint_all(pen, annotations)
-      if tool == :pencil and @stroke is some(stroke) {
-        annotation.paint_oracles_line(pen, stroke.line)
-      }
+  fn paint(pen: Pen, slice: Slice) {
+    slice.paint(pen, bloom)
+    annotation.paint_all(pen, annotations)
+    if tool == :pencil and @stroke is some(stroke) {
+      annotation.paint_oracles_line(pen, stroke.line)
     }
-  }
-
-  fn set_up(pen: Pen) {
-    @easel = (pen, Slice(stain, host))
-    @easels_made += 1
   }
 
   fn press(event: PointerEvent) {
@@ -64,7 +56,7 @@ pub view Board(
     class="tool-{tool.name}"
     role="img"
     aria-label={if bloom < 1.0 { "A mushroom on a cutting board" } else { describe(stain) }}
-    on.mount={await brush.keep_painted(element, board_size, pen => set_up(pen))}
+    on.mount={await @board.hold(element, board_size, () => Slice(stain, host))}
     on.pointerdown={press(event)}
     on.pointermove={drag(event)}
     on.pointerup={release(event)}

@@ -10,6 +10,7 @@ import ../rules/reading { Day }
 import ../rules/sign { Sign }
 import ../rules/villager { Villager }
 import ../wording
+import ./easel { easel }
 import ./motion
 import ./speech { Speech }
 import ./stage { Onward, Stage }
@@ -44,28 +45,17 @@ pub view Evening(day: Day, lore: Lore) {
 }
 
 view VillageMap(day: Day, known: Lore) {
-  var easel: (Pen, Night)? = none
-  var easels_made = 0
   var share_told = 0.0
 
+  live map = easel<Night>(@share_told, on.paint: value.1.paint(value.0, @share_told))
+
   task gossip { await motion.animate(4s, share => @share_told = share) }
-
-  task repaint {
-    restart on @share_told, @easels_made
-
-    if @easel is some((pen, night)) { night.paint(pen, @share_told) }
-  }
-
-  fn set_up(pen: Pen) {
-    @easel = (pen, Night(day, known))
-    @easels_made += 1
-  }
 
   <canvas
     id="village"
     role="img"
     aria-label={describe(known)}
-    on.mount={await brush.keep_painted(element, valley.size, pen => set_up(pen))}
+    on.mount={await @map.hold(element, valley.size, () => Night(day, known))}
   ></canvas>
 }
 
