@@ -4,6 +4,7 @@ import ../rules/circling
 import ../rules/lore { Belief }
 import ../rules/point { Point }
 import ../rules/quarrel { Quarrel }
+import ../rules/reading { Reading }
 import ../rules/stain { Mark, Spot, mark_radius }
 import ./brush { Pen }
 
@@ -20,8 +21,13 @@ table Hand  | color: Str | side: F64 | scale: F64 {
 
 pub type Annotation { hand: Hand, line: List<Point>, spot: Spot, tag: Text }
 
-pub fn by_oracle(mark: Mark, line: [Point], tag: Str) -> Annotation {
-  Annotation { hand: :oracle, line, spot: mark.spot, tag }
+// The oracle's circle is tagged with the name of its sign, unless it's given other words.
+pub fn by_oracle(mark: Mark, line: [Point], words: Str? = none) -> Annotation {
+  Annotation { hand: :oracle, line, spot: mark.spot, tag: words else mark.sign.with_article() }
+}
+
+pub fn of_reading(reading: Reading) -> Annotation {
+  by_oracle(reading.sighting.mark(), reading.circle)
 }
 
 pub fn by_villager(belief: Belief) -> Annotation { pointer(belief, :villager, mark_radius + 8.0) }

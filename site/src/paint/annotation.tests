@@ -11,6 +11,13 @@ test "a villager's pointer has their own name, and goes round just the mark that
   expect circling.judge(fork.stain, pointer.line) is :one(caught) and caught.index == fork.index
 }
 
+test "a reading's circle is tagged with the name of its sign" {
+  island = sighting_of(:island, others: [:ring, :moon])
+  line = circling.neatly(island.stain, island.index).line
+  expect of_reading(Reading { ..reading_for(:odo, island, "rain"), circle: line })
+    == Annotation { hand: :oracle, line, spot: island.mark().spot, tag: "an island" }
+}
+
 // How far the tag of the longest name reaches from its center, before it's scaled.
 const reach = Point(50.0, 15.0)
 

@@ -124,7 +124,7 @@ fn annotations_of(scene: Scene) -> List<Annotation> {
     :hearing(quarrel) => annotation.by_both(quarrel)
     :judged(judgment) => {
       ruling = judgment.ruling() else return []
-      [annotation.by_oracle(ruling.sighting.mark(), ruling.circle, ruling.sign().with_article())]
+      [annotation.of_reading(ruling)]
     }
     else => []
   }

@@ -6,7 +6,7 @@ import ../rules/circling { Catch, Circled }
 import ../rules/lore { Belief }
 import ../rules/meaning { Meaning }
 import ../rules/point { Point }
-import ../rules/stain { Mark, Stain }
+import ../rules/stain { Stain }
 import ../rules/tale { Aftermath, Scene }
 import ../rules/visit { Pronouncement, Visit }
 import ../wording
@@ -122,16 +122,12 @@ fn own_circle(scene: Scene, circled: Circled?) -> List<Annotation> {
   match scene {
     :visit(current) => {
       chosen = circled else return []
-      [tagged(current.stain.marks[chosen.index], chosen.line)]
+      [annotation.by_oracle(current.stain.marks[chosen.index], chosen.line)]
     }
-    :challenge(challenge) => [tagged(challenge.spoken.sighting.mark(), challenge.spoken.circle)]
-    :aftermath(after) => [tagged(after.reading.sighting.mark(), after.reading.circle)]
+    :challenge(challenge) => [annotation.of_reading(challenge.spoken)]
+    :aftermath(after) => [annotation.of_reading(after.reading)]
     else => []
   }
-}
-
-fn tagged(mark: Mark, line: [Point]) -> Annotation {
-  annotation.by_oracle(mark, line, mark.sign.with_article())
 }
 
 fn pronounce(circled: Circled, meaning: Meaning) {

@@ -13,7 +13,7 @@ fn supper() -> Stain {
 
 fn musings(sample: Stain) -> List<Annotation> {
   [(0, "a journey?"), (2, "a false friend?"), (4, "…soup?")].map(((index, words)) => {
-    annotation.by_oracle(sample.marks[index], circling.neatly(sample, index).line, words)
+    annotation.by_oracle(sample.marks[index], circling.neatly(sample, index).line, words: words)
   })
 }
 
