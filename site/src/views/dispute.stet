@@ -2,7 +2,7 @@
 import ../game
 import ../rules/visit { Challenge }
 import ../wording
-import ./presses
+import ./answers { Answers, Retort }
 import ./speech { Speech }
 
 pub view Dispute(challenge: Challenge) {
@@ -31,17 +31,4 @@ pub view Dispute(challenge: Challenge) {
       on.press={game.play(:answer(:concede))}
     />
   </Answers>
-}
-
-pub view Answers(children: view()) {
-  <div class="answers" role="group" aria-label="Your answer" on.mount={presses.wait_until_shown()}>
-    children()
-  </div>
-}
-
-pub view Retort(tactic: Str, words: Str, on.press) {
-  <button class="choice" on.click={on.press()}>
-    <span class="eyebrow">{tactic}</span>
-    <span>"“{words}”"</span>
-  </button>
 }

@@ -5,8 +5,8 @@ import ../paint/portrait { Mood }
 import ../rules/quarrel { Judgment, Quarrel, Side, Verdict }
 import ../rules/tale { Scene }
 import ../wording { Standing }
+import ./answers { Answers, Retort }
 import ./board { Board }
-import ./dispute { Answers, Retort }
 import ./meaning_form { MeaningForm }
 import ./speech { Portrait, Remark, Speech }
 import ./stage { Onward, Stage }
