@@ -25,7 +25,7 @@ view Page() {
       scene = game.current.scene
       match scene {
         :prologue => <Prologue/>
-        :evening => <Evening day={game.current.day()} lore={game.current.village}/>
+        :evening => <Evening day={game.current.day()} lore={game.current.lore}/>
         :home(home) => <Home home={home}/>
         :hearing(_) | :judged(_) => if scene.ongoing_hearing() is some(quarrel) {
           <Hearing quarrel={quarrel} scene={scene}/>

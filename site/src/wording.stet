@@ -103,12 +103,12 @@ table haunt(villager: Villager) -> Str {
   :pip    => "From up a tree"
 }
 
-// `village` is as it stands that evening. Nobody is told two things in a night, so whatever else
+// `lore` is as it stands that evening. Nobody is told two things in a night, so whatever else
 // the hearer knows, they knew before this telling.
-pub fn gossip(telling: Telling, village: Lore) -> Text {
-  reading = village.readings[telling.id]
-  known = village.known_by(telling.hearer).filter(heard => heard.sign() == reading.sign())
-  counsel = moral_if_needed(reading.meaning, handbook.meanings_in(known), village.edition)
+pub fn gossip(telling: Telling, lore: Lore) -> Text {
+  reading = lore.readings[telling.id]
+  known = lore.known_by(telling.hearer).filter(heard => heard.sign() == reading.sign())
+  counsel = moral_if_needed(reading.meaning, handbook.meanings_in(known), lore.edition)
   "{haunt(telling.teller)}, {telling.teller.called} tells {telling.hearer.called} that "
     + "{doctrine(reading)}{counsel}."
 }

@@ -25,10 +25,10 @@ test "the oracle is reminded of each meaning of a sign, once" {
 
 test "a villager says how they came to know a reading" {
   fork = sighting_of(:fork)
-  var village = lore.Lore(latest_edition)
-  village.record(reading_for(:odo, fork, "rain", companion: :pip))
-  village.tell(Telling { day: :friday, teller: :pip, hearer: :wren, id: 0 })
-  beliefs = Villager.all.filter_map(villager => village.interpret(villager, fork))
+  var lore = Lore(latest_edition)
+  lore.record(reading_for(:odo, fork, "rain", companion: :pip))
+  lore.tell(Telling { day: :friday, teller: :pip, hearer: :wren, id: 0 })
+  beliefs = Villager.all.filter_map(villager => lore.interpret(villager, fork))
   expect beliefs.map(belief => remark(belief)) == [
     "That’s a fork! On Monday you told me that it means ‘rain’.",
     "That’s a fork! Pip told me that it means ‘rain’.",
@@ -39,14 +39,14 @@ test "a villager says how they came to know a reading" {
 test "both cite a ruling between them as told to them, and nobody else knows of it" {
   var played = rehearsal.odo_against_wren()
   played.play(:judge(:uphold(:dissenter)))
-  village = played.tale.village
+  lore = played.tale.lore
   fork = sighting_of(:fork, part: each(:cap, :stem), others: each([], [Sign.island]))
   for villager in [Villager.odo, Villager.wren] {
-    expect village.interpret(villager, fork).map(belief => remark(belief))
+    expect lore.interpret(villager, fork).map(belief => remark(belief))
       == "That’s a fork! On Wednesday you told me that it means ‘an open door’."
   }
 
-  expect Villager.all.filter(villager => village.knows(villager, village.readings.size - 1))
+  expect Villager.all.filter(villager => lore.knows(villager, lore.readings.size - 1))
     == [:odo, :wren]
 }
 
@@ -78,9 +78,9 @@ fn forecasts() -> List<Reading> {
 }
 
 fn belief_in(reading: Reading) -> Belief {
-  var village = lore.Lore(latest_edition)
-  village.record(reading)
-  village.interpret(reading.client, reading.sighting) else panic("the client was there")
+  var lore = Lore(latest_edition)
+  lore.record(reading)
+  lore.interpret(reading.client, reading.sighting) else panic("the client was there")
 }
 
 test "every objection scoffs at something that the oracle said, and sets something else against it" {
@@ -137,10 +137,10 @@ test "no two meanings in a reminder sound alike, and each has a counsel only if 
 test "gossip has a counsel just when the hearer knew that sign by those words with another" {
   (readings, sightings) = (forecasts(), [sighting_of(:fork), sighting_of(:ring)])
   stances: List<Stance> = [:plain, :overruling, :withdrawn, :exception(:lies_in(:cap))]
-  var village = Lore(latest_edition), rng = random.new(each(0..10)), counseled = 0
+  var lore = Lore(latest_edition), rng = random.new(each(0..10)), counseled = 0
   for day in Day.all {
     for given in rng.sample(readings, 3) {
-      village.record(Reading {
+      lore.record(Reading {
         ..given,
         client: Villager.all[rng.below(Villager.all.size)],
         sighting: sightings[rng.below(sightings.size)],
@@ -148,22 +148,22 @@ test "gossip has a counsel just when the hearer knew that sign by those words wi
       })
     }
 
-    var before = copy village
-    talk.spread(edit village, day, edit rng)
-    for telling in village.tellings_on(day) {
-      news = village.readings[telling.id]
+    var before = copy lore
+    talk.spread(edit lore, day, edit rng)
+    for telling in lore.tellings_on(day) {
+      news = lore.readings[telling.id]
       meant = gist_of(news.meaning)
       could_mistake = before.known_by(telling.hearer).any(known => {
         was = gist_of(known.meaning)
         known.sign() == news.sign() and was.weather == meant.weather and was != meant
       })
 
-      heard = gist(gossip(telling, village))
+      heard = gist(gossip(telling, lore))
       expect heard == if could_mistake { meant } else { Gist { ..meant, counsel: none } }
       if could_mistake { counseled += 1 }
       before.tell(telling)
     }
   }
 
-  expect 0 < counseled < village.tellings.size
+  expect 0 < counseled < lore.tellings.size
 }

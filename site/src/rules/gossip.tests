@@ -4,62 +4,62 @@ import ./reading { Reading, Stance }
 import ./samples { reading_for, sighting_of }
 
 test "gossip carries a reading to everyone in time, unless it was taken back" {
-  var village = Lore(latest_edition), rng = random.new(each(0..5))
-  village.record(reading_for(:odo, sighting_of(:fork), "frogs", stance: :withdrawn))
-  village.record(reading_for(:odo, sighting_of(:fork), "rain"))
-  spread(edit village, :monday, edit rng)
-  expect village.tellings.size is 3 | 4
+  var lore = Lore(latest_edition), rng = random.new(each(0..5))
+  lore.record(reading_for(:odo, sighting_of(:fork), "frogs", stance: :withdrawn))
+  lore.record(reading_for(:odo, sighting_of(:fork), "rain"))
+  spread(edit lore, :monday, edit rng)
+  expect lore.tellings.size is 3 | 4
 
-  for _ in 0..20 { spread(edit village, :tuesday, edit rng) }
+  for _ in 0..20 { spread(edit lore, :tuesday, edit rng) }
 
-  expect village.tellings.size == 6 and Villager.all.all(villager => village.knows(villager, 1))
-  expect Villager.all.filter(villager => village.knows(villager, 0)) == [:odo]
+  expect lore.tellings.size == 6 and Villager.all.all(villager => lore.knows(villager, 1))
+  expect Villager.all.filter(villager => lore.knows(villager, 0)) == [:odo]
 }
 
 test "someone who knows only an exception slices until it holds" {
-  var village = Lore(latest_edition), rng = random.new(each(0..5))
+  var lore = Lore(latest_edition), rng = random.new(each(0..5))
   fork = sighting_of(:fork, others: [:moon])
-  village.record(reading_for(:odo, fork, "rain", stance: :exception(:shares_with(:moon))))
-  belief = read_alone(:odo, village, edit rng) else panic("Odo knows a reading")
+  lore.record(reading_for(:odo, fork, "rain", stance: :exception(:shares_with(:moon))))
+  belief = read_alone(:odo, lore, edit rng) else panic("Odo knows a reading")
   expect belief.sighting.sign() == :fork and belief.sighting.stain.has(:moon)
-  expect read_alone(:pip, village, edit rng) is none
+  expect read_alone(:pip, lore, edit rng) is none
 }
 
 test "a neighbor dissents only after hearing something different" {
-  var village = Lore(latest_edition), rng = random.new(1)
-  village.record(reading_for(:odo, sighting_of(:fork), "rain", companion: :marta))
-  belief = read_alone(:odo, village, edit rng) else panic("Odo knows a reading")
-  expect dissent(belief, village) is none
-  village.record(reading_for(:pip, sighting_of(:fork), "sun"))
-  expect dissent(belief, village)?.holder == :pip
+  var lore = Lore(latest_edition), rng = random.new(1)
+  lore.record(reading_for(:odo, sighting_of(:fork), "rain", companion: :marta))
+  belief = read_alone(:odo, lore, edit rng) else panic("Odo knows a reading")
+  expect dissent(belief, lore) is none
+  lore.record(reading_for(:pip, sighting_of(:fork), "sun"))
+  expect dissent(belief, lore)?.holder == :pip
 }
 
 // The fork is overruled to each of these meanings in turn, and the village talks itself out.
 fn after_overrulings(overrulings: [(Villager, Str)], seed: Int) -> Lore {
-  var village = Lore(latest_edition), rng = random.new(seed)
+  var lore = Lore(latest_edition), rng = random.new(seed)
   for (client, words) in overrulings {
-    village.record(reading_for(client, sighting_of(:fork), words, stance: :overruling))
+    lore.record(reading_for(client, sighting_of(:fork), words, stance: :overruling))
   }
 
   for _ in 0..10 {
-    for day in Day.all { spread(edit village, day, edit rng) }
+    for day in Day.all { spread(edit lore, day, edit rng) }
   }
 
-  village
+  lore
 }
 
 test "an overruling that's repeated after another is told, once, to someone who knew both" {
-  village = after_overrulings([(:odo, "rain"), (:odo, "snow"), (:wren, "rain")], each(0..20))
-  expect village.tellings.filter(told => told.hearer == :odo).map(told => told.id) == [2]
+  lore = after_overrulings([(:odo, "rain"), (:odo, "snow"), (:wren, "rain")], each(0..20))
+  expect lore.tellings.filter(told => told.hearer == :odo).map(told => told.id) == [2]
   for villager in Villager.all {
-    expect village.interpret(villager, sighting_of(:fork))?.source.meaning.words == "rain"
+    expect lore.interpret(villager, sighting_of(:fork))?.source.meaning.words == "rain"
   }
 }
 
 test "an overruling that's repeated with nothing between is old news, whichever was heard" {
-  village = after_overrulings([(:odo, "rain"), (:wren, "rain")], each(0..20))
-  expect not village.knows(:odo, 1) and not village.knows(:wren, 0)
-  expect village.tellings.size == 5
+  lore = after_overrulings([(:odo, "rain"), (:wren, "rain")], each(0..20))
+  expect not lore.knows(:odo, 1) and not lore.knows(:wren, 0)
+  expect lore.tellings.size == 5
 }
 
 // Most are rulings on the fork, so that one often comes back after another.
@@ -85,19 +85,19 @@ test "whatever a villager knows, and however they learned it, they can be told j
   var rng = random.new(1)
   for _ in 0..2000 {
     in_play = rng.sample(kinds, 3)
-    var village = Lore(latest_edition), known = List<Int>()
+    var lore = Lore(latest_edition), known = List<Int>()
     for id in 0..6 {
       companion = if rng.chance(0.3) { some(Villager.odo) } else { none }
-      village.record(Reading { ..in_play[rng.below(in_play.size)], companion })
+      lore.record(Reading { ..in_play[rng.below(in_play.size)], companion })
       if rng.chance(0.3) {
-        village.tell(Telling { day: :monday, teller: :wren, hearer: :odo, id })
+        lore.tell(Telling { day: :monday, teller: :wren, hearer: :odo, id })
       }
 
-      if village.knows(:odo, id) { known.push(id) }
+      if lore.knows(:odo, id) { known.push(id) }
     }
 
-    said = village.readings.map(lesson_in)
-    expect news_for(:odo, village, :tuesday).map(telling => telling.id)
+    said = lore.readings.map(lesson_in)
+    expect news_for(:odo, lore, :tuesday).map(telling => telling.id)
       == [0, 1, 2, 3, 4, 5].filter(id => is_news(said, id, known))
   }
 }

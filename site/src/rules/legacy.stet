@@ -53,9 +53,9 @@ pub data Legacy {
 
 pub fn of(tale: Tale) -> Legacy {
   Legacy {
-    school: school_of(tale.village.readings, tale.quarrels.filter_map(past => copy past.verdict)),
+    school: school_of(tale.lore.readings, tale.quarrels.filter_map(past => copy past.verdict)),
     fortunes_told: tale.decisions.count(decision => not decision.was_alone),
-    contradictions: handbook.contradictions(handbook.compile(tale.village.readings)),
+    contradictions: handbook.contradictions(handbook.compile(tale.lore.readings)),
     decided_alone: tale.decisions.count(decision => decision.was_alone),
     happy_endings: tale.decisions.count(decision => decision.outcome.luck == :well),
   }

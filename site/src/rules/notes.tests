@@ -159,7 +159,7 @@ fn Notes.teach(edit self, lesson: Lesson) {
 
 // Only what this evening lists is heard.
 fn Notes.hear_gossip(edit self, tale: Tale) {
-  tonight = tale.village.tellings_on(tale.day())
+  tonight = tale.lore.tellings_on(tale.day())
   for told in tonight {
     expect @remembers(told.teller, told.id) and not @remembers(told.hearer, told.id)
     expect @would_be_news(told.hearer, told.id)
@@ -215,11 +215,11 @@ pub fn Notes.learners(self, sign: Sign, meaning: Meaning) -> List<Villager> {
 
 // The tale's records, and all that's said in its scene, have to agree with the notes.
 pub fn Notes.check(self, tale: Tale) {
-  expect tale.village.readings.map(lesson_in) == @said
+  expect tale.lore.readings.map(lesson_in) == @said
   for villager in Villager.all {
     for number, lesson in @said {
       saw_slip = lesson.stance == :withdrawn and lesson.room.has(villager)
-      expect tale.village.knows(villager, number) == (saw_slip or @remembers(villager, number))
+      expect tale.lore.knows(villager, number) == (saw_slip or @remembers(villager, number))
     }
   }
 

@@ -76,7 +76,7 @@ fn play_week(seed: Int, last: Cue, own_move: fn(Tale) -> Move?) -> Script {
 fn usual_move(played: Tale, challenges: Int) -> Move {
   match played.scene {
     :visit(current) => {
-      pointed_at = current.remarks(played.village).last()?.sighting.index
+      pointed_at = current.remarks(played.lore).last()?.sighting.index
       index = if played.turn % 4 == 3 { 1 } else { pointed_at else 0 }
       pronounce(played, current, index)
     }
@@ -99,7 +99,7 @@ fn rule_on_quarrel(played: Tale) -> Move? {
 
 fn read_new_sign(played: Tale) -> Move? {
   :visit(current) = played.scene else return none
-  familiar = played.village.readings.map(past => past.sign())
+  familiar = played.lore.readings.map(past => past.sign())
   index = try current.stain.marks.find_where(mark => not familiar.has(mark.sign))
   pronounce(played, current, index)
 }

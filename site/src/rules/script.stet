@@ -36,7 +36,7 @@ pub fn Script.respelled(self, slip: Meaning, mended: Meaning) -> Script {
 pub proof fn slip_is_gone(script: Script, slip: Meaning, mended: Meaning) {
   require mended != slip
   claim if script.respelled(slip, mended).perform() returns corrected {
-    every reading in corrected.village.readings { reading.meaning != slip }
+    every reading in corrected.lore.readings { reading.meaning != slip }
   }
 }
 
@@ -90,8 +90,8 @@ fn saying(move: Move, meaning: Meaning) -> Move {
 // A move that doesn't fit is skipped.
 pub fn Script.perform(self) -> Tale {
   // Over a whole tale, every meaning on record is one that the player pronounced.
-  claim every reading in result.village.readings { @pronounces(reading.meaning) }
-  claim result.village.edition == @edition
+  claim every reading in result.lore.readings { @pronounces(reading.meaning) }
+  claim result.lore.edition == @edition
 
   var performed = Tale(@seed, @edition)
   for move in @moves {

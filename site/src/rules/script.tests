@@ -24,14 +24,14 @@ test "a tale that was saved by the first version comes back as the same tale" {
   expect played.scene is :home(home)
     and home.belief.holder == :odo
     and home.dissent?.holder == :wren
-  expect played.village.tellings.map(told => (told.teller, told.hearer, told.id)) == [
+  expect played.lore.tellings.map(told => (told.teller, told.hearer, told.id)) == [
     (:odo, :aldous, 0), (:marta, :hesper, 1), (:wren, :odo, 2), (:aldous, :pip, 0),
     (:wren, :hesper, 3), (:hesper, :odo, 3), (:marta, :pip, 1), (:aldous, :marta, 0),
   ]
   expect played.decisions.map(made => made.outcome.luck)
     == [:badly, :oddly, :badly, :badly, :oddly, :well, :badly, :badly]
 
-  entries = handbook.compile(played.village.readings).flat_map(chapter => {
+  entries = handbook.compile(played.lore.readings).flat_map(chapter => {
     chapter.entries.map(
       each => "{chapter.sign.name}: {each.meaning.words}, {each.meaning.counsel.name}"
     )

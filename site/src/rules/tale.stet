@@ -73,18 +73,18 @@ pub type Tale {
   seed: Int,
   pub readonly turn: Int,
   pub readonly scene: Scene,
-  pub readonly village: Lore,
+  pub readonly lore: Lore,
   pub readonly decisions: List<Decision>,
   pub readonly quarrels: List<PastQuarrel>,
 }
   claim 0 <= @turn < week.turns.size
   // Whatever a villager makes of a sign, they have it from a reading that they know of.
   claim match @scene {
-    :challenge(challenge) => @village.supports(challenge.objection)
-    :home(home) => @village.supports(home.belief)
-      and if home.dissent is some(other) { @village.supports(other) }
-    :hearing(current) => @village.supports(current.reader) and @village.supports(current.dissenter)
-    :farewell(belief) => @village.supports(belief)
+    :challenge(challenge) => @lore.supports(challenge.objection)
+    :home(home) => @lore.supports(home.belief)
+      and if home.dissent is some(other) { @lore.supports(other) }
+    :hearing(current) => @lore.supports(current.reader) and @lore.supports(current.dissenter)
+    :farewell(belief) => @lore.supports(belief)
     else => true
   }
   // Everyone in a scene is looking at the same mushroom.
@@ -107,14 +107,14 @@ pub type Tale {
   }
   // A client leaves with the reading that's on record, and acts on its counsel.
   claim if @scene is :aftermath(after) {
-    @village.readings.last() is some(last)
+    @lore.readings.last() is some(last)
       and identical(last, after.reading)
       and after.outcome == after.visit.trouble.outcome(after.reading.meaning.counsel)
   }
   // A neighbor dissents just when one of them knows better.
   claim if @scene is :home(home) {
     (home.dissent is not none) == any neighbor in Villager.all {
-      @village.knows_better(neighbor, home.belief.sighting, home.belief.source.meaning)
+      @lore.knows_better(neighbor, home.belief.sighting, home.belief.source.meaning)
     }
   }
   claim if @scene is :home(home) and home.dissent is some(other) {
@@ -129,31 +129,31 @@ pub type Tale {
   }
   // Once the oracle has ruled, both read that mark as was ruled, and nobody else knows of it.
   claim if @scene is :judged(judgment) and judgment.verdict is not :send_away {
-    @village.readings.size > 0 and every villager: Villager {
+    @lore.readings.size > 0 and every villager: Villager {
       if judgment.quarrel.is_between(villager) {
-        @village.trusts(villager, @village.readings.size - 1, judgment.quarrel.reader.sighting)
+        @lore.trusts(villager, @lore.readings.size - 1, judgment.quarrel.reader.sighting)
       } else {
-        not @village.knows(villager, @village.readings.size - 1)
+        not @lore.knows(villager, @lore.readings.size - 1)
       }
     }
   }
   // A tale from before there were hearings has none, and lists no quarrel.
-  claim if @village.edition is :first | :second {
+  claim if @lore.edition is :first | :second {
     @scene is not (:hearing(_) | :judged(_)) and @quarrels.is_empty()
   }
   // It's evening just when the week's plan says so.
   claim (@scene is :evening) == (week.turns[@turn].happening is :evening)
   // What the oracle took back is never passed on.
-  claim every telling in @village.tellings { @village.readings[telling.id].stance != :withdrawn }
+  claim every telling in @lore.tellings { @lore.readings[telling.id].stance != :withdrawn }
   // Nobody has been told anything on an evening that's still to come.
-  claim every telling in @village.tellings {
+  claim every telling in @lore.tellings {
     Int(telling.day) < Int(week.turns[@turn].day)
       or (telling.day == week.turns[@turn].day and @scene is :evening)
   }
 
 // The same seed, edition and moves always give the same tale.
 pub fn Tale.new(seed: Int, edition: Edition) -> Tale {
-  Tale { seed, turn: 0, scene: :prologue, village: Lore(edition), decisions: [], quarrels: [] }
+  Tale { seed, turn: 0, scene: :prologue, lore: Lore(edition), decisions: [], quarrels: [] }
 }
 
 pub fn Tale.day(self) -> Day { week.turns[@turn].day }
@@ -167,13 +167,13 @@ pub fn Tale.spoken(self) -> List<Reading> {
     }
   }
 
-  if @scene is :challenge(challenge) { return @village.readings + [challenge.spoken] }
-  @village.readings
+  if @scene is :challenge(challenge) { return @lore.readings + [challenge.spoken] }
+  @lore.readings
 }
 
 // Every sign that a villager names in this scene, and what they make of it.
 pub fn Tale.beliefs(self) -> List<Belief> {
-  claim every belief in result { @village.supports(belief) }
+  claim every belief in result { @lore.supports(belief) }
 
   // Nobody names a sign that the player could search the mushroom for in vain.
   claim every belief in result {
@@ -182,7 +182,7 @@ pub fn Tale.beliefs(self) -> List<Belief> {
   }
 
   match @scene {
-    :visit(current) => current.remarks(@village)
+    :visit(current) => current.remarks(@lore)
     :challenge(challenge) => [challenge.objection]
     :home(home) => if home.dissent is some(other) { [home.belief, other] } else { [home.belief] }
     :hearing(current) => [current.reader, current.dissenter]
@@ -195,15 +195,15 @@ pub fn Tale.beliefs(self) -> List<Belief> {
 pub fn Tale.play(edit self, move: Move) -> Bool {
   claim result == (old @scene).allows(move)
   claim if not result { identical(self, old self) }
-  claim @village.edition == old @village.edition
+  claim @lore.edition == old @lore.edition
 
   // No turn of the week is skipped or played twice, and a hearing takes none.
   claim @turn
     == old @turn + if result and move is :go_on and @scene is not :hearing(_) { 1 } else { 0 }
 
   // Nothing that's on record is ever changed or removed.
-  claim every id, past in old @village.readings {
-    id < @village.readings.size and identical(@village.readings[id], past)
+  claim every id, past in old @lore.readings {
+    id < @lore.readings.size and identical(@lore.readings[id], past)
   }
 
   // What the oracle says goes on record, or else waits for an answer to a challenge.
@@ -218,7 +218,7 @@ pub fn Tale.play(edit self, move: Move) -> Bool {
       and move is :pronounce(said)
       and 0 <= said.index < current.stain.marks.size {
     (@scene is :challenge(_)) == any villager in current.audience() {
-      (old @village).knows_better(
+      (old @lore).knows_better(
         villager,
         Sighting { stain: current.stain, index: said.index },
         said.meaning,
@@ -232,16 +232,14 @@ pub fn Tale.play(edit self, move: Move) -> Bool {
   }
 
   // Nothing else goes on record.
-  spec earlier = old @village.readings.size
-  claim earlier <= @village.readings.size
+  spec earlier = old @lore.readings.size
+  claim earlier <= @lore.readings.size
   claim if result {
-    (old @scene).puts_on_record(move, @village.readings[earlier..], @scene, @village.edition)
+    (old @scene).puts_on_record(move, @lore.readings[earlier..], @scene, @lore.edition)
   }
 
   // A new reading is of the mushroom on the table, and its audience is who was in the room.
-  claim every id in earlier..@village.readings.size {
-    (old @scene).is_occasion_of(@village.readings[id])
-  }
+  claim every id in earlier..@lore.readings.size { (old @scene).is_occasion_of(@lore.readings[id]) }
 
   // No words are put in the oracle's mouth: a sign gains a meaning only by being circled and given
   // it.
@@ -254,10 +252,10 @@ pub fn Tale.play(edit self, move: Move) -> Bool {
 
   // A meaning that was given only under a condition is never taught without one, unless the oracle
   // pronounces it so.
-  claim if @village.edition != :first {
-    every id in earlier..@village.readings.size {
-      if @village.readings[id].stance is :plain | :overruling {
-        (old self).gives_outright(move, @village.readings[id].sign(), @village.readings[id].meaning)
+  claim if @lore.edition != :first {
+    every id in earlier..@lore.readings.size {
+      if @lore.readings[id].stance is :plain | :overruling {
+        (old self).gives_outright(move, @lore.readings[id].sign(), @lore.readings[id].meaning)
       }
     }
   }
@@ -293,17 +291,15 @@ pub fn Tale.play(edit self, move: Move) -> Bool {
   claim if @scene is :hearing(_) | :judged(_) { identical(@decisions, old @decisions) }
 
   // Villagers are told things only as an evening begins, and then just what that evening shows.
-  claim if result {
-    @village.tellings == old @village.tellings + @gossip_on_show()
-  }
+  claim if result { @lore.tellings == old @lore.tellings + @gossip_on_show() }
 
   // Nobody learns of a reading behind the player's back, and nobody forgets one.
   claim if result {
     every villager: Villager {
-      every id in 0..@village.readings.size {
-        @village.knows(villager, id)
+      every id in 0..@lore.readings.size {
+        @lore.knows(villager, id)
           == if id < earlier {
-            (old @village).knows(villager, id) or any telling in @gossip_on_show() {
+            (old @lore).knows(villager, id) or any telling in @gossip_on_show() {
               telling.hearer == villager and telling.id == id
             }
           } else {
@@ -376,14 +372,14 @@ spec fn Scene.is_heard_by(self, villager: Villager) -> Bool {
 
 // In the first two editions, a dissent is no quarrel.
 spec fn Tale.quarrel_at_home(self) -> Quarrel? {
-  if @village.edition is :first | :second { return none }
+  if @lore.edition is :first | :second { return none }
   :home(home) = @scene else return none
   Quarrel { day: week.turns[@turn].day, reader: home.belief, dissenter: try home.dissent }
 }
 
 // The evening's view lists `tellings_on` its day, and no other scene has any gossip.
 spec fn Tale.gossip_on_show(self) -> [Telling] {
-  if @scene is :evening { @village.tellings_on(@day()) } else { [] }
+  if @scene is :evening { @lore.tellings_on(@day()) } else { [] }
 }
 
 // Whether the move circles this sign on the scene's mushroom, and gives it this meaning.
@@ -401,7 +397,7 @@ spec fn Scene.hears(self, move: Move, sign: Sign, meaning: Meaning) -> Bool {
 spec fn Tale.gives_outright(self, move: Move, sign: Sign, meaning: Meaning) -> Bool {
   @scene.hears(move, sign, meaning)
     or (move is :answer(:overrule) and @is_disputing(sign, meaning))
-    or any past in @village.readings {
+    or any past in @lore.readings {
       past.sign() == sign and past.meaning == meaning and past.stance is :plain | :overruling
     }
 }
@@ -411,7 +407,7 @@ pub spec fn Tale.has_said(self, sign: Sign, meaning: Meaning) -> Bool {
 }
 
 spec fn Tale.has_on_record(self, sign: Sign, meaning: Meaning) -> Bool {
-  any past in @village.readings { past.sign() == sign and past.meaning == meaning }
+  any past in @lore.readings { past.sign() == sign and past.meaning == meaning }
 }
 
 spec fn Tale.is_disputing(self, sign: Sign, meaning: Meaning) -> Bool {
@@ -422,13 +418,13 @@ spec fn Tale.is_disputing(self, sign: Sign, meaning: Meaning) -> Bool {
 
 fn Tale.pronounce(edit self, current: Visit, said: Pronouncement) -> Bool {
   proved require identical(@scene, Scene.visit(current))
-  claim @village.tellings == old @village.tellings and @scene is not :evening
+  claim @lore.tellings == old @lore.tellings and @scene is not :evening
 
   spoken = current.hear(said) else return false
 
   // Without this step, the proof of who objects is a long search.
   prove identical(spoken.sighting, Sighting { stain: current.stain, index: said.index })
-  if current.objection(@village, spoken) is some(objection) {
+  if current.objection(@lore, spoken) is some(objection) {
     @scene = :challenge(Challenge { visit: current, spoken, objection })
   } else {
     @send_off(current, spoken, none)
@@ -440,15 +436,15 @@ fn Tale.pronounce(edit self, current: Visit, said: Pronouncement) -> Bool {
 fn Tale.answer(edit self, challenge: Challenge, answer: Answer) -> Bool {
   proved require identical(@scene, Scene.challenge(challenge))
   claim result == (old @scene).allows(:answer(answer))
-  claim every reading in @village.readings { (old self).has_said(reading.sign(), reading.meaning) }
-  claim @village.tellings == old @village.tellings and @scene is not :evening
+  claim every reading in @lore.readings { (old self).has_said(reading.sign(), reading.meaning) }
+  claim @lore.tellings == old @lore.tellings and @scene is not :evening
 
   var final = challenge.settle(answer) else return false
   if answer == :concede {
     // The slip stays on record, and is followed by the reading that the objector wanted.
     prove @has_on_record(challenge.spoken.sign(), challenge.objection.source.meaning)
-    @village.record(final)
-    final = challenge.concession(@village.edition)
+    @lore.record(final)
+    final = challenge.concession(@lore.edition)
   }
 
   @send_off(challenge.visit, final, answer)
@@ -459,7 +455,7 @@ fn Tale.send_off(edit self, current: Visit, reading: Reading, answer: Answer?) {
   proved require identical(@scene.ongoing_visit(), some(current))
 
   outcome = current.trouble.outcome(reading.meaning.counsel)
-  @village.record(reading)
+  @lore.record(reading)
   @decisions.push(Decision { outcome, was_alone: false })
   @scene = :aftermath(Aftermath { visit: current, reading, answer, outcome })
 }
@@ -468,7 +464,7 @@ fn Tale.send_off(edit self, current: Visit, reading: Reading, answer: Answer?) {
 fn Tale.leave(edit self, home: HomeReading) {
   proved require identical(@scene, Scene.home(home))
 
-  if not @village.edition.has(:hearings) { return @go_on() }
+  if not @lore.edition.has(:hearings) { return @go_on() }
   dissenter = home.dissent else return @go_on()
   current = Quarrel { day: @day(), reader: home.belief, dissenter }
   if current.day == :sunday {
@@ -484,28 +480,28 @@ fn Tale.judge(edit self, current: Quarrel, verdict: Verdict) -> Bool {
 
   if not current.admits(verdict) { return false }
   judgment = Judgment { quarrel: current, verdict }
-  if judgment.ruling() is some(ruling) { @village.record(ruling) }
+  if judgment.ruling() is some(ruling) { @lore.record(ruling) }
   @quarrels.push(PastQuarrel { quarrel: current, verdict })
   @scene = :judged(judgment)
   true
 }
 
 fn Tale.go_on(edit self) {
-  claim identical(@village.readings, old @village.readings)
-  claim @village.tellings == old @village.tellings + @gossip_on_show()
+  claim identical(@lore.readings, old @lore.readings)
+  claim @lore.tellings == old @lore.tellings + @gossip_on_show()
 
   next = @turn + 1
   (day, happening) = (week.turns[next].day, week.turns[next].happening)
   var rng = random.stream(@seed, next)
   @scene = match happening {
     :prologue => :prologue
-    :visit(number) => :visit(visit.arrange(day, @trouble(number), @village, edit rng))
+    :visit(number) => :visit(visit.arrange(day, @trouble(number), @lore, edit rng))
     :home(number) => :home(@decide_at_home(@trouble(number), edit rng))
     :evening => {
-      gossip.spread(edit @village, day, edit rng)
+      gossip.spread(edit @lore, day, edit rng)
       :evening
     }
-    :farewell => :farewell(gossip.read_alone(:pip, @village, edit rng) else panic(untaught))
+    :farewell => :farewell(gossip.read_alone(:pip, @lore, edit rng) else panic(untaught))
     :handbook => :handbook
   }
 
@@ -515,8 +511,8 @@ fn Tale.go_on(edit self) {
 const untaught = "every villager visits the oracle before reading alone"
 
 fn Tale.decide_at_home(edit self, worry: Trouble, edit rng: Rng) -> HomeReading {
-  belief = gossip.read_alone(worry.villager, @village, edit rng) else panic(untaught)
-  dissent = gossip.dissent(belief, @village)
+  belief = gossip.read_alone(worry.villager, @lore, edit rng) else panic(untaught)
+  dissent = gossip.dissent(belief, @lore)
   outcome = worry.outcome(belief.source.meaning.counsel)
   @decisions.push(Decision { outcome, was_alone: true })
   HomeReading { plea: worry.plea, belief, dissent, outcome }

@@ -38,7 +38,7 @@ fn harping_move(tale: Tale, edit rng: Rng, meanings: [Meaning]) -> Move {
   var move = any_move(tale.scene, edit rng, meanings: meanings)
   if tale.scene is :visit(current) and edit move is :pronounce(said) {
     times_read = current.stain.marks.map(mark => {
-      tale.village.readings.count(past => past.sign() == mark.sign)
+      tale.lore.readings.count(past => past.sign() == mark.sign)
     })
 
     said.index = times_read.find_where(times => times == times_read.max()) else panic("no marks")
@@ -66,7 +66,7 @@ fn checked_week(seed: Int, meanings: [Meaning], is_harping: Bool = false) -> Lis
       expect recognize(belief.sighting.mark().ink) == belief.source.sign()
     }
 
-    check_handbook(tale.village, overheard)
+    check_handbook(tale.lore, overheard)
     history.push(tale)
   }
 
@@ -104,15 +104,15 @@ fn check_school(history: [Tale]) {
   expect if times == 0 { school is :plain | :whispered } else { school == favorite }
 }
 
-fn check_handbook(village: Lore, overheard: Notes) {
+fn check_handbook(lore: Lore, overheard: Notes) {
   var listed = List<(Sign, Meaning)>()
-  for chapter in handbook.compile(village.readings) {
+  for chapter in handbook.compile(lore.readings) {
     for entry in chapter.entries {
       listed.push((chapter.sign, entry.meaning))
       expect entry.readings.map(lesson_in) == overheard.said.filter(
         said => said.sign == chapter.sign and said.meaning == entry.meaning
       )
-      expect village.who_has_learned(chapter.sign, entry.meaning)
+      expect lore.who_has_learned(chapter.sign, entry.meaning)
         == overheard.learners(chapter.sign, entry.meaning)
     }
   }
@@ -206,10 +206,10 @@ test "an oracle who concedes sends the client off with the objector's meaning" {
 test "a client who hears the oracle give way to an exception goes by it only where it holds" {
   var played = rehearsal.marta_objects()
   played.play(:answer(:concede))
-  village = played.tale.village
-  with_island = village.interpret(:aldous, sighting_of(:moon, others: [:island]))
+  lore = played.tale.lore
+  with_island = lore.interpret(:aldous, sighting_of(:moon, others: [:island]))
   expect with_island?.source.meaning.words == "a slow ripening"
-  expect village.interpret(:aldous, sighting_of(:moon)) is none
+  expect lore.interpret(:aldous, sighting_of(:moon)) is none
 }
 
 test "a move that doesn't fit the scene is refused" {
@@ -239,7 +239,7 @@ test "a hearing has to be answered, once, and only with a distinction that's on 
 
 // What a villager takes a mark to mean, and the day of the reading that they have it from.
 fn Tale.reads(self, villager: Villager, sighting: Sighting) -> Text? {
-  @village.interpret(villager, sighting)
+  @lore.interpret(villager, sighting)
     .map(belief => "{belief.source.meaning.words}, {belief.source.day.called}")
 }
 
@@ -316,15 +316,15 @@ test "if every quarrel is sent away, the week goes as it did before there were h
   expect rest.size == before.size
   for i, tale in rest {
     expect tale.scene == before[i].scene and tale.decisions == before[i].decisions
-    expect tale.village.readings == before[i].village.readings
-    expect tale.village.tellings == before[i].village.tellings
+    expect tale.lore.readings == before[i].lore.readings
+    expect tale.lore.tellings == before[i].lore.tellings
   }
 }
 
 // Whether a tale is another's twin, but for the spelling of one meaning.
 fn Tale.is_respelling_of(self, original: Tale, slip: Meaning, mended: Meaning) -> Bool {
-  (@turn, @decisions, @village.tellings, legacy.of(self))
-      == (original.turn, original.decisions, original.village.tellings, legacy.of(original))
+  (@turn, @decisions, @lore.tellings, legacy.of(self))
+      == (original.turn, original.decisions, original.lore.tellings, legacy.of(original))
     and @spoken() == original.spoken().map(reading => respelled(reading, slip, mended))
     and @sides().map(side => (side.holder, side.teller, copy side.sighting, copy side.source))
       == original.sides().map(side => {
@@ -356,7 +356,7 @@ test "no villager notices a correction, and one is refused only if it would hide
     }
 
     spoken = tale.spoken()
-    slip = (rng.choice(tale.village.readings) else panic("Monday has begun")).meaning
+    slip = (rng.choice(tale.lore.readings) else panic("Monday has begun")).meaning
     for words in ["rain", "snow", "hail", "thaw"] {
       wanted = Meaning { words, counsel: slip.counsel }
       mended = correction.mend(slip, words, spoken) catch _ {

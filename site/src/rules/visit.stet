@@ -13,25 +13,23 @@ import ./villager { Villager }
 
 pub data Visit { day: Day, trouble: Trouble, companion: Villager?, stain: Stain }
 
-pub fn arrange(day: Day, trouble: Trouble, village: Lore, edit rng: Rng) -> Visit {
+pub fn arrange(day: Day, trouble: Trouble, lore: Lore, edit rng: Rng) -> Visit {
   claim result.day == day
 
-  converts = Villager.all.filter(
-    other => other != trouble.villager and not village.known_by(other).is_empty()
-  )
+  converts =
+    Villager.all.filter(other => other != trouble.villager and not lore.known_by(other).is_empty())
   companion = if day != :monday and rng.chance(0.75) { rng.choice(converts) } else { none }
-  signs =
-    choose_signs(day, village, village.signs_known_by(companion else trouble.villager), edit rng)
+  signs = choose_signs(day, lore, lore.signs_known_by(companion else trouble.villager), edit rng)
   Visit { day, trouble, companion, stain: stain.grow(signs, edit rng) }
 }
 
 // A stain has a sign that's familiar to someone in the room. Early in the week it also has one
 // that has never been read, and more to choose from. After that, the oracle is on their own.
-fn choose_signs(day: Day, village: Lore, familiar: [Sign], edit rng: Rng) -> List<Sign> {
-  if village.readings.is_empty() { return [:fork, :ring, :island] }
+fn choose_signs(day: Day, lore: Lore, familiar: [Sign], edit rng: Rng) -> List<Sign> {
+  if lore.readings.is_empty() { return [:fork, :ring, :island] }
 
   is_early = day is :monday | :tuesday
-  unread = Sign.all.filter(sign => not village.readings.any(past => past.sign() == sign))
+  unread = Sign.all.filter(sign => not lore.readings.any(past => past.sign() == sign))
   var signs = List<Sign>()
   if rng.choice(familiar) is some(sign) { signs.push(sign) }
   if is_early and rng.choice(unread) is some(sign) { signs.push(sign) }
@@ -56,16 +54,16 @@ pub spec fn Visit.is_occasion_of(self, reading: Reading) -> Bool {
 }
 
 // What the audience blurts out on seeing the stain. Each names a different sign, if they know one.
-pub fn Visit.remarks(self, village: Lore) -> List<Belief> {
+pub fn Visit.remarks(self, lore: Lore) -> List<Belief> {
   claim every remark in result {
-    village.supports(remark)
+    lore.supports(remark)
       and identical(remark.sighting.stain, @stain)
       and @audience().has(remark.holder)
   }
 
   var remarks = List<Belief>()
   for villager in @audience() {
-    for belief in take village.beliefs_about(villager, @stain) {
+    for belief in take lore.beliefs_about(villager, @stain) {
       if remarks.any(made => made.sighting.index == belief.sighting.index) { continue }
       remarks.push(belief)
       break
@@ -76,33 +74,32 @@ pub fn Visit.remarks(self, village: Lore) -> List<Belief> {
 }
 
 // The first of the audience who understands the sign to mean something else.
-pub fn Visit.objection(self, village: Lore, spoken: Reading) -> Belief? {
+pub fn Visit.objection(self, lore: Lore, spoken: Reading) -> Belief? {
   claim if result is some(belief) {
-    village.supports(belief)
+    lore.supports(belief)
       and identical(belief.sighting, spoken.sighting)
       and @audience().has(belief.holder)
       and belief.source.meaning != spoken.meaning
   }
 
   // Someone objects just when someone in the room knows better.
-  claim (result is not none) == any villager in @audience() {
-    village.knows_better(villager, spoken.sighting, spoken.meaning)
-  }
+  claim (result is not none)
+    == any villager in @audience() { lore.knows_better(villager, spoken.sighting, spoken.meaning) }
 
   // Whichever reading they trust, nobody who can read the mark sits through a meaning that's new to
   // them.
   claim if result is none {
     every villager in @audience() {
-      if any id in 0..village.readings.size { village.could_go_by(villager, id, spoken.sighting) } {
-        any id, known in village.readings {
-          village.could_go_by(villager, id, spoken.sighting) and known.meaning == spoken.meaning
+      if any id in 0..lore.readings.size { lore.could_go_by(villager, id, spoken.sighting) } {
+        any id, known in lore.readings {
+          lore.could_go_by(villager, id, spoken.sighting) and known.meaning == spoken.meaning
         }
       }
     }
   }
 
   for villager in @audience() {
-    belief = village.interpret(villager, spoken.sighting) else continue
+    belief = lore.interpret(villager, spoken.sighting) else continue
     if belief.source.meaning != spoken.meaning { return belief }
   }
 

@@ -10,7 +10,7 @@ import ./speech { Portrait }
 pub view Book(tale: Tale) {
   <article class="paper">
     <TitlePage summary={legacy.of(tale)} troubles={tale.decisions.size}/>
-    <Chapters lore={tale.village}/>
+    <Chapters lore={tale.lore}/>
     <GreatQuarrels quarrels={tale.quarrels}/>
     <footer>
       <p class="aside">

@@ -26,7 +26,7 @@ table nightfall(day: Day) -> Str {
 
 pub view Evening(day: Day, lore: Lore) {
   <Stage>
-    view picture() { <VillageMap day={day} known={lore}/> }
+    view picture() { <VillageMap day={day} lore={lore}/> }
     view opening() {
       <p class="eyebrow">"{day.called} evening"</p>
       <h2>{nightfall(day)}</h2>
@@ -44,7 +44,7 @@ pub view Evening(day: Day, lore: Lore) {
   </Stage>
 }
 
-view VillageMap(day: Day, known: Lore) {
+view VillageMap(day: Day, lore: Lore) {
   var share_told = 0.0
 
   live map = easel<Night>(@share_told, on.paint: value.1.paint(value.0, @share_told))
@@ -54,28 +54,28 @@ view VillageMap(day: Day, known: Lore) {
   <canvas
     id="village"
     role="img"
-    aria-label={describe(known)}
-    on.mount={await @map.hold(element, valley.size, () => Night(day, known))}
+    aria-label={describe(lore)}
+    on.mount={await @map.hold(element, valley.size, () => Night(day, lore))}
   ></canvas>
 }
 
 // The parts of the map that are worked out once. Each rumor is a sign and the trail that it takes.
 type Night { backdrop: Pen, labels: Pen, rumors: List<(Sign, Trail)> }
 
-fn Night.new(day: Day, known: Lore) -> Night {
+fn Night.new(day: Day, lore: Lore) -> Night {
   (backdrop, labels) = (brush.layer(valley.size), brush.layer(valley.size))
   valley.paint(backdrop)
   var obstacles = List<Obstacle>()
   for villager in Villager.all {
-    signs = known.signs_known_by(villager)
+    signs = lore.signs_known_by(villager)
     village.paint_home(backdrop, villager)
     village.paint_labels(labels, villager, signs)
     obstacles += village.room_for_labels(villager, signs.size)
   }
 
-  rumors = known.tellings_on(day).map(telling => {
+  rumors = lore.tellings_on(day).map(telling => {
     way = village.trail_between(telling.teller, telling.hearer, obstacles)
-    (known.readings[telling.id].sign(), way)
+    (lore.readings[telling.id].sign(), way)
   })
 
   Night { backdrop, labels, rumors }
@@ -96,9 +96,9 @@ fn Night.paint(self, pen: Pen, share_told: F64) {
 
 fn show_layer(pen: Pen, layer: Pen) { pen.draw_image(layer.canvas, 0, 0, valley.size, valley.size) }
 
-fn describe(known: Lore) -> Text {
+fn describe(lore: Lore) -> Text {
   households = Villager.all.map(villager => {
-    signs = known.signs_known_by(villager).map(sign => "the {sign.name}")
+    signs = lore.signs_known_by(villager).map(sign => "the {sign.name}")
     "{villager.called} knows {if signs.is_empty() { "no signs" } else { wording.listed(signs) }}."
   })
 

@@ -67,7 +67,7 @@ test "the trail from Wren to Odo shows all the way from one house to the other" 
   tab = open_saved(played.script)
   wait(6s)
   labels = Villager.all.flat_map(villager => {
-    village.room_for_labels(villager, played.tale.village.signs_known_by(villager).size)
+    village.room_for_labels(villager, played.tale.lore.signs_known_by(villager).size)
   })
 
   map = map_in(tab)

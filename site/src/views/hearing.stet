@@ -51,7 +51,7 @@ view Deliberation(quarrel: Quarrel) {
     <div class="own" role="group" aria-label="Your own meaning" tabindex="-1" autofocus>
       <MeaningForm
         sign={quarrel.sighting().sign()}
-        past={game.current.village.readings}
+        past={game.current.lore.readings}
         on.pronounce={judge(:pronounce(value))}
       />
       <button class="choice" on.click={@is_giving_own = false}>"Choose another answer"</button>

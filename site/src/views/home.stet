@@ -23,7 +23,7 @@ pub view Home(home: HomeReading) {
       <Remark
         villager={dissent.holder}
         mood={:stern}
-        words={wording.dissent(dissent, home.belief, game.current.village.edition)}
+        words={wording.dissent(dissent, home.belief, game.current.lore.edition)}
       />
     }
     <Consequence villager={home.belief.holder} outcome={home.outcome}/>

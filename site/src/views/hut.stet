@@ -75,7 +75,7 @@ pub view Hut(visit: Visit, scene: Scene) {
         if @circled is some(circled) {
           <MeaningForm
             sign={visit.stain.marks[circled.index].sign}
-            past={game.current.village.readings}
+            past={game.current.lore.readings}
             on.pronounce={pronounce(circled, value)}
           />
         }
@@ -86,7 +86,7 @@ pub view Hut(visit: Visit, scene: Scene) {
 
 view Parting(after: Aftermath) {
   <p class="declaration">{wording.pronouncement(after.reading)}</p>
-  <p class="aside">{wording.reception(after, game.current.village.readings)}</p>
+  <p class="aside">{wording.reception(after, game.current.lore.readings)}</p>
   <Consequence villager={after.reading.client} outcome={after.outcome}/>
   <Onward label="Go on" on.press={game.play(:go_on)}/>
 }

@@ -54,7 +54,7 @@ view HandbookSoFar(on.close) {
       <h2>"The handbook so far"</h2>
       <button class="choice" on.click={on.close()}>"Close"</button>
     </div>
-    <Chapters key={game.swaps} lore={game.current.village}/>
+    <Chapters key={game.swaps} lore={game.current.lore}/>
     <GreatQuarrels quarrels={game.current.quarrels}/>
   </dialog.Dialog>
 }

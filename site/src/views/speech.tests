@@ -87,7 +87,7 @@ test "all week, villagers cite only what the page showed them hearing" {
     notebook.check_remarks(tab)
     beliefs += tale.beliefs().size
     if tale.beliefs().any(belief => belief.source.is_from_hearing) { has_cited_hearing = true }
-    expect tellings_shown == tale.village.tellings.size and notebook.checked == beliefs
+    expect tellings_shown == tale.lore.tellings.size and notebook.checked == beliefs
   })
 
   expect notebook.checked > 20 and tellings_shown > 20
