@@ -265,8 +265,8 @@ spec fn Lore.prefers(self, villager: Villager, id: Int, other: Int) -> Bool {
   reading.was_attended_by(villager)
 }
 
-// A villager trusts the oracle's latest ruling under challenge, then the first thing that they
-// heard with their own ears, and then the oldest hearsay.
+// A villager trusts the oracle's latest ruling, whether it was made at a visit or a hearing, then
+// the first thing that they heard with their own ears, and then the oldest hearsay.
 fn Lore.weight(self, villager: Villager, id: Int) -> (Int, Int) {
   reading = @readings[id]
   if reading.stance != :plain { return (2, id) }

@@ -47,7 +47,7 @@ fn Lesson.bears_on(self, stain: Stain, index: Int) -> Bool {
 data Memory { holder: Villager, number: Int, lesson: Lesson, teller: Villager? }
 
 // A lesson that awaits the oracle's answer, and the memory that was set against it.
-data Quarrel { lesson: Lesson, grounds: Memory }
+data Objection { lesson: Lesson, grounds: Memory }
 
 // What the reader and the dissenter went by at home, in that order.
 data Dissent { day: Day, sides: List<Memory>, stain: Stain, index: Int }
@@ -67,13 +67,13 @@ fn Dissent.ended(self, verdict: Verdict?) -> Account {
 pub type Notes {
   pub readonly said: List<Lesson>,
   memories: List<Memory>,
-  quarrel: Quarrel?,
+  objection: Objection?,
   at_the_door: Dissent?,
   accounts: List<Account>,
 }
 
 pub fn Notes.new() -> Notes {
-  Notes { said: [], memories: [], quarrel: none, at_the_door: none, accounts: [] }
+  Notes { said: [], memories: [], objection: none, at_the_door: none, accounts: [] }
 }
 
 // Makes a move, and notes down what's heard.
@@ -96,14 +96,14 @@ fn Notes.hear_reading(edit self, day: Day, current: Visit, said: Pronouncement) 
   lesson = Lesson { day, room, sign, meaning: said.meaning, stance: :plain }
   trusted = room.filter_map(villager => @trusted_by(villager, current.stain, said.index))
   if trusted.first_where(memory => memory.lesson.meaning != said.meaning) is some(grounds) {
-    @quarrel = Quarrel { lesson, grounds }
+    @objection = Objection { lesson, grounds }
   } else {
     @teach(lesson)
   }
 }
 
 fn Notes.hear_answer(edit self, answer: Answer) {
-  Quarrel { lesson, grounds } = @quarrel.take() else panic("nobody had grounds to object")
+  Objection { lesson, grounds } = @objection.take() else panic("nobody had grounds to object")
   match answer {
     :overrule => @teach(Lesson { ..lesson, stance: :overruling })
     :excuse(condition) => @teach(Lesson { ..lesson, stance: :exception(condition) })
@@ -231,7 +231,7 @@ pub fn Notes.check(self, tale: Tale) {
     none
   }
 
-  expect objector == @quarrel?.grounds.holder
+  expect objector == @objection?.grounds.holder
 
   expect @accounts == tale.quarrels.map(past => {
     (reader, dissenter) = (past.quarrel.reader, past.quarrel.dissenter)

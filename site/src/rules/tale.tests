@@ -142,7 +142,7 @@ test "a week of the same words with different counsels keeps them too" (
   _ = checked_week(seed, forecasts, is_harping: is_harping)
 }
 
-test "the notes are tried on each kind of quarrel and each way of knowing" {
+test "the notes are tried on each kind of objection and verdict, and each way of knowing" {
   set_time_limit(120s)
   var challenges = List<Challenge>(), beliefs = List<Belief>(), granted = List<Reading>()
   var judgments = List<Judgment>()
