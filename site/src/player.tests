@@ -9,7 +9,7 @@ import ./rules/script { Script }
 import ./rules/stain { Spot }
 import ./rules/tale { Move, Tale }
 import ./saves
-import ./wording
+import ./wording/phrases
 
 pub fn board() -> Text { css("#board") }
 
@@ -109,7 +109,7 @@ pub fn make_move(tab: BrowserTab, move: Move) {
       offers = tab.texts(css(".answers button"))
       at = offers.find_where(
         offer => offer.contains("distinction for {name}")
-          and offer.contains(wording.when(condition))
+          and offer.contains(phrases.when(condition))
       ) else panic("that distinction isn't offered")
       tab.click(css(".answers button:nth-child({at + 1})"))
     }

@@ -6,7 +6,8 @@ import ../rules/handbook { Chapter, Entry }
 import ../rules/lore { Lore }
 import ../rules/meaning
 import ../rules/villager { Villager }
-import ../wording
+import ../wording/in_handbook
+import ../wording/phrases
 import ./spelling { Spelling }
 
 pub view Chapters(lore: Lore) {
@@ -65,10 +66,12 @@ view Definition(entry: Entry, number: Int, learners: List<Villager>) {
     ></canvas>
     <div>
       <p class="eyebrow">{lead_in(number)}</p>
-      <h4>{wording.quoted(entry.meaning)} <small>" so {entry.meaning.counsel.advice}"</small></h4>
-      for i, reading in entry.readings key i { <p class="occasion">{wording.occasion(reading)}</p> }
+      <h4>{phrases.quoted(entry.meaning)} <small>" so {entry.meaning.counsel.advice}"</small></h4>
+      for i, reading in entry.readings key i {
+        <p class="occasion">{in_handbook.occasion(reading)}</p>
+      }
       if not learners.is_empty() {
-        <p class="aside learners">"Known to {wording.names(learners)}."</p>
+        <p class="aside learners">"Known to {phrases.names(learners)}."</p>
       }
     </div>
     if not meaning.suggestions.has(entry.meaning) { <Spelling meaning={entry.meaning}/> }

@@ -9,7 +9,8 @@ import ../rules/lore { Lore }
 import ../rules/reading { Day }
 import ../rules/sign { Sign }
 import ../rules/villager { Villager }
-import ../wording
+import ../wording/at_evening
+import ../wording/phrases
 import ./easel { easel }
 import ./motion
 import ./speech { Speech }
@@ -33,7 +34,7 @@ pub view Evening(day: Day, lore: Lore) {
     }
     for i, telling in lore.tellings_on(day) key i {
       <Speech villager={telling.teller} mood={:eager}>
-        <p class="telling">{wording.gossip(telling, lore)}</p>
+        <p class="telling">{at_evening.gossip(telling, lore)}</p>
       </Speech>
     }
     if lore.tellings_on(day).is_empty() { <p>"Tonight there is nothing new to tell."</p> }
@@ -99,7 +100,7 @@ fn show_layer(pen: Pen, layer: Pen) { pen.draw_image(layer.canvas, 0, 0, valley.
 fn describe(lore: Lore) -> Text {
   households = Villager.all.map(villager => {
     signs = lore.signs_known_by(villager).map(sign => "the {sign.name}")
-    "{villager.called} knows {if signs.is_empty() { "no signs" } else { wording.listed(signs) }}."
+    "{villager.called} knows {if signs.is_empty() { "no signs" } else { phrases.listed(signs) }}."
   })
 
   "The village at night. {households.join(" ")}"

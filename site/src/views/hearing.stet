@@ -4,7 +4,8 @@ import ../paint/annotation { Annotation }
 import ../paint/portrait { Mood }
 import ../rules/quarrel { Judgment, Quarrel, Side, Verdict }
 import ../rules/tale { Scene }
-import ../wording { Standing }
+import ../wording/at_hearing { Standing }
+import ../wording/phrases
 import ./answers { Answers, Retort }
 import ./board { Board }
 import ./meaning_form { MeaningForm }
@@ -21,7 +22,7 @@ pub view Hearing(quarrel: Quarrel, scene: Scene) {
         <Portrait villager={quarrel.reader.holder} mood={:stern}/>
         <Portrait villager={quarrel.dissenter.holder} mood={:stern}/>
         <div>
-          <h2>{wording.parties(quarrel)}</h2>
+          <h2>{phrases.parties(quarrel)}</h2>
           <p class="aside setting">"have brought the mushroom to your hut, and want a ruling"</p>
         </div>
       </div>
@@ -32,12 +33,12 @@ pub view Hearing(quarrel: Quarrel, scene: Scene) {
       <Remark
         villager={quarrel.reader.holder}
         mood={:stern}
-        words={wording.testimony(quarrel.reader)}
+        words={at_hearing.reader_says(quarrel.reader)}
       />
       <Remark
         villager={quarrel.dissenter.holder}
         mood={:stern}
-        words={wording.rebuttal(quarrel.dissenter)}
+        words={at_hearing.dissenter_says(quarrel.dissenter)}
       />
       <Deliberation quarrel={quarrel}/>
     }
@@ -67,7 +68,7 @@ view Verdicts(quarrel: Quarrel, on.give_own) {
       party = quarrel.party(side)
       <Retort
         tactic="Uphold {party.holder.called}"
-        words="It means {wording.in_full(party.source)}."
+        words="It means {phrases.in_full(party.source)}."
         on.press={judge(:uphold(side))}
       />
     }
@@ -76,7 +77,7 @@ view Verdicts(quarrel: Quarrel, on.give_own) {
       for i, condition in quarrel.distinctions(side) key i {
         <Retort
           tactic="Draw a distinction for {party.holder.called}"
-          words="It means {wording.quoted(party.source.meaning)} {wording.when(condition)}."
+          words="It means {phrases.quoted(party.source.meaning)} {phrases.when(condition)}."
           on.press={judge(:distinguish(side, condition))}
         />
       }
@@ -95,13 +96,13 @@ view Verdicts(quarrel: Quarrel, on.give_own) {
 }
 
 view Parting(judgment: Judgment) {
-  <p class="declaration">{wording.decree(judgment)}</p>
+  <p class="declaration">{at_hearing.declaration(judgment)}</p>
   for side in Side.all {
     villager = judgment.quarrel.party(side).holder
-    standing = wording.standing(judgment, side)
+    standing = at_hearing.standing(judgment, side)
     <Speech villager={villager} mood={mood_of(standing)}>
       <p class="reaction">
-        <strong>"{villager.called}:"</strong> " “{wording.reaction(standing, side)}”"
+        <strong>"{villager.called}:"</strong> " “{at_hearing.reaction(standing, side)}”"
       </p>
     </Speech>
   }

@@ -4,7 +4,7 @@ import ../paint/annotation
 import ../rules/lore { Belief }
 import ../rules/meaning { Counsel }
 import ../rules/tale { HomeReading }
-import ../wording
+import ../wording/at_home
 import ./board { Board }
 import ./consequence { Consequence }
 import ./slicing { OnceSliced, slicing }
@@ -18,12 +18,12 @@ pub view Home(home: HomeReading) {
     plea={home.plea}
     cue="Watch through the window"
   >
-    <Remark villager={home.belief.holder} mood={:eager} words={wording.resolution(home.belief)}/>
+    <Remark villager={home.belief.holder} mood={:eager} words={at_home.reader_says(home.belief)}/>
     if home.dissent is some(dissent) {
       <Remark
         villager={dissent.holder}
         mood={:stern}
-        words={wording.dissent(dissent, home.belief, game.current.lore.edition)}
+        words={at_home.dissenter_says(dissent, home.belief, game.current.lore.edition)}
       />
     }
     <Consequence villager={home.belief.holder} outcome={home.outcome}/>
@@ -45,11 +45,7 @@ pub view Farewell(belief: Belief) {
     plea="Nobody needs you any more, and you don’t know what to do. That’s a trouble, that is. Sit down, oracle. I’ve brought my own cloth."
     cue="Let her read for you"
   >
-    <Remark
-      villager={belief.holder}
-      mood={:glad}
-      words="{wording.remark(belief)} So you must {belief.source.meaning.counsel.advice}."
-    />
+    <Remark villager={belief.holder} mood={:glad} words={at_home.farewell(belief)}/>
     <p class="declaration">{oracles_fate(belief.source.meaning.counsel)}</p>
     <p>
       "She leaves a parcel on the table. The village has written down everything that you ever said."

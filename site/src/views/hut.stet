@@ -9,7 +9,7 @@ import ../rules/point { Point }
 import ../rules/stain { Stain }
 import ../rules/tale { Aftermath, Scene }
 import ../rules/visit { Pronouncement, Visit }
-import ../wording
+import ../wording/at_visit
 import ./board { Board, Tool }
 import ./consequence { Consequence }
 import ./dispute { Dispute }
@@ -64,7 +64,7 @@ pub view Hut(visit: Visit, scene: Scene) {
         <Dispute challenge={challenge}/>
       } else {
         for belief in @pointers key belief.holder {
-          <Remark villager={belief.holder} mood={:eager} words={wording.remark(belief)}/>
+          <Remark villager={belief.holder} mood={:eager} words={at_visit.remark(belief)}/>
         }
         <SignButtons
           stain={visit.stain}
@@ -85,8 +85,8 @@ pub view Hut(visit: Visit, scene: Scene) {
 }
 
 view Parting(after: Aftermath) {
-  <p class="declaration">{wording.pronouncement(after.reading)}</p>
-  <p class="aside">{wording.reception(after, game.current.lore.readings)}</p>
+  <p class="declaration">{at_visit.declaration(after.reading)}</p>
+  <p class="aside">{at_visit.reception(after, game.current.lore.readings)}</p>
   <Consequence villager={after.reading.client} outcome={after.outcome}/>
   <Onward label="Go on" on.press={game.play(:go_on)}/>
 }

@@ -4,7 +4,7 @@ import ../rules/handbook
 import ../rules/meaning { Counsel, Meaning }
 import ../rules/reading { Reading }
 import ../rules/sign { Sign }
-import ../wording
+import ../wording/at_visit
 
 pub view MeaningForm(sign: Sign, past: List<Reading>, on.pronounce: Meaning) {
   var words = ""
@@ -36,7 +36,7 @@ pub view MeaningForm(sign: Sign, past: List<Reading>, on.pronounce: Meaning) {
   }
 
   <form on.submit={if @draft is some(draft) { on.pronounce(draft) }}>
-    <p class="aside precedent">{wording.precedent(sign, past)}</p>
+    <p class="aside precedent">{at_visit.precedent(sign, past)}</p>
     <div class="suggestions">
       for kind in Counsel.all {
         <span class="eyebrow">{kind.advice}</span>

@@ -1,6 +1,7 @@
 // The handbook's last chapter, which lists the quarrels that are over.
 import ../rules/quarrel { PastQuarrel, Side }
-import ../wording
+import ../wording/in_handbook
+import ../wording/phrases
 
 pub view GreatQuarrels(quarrels: List<PastQuarrel>) {
   if not quarrels.is_empty() {
@@ -21,8 +22,8 @@ view Account(past: PastQuarrel) {
 
   <li>
     <p class="eyebrow">{quarrel.day.called}</p>
-    <h4>"{wording.parties(quarrel)}, over {quarrel.sighting().sign().with_article()}"</h4>
-    for side in Side.all { <p>{wording.contention(quarrel.party(side))}</p> }
-    <p class="ending">{wording.ending(past)}</p>
+    <h4>"{phrases.parties(quarrel)}, over {quarrel.sighting().sign().with_article()}"</h4>
+    for side in Side.all { <p>{in_handbook.side_of_quarrel(quarrel.party(side))}</p> }
+    <p class="ending">{in_handbook.end_of_quarrel(past)}</p>
   </li>
 }

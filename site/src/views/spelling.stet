@@ -3,7 +3,8 @@ import browser
 import ../game { FallenBehind }
 import ../rules/correction { Refusal }
 import ../rules/meaning { Meaning }
-import ../wording
+import ../wording/in_handbook
+import ../wording/phrases
 
 pub view Spelling(meaning: Meaning) {
   var is_open = false
@@ -15,7 +16,7 @@ pub view Spelling(meaning: Meaning) {
     } else {
       <button
         class="choice small"
-        aria-description="{wording.quoted(meaning)}, so {meaning.counsel.advice}"
+        aria-description="{phrases.quoted(meaning)}, so {meaning.counsel.advice}"
         autofocus={@was_opened}
         on.click={
           @is_open = true
@@ -51,7 +52,7 @@ view SpellingForm(meaning: Meaning, on.close) {
   fn save() {
     game.correct(meaning, @words) catch reason {
       @refusal = match reason {
-        Refusal(why) => wording.refusal(why)
+        Refusal(why) => in_handbook.refusal(why)
         FallenBehind(_) => "The tale had moved on in another tab. Look it over, and save again."
       }
 
