@@ -3,6 +3,7 @@ import ./player {
   board, color_on_board, draw_round, is_deep_blue, is_pencil_red, on_screen, open_saved,
   open_the_door, slice, spot_of,
 }
+import ./rules/edition { latest_edition }
 import ./rules/point { Point }
 import ./rules/rehearsal
 import ./rules/stain { Spot }
@@ -26,6 +27,17 @@ test "a mushroom shows no blue until it's sliced, and then the island is where i
   color = color_on_board(tab, spot_of(tab, "island").center())
   expect is_deep_blue(color) and color.r < 50
   expect circled(tab).is_empty()
+}
+
+test "the first reading in README.md goes as it says, whatever the seed" {
+  set_time_limit(5m)
+  tab = open_saved(Script { seed: each(0, 7, 11, 999_999_999), edition: latest_edition })
+  tab.click("Open the door")
+  visitor = tab.texts(css(".opening h2"))[0].cut(' ').0
+  player.pronounce(tab, "fork", "a journey")
+  expect tab.texts(css(".declaration"))
+    == ["You declare that a fork means ‘a journey’, and that {visitor} must be bold."]
+  expect tab.is_visible("Go on") and tab.is_visible("Handbook")
 }
 
 test "the first visitor is introduced, with their own portrait and trouble" {

@@ -181,6 +181,13 @@ test "the notes are tried on each kind of objection and verdict, and each way of
   expect hearsay.any(belief => belief.source.is_from_hearing)
 }
 
+test "the first mushroom always has a fork, a ring and an island" (seed: u32) {
+  var tale = Tale(seed, latest_edition)
+  expect tale.play(:go_on)
+  expect tale.scene is :visit(first)
+    and first.stain.marks.map(mark => mark.sign.name).sorted() == ["fork", "island", "ring"]
+}
+
 test "a client acts on the counsel of the meaning that they're given" {
   var tale = Tale(1, latest_edition)
   expect tale.play(:go_on)
