@@ -8,7 +8,8 @@ import ./sign { Sign }
 import ./tale { Move, Tale }
 import ./visit { Pronouncement }
 
-// The edition has a default only because the first one's saves don't name it. Code always does.
+// The first edition's saves don't name it, which is all that the default is for. So whenever you
+// make a script, give its edition.
 pub data Script { seed: Int, moves: List<Move> = [], edition: Edition = :first }
 pub Script is Json
 
